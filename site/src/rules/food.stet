@@ -1,0 +1,98 @@
+// One item of an order: where it is, and how each part of it has browned. Only this file can change
+// either.
+import ./dish { Dish, Side }
+import ./torch { Torch, heat_at }
+import ./vector { Vector }
+
+// Each side is cut into strips, which brown separately. Strip 0 starts on the left.
+pub const strip_count = 9
+
+pub type Strip = Int where 0 <= it < strip_count
+
+// All the heat that each strip of one side has taken.
+pub type Browning = [Int; strip_count]
+
+// How far food is from the middle of the pan, and how fast it's sliding across it.
+pub data Slide { offset: F64 = 0.0, speed: F64 = 0.0 }
+
+// `turn` counts the half turns that food has made since it left the pan.
+pub data Flight { position: Vector, velocity: Vector, turn: F64 = 0.0, spin: F64 = 0.0 }
+
+pub type Place = in_pan(Slide) | in_air(Flight) | served | dropped
+
+pub type Food {
+  pub readonly dish: Dish,
+  pub readonly place: Place,
+  pub readonly side_down: Side = :first,
+  pub readonly first: Browning = [0; strip_count],
+  pub readonly second: Browning = [0; strip_count],
+}
+
+pub fn Food.new(dish: Dish, offset: F64) -> Food { Food { dish, place: :in_pan(Slide { offset }) } }
+
+pub fn Food.is_in_pan(self) -> Bool { @place is :in_pan(_) }
+pub fn Food.is_in_air(self) -> Bool { @place is :in_air(_) }
+pub fn Food.is_served(self) -> Bool { @place is :served }
+pub fn Food.is_dropped(self) -> Bool { @place is :dropped }
+
+pub fn Food.browning(self, side: Side, strip: Strip) -> Int {
+  if side == :first { @first[strip] } else { @second[strip] }
+}
+
+// How done a strip is, where 0 is raw, 100 is just right and 200 is charcoal.
+pub fn Food.doneness(self, side: Side, strip: Strip) -> Int {
+  @browning(side, strip) * 100 / @dish.heat_needed
+}
+
+// How far a strip is from the middle of the food. A flip swaps its left and right ends.
+pub fn Food.strip_offset(self, strip: Strip) -> F64 {
+  from_left = if @side_down == :first { strip } else { strip_count - 1 - strip }
+  @dish.width * ((F64(from_left) + 0.5) / F64(strip_count) - 0.5)
+}
+
+// The brief's rule: only the side that touches the pan browns, by the heat under that part of it.
+pub spec fn heat_due(food: Food, side: Side, strip: Strip, pan: Vector, torches: [Torch]) -> Int {
+  match food.place {
+    :in_pan(slide) if side == food.side_down =>
+      heat_at(torches, Vector { x: pan.x + slide.offset + food.strip_offset(strip), y: pan.y })
+    else => 0
+  }
+}
+
+pub spec fn is_cooked_by_rule(before: Food, after: Food, pan: Vector, torches: [Torch]) -> Bool {
+  every strip in 0..strip_count {
+    after.first[strip] == before.first[strip] + heat_due(before, :first, strip, pan, torches)
+      and after.second[strip]
+        == before.second[strip] + heat_due(before, :second, strip, pan, torches)
+  }
+}
+
+// Cooks for one tick, in a pan whose middle is at `pan`.
+pub fn Food.cook(edit self, pan: Vector, torches: [Torch]) {
+  claim is_cooked_by_rule(old self, self, pan, torches)
+  claim identical(self, Food { ..old self, first: @first, second: @second })
+
+  :in_pan(slide) = @place else return
+  for strip in 0..strip_count {
+    heat = heat_at(torches, Vector { x: pan.x + slide.offset + @strip_offset(strip), y: pan.y })
+    if @side_down == :first { @first[strip] += heat } else { @second[strip] += heat }
+  }
+}
+
+// Moves food that's still in play. Once it's served or dropped, it stays that way.
+pub fn Food.move_to(edit self, place: Place) {
+  require @is_in_pan() or @is_in_air()
+
+  @place = place
+}
+
+pub fn Food.turn_over(edit self) {
+  require @is_in_air()
+
+  @side_down = @side_down.other()
+}
+
+// The weight that the rider has to balance, besides the pan's own.
+pub fn grams_in_pan(foods: [Food]) -> Int {
+  foods.sum(food => if food.is_in_pan() { food.dish.grams } else { 0 })
+}
