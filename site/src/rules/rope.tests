@@ -1,0 +1,36 @@
+// The strength of each toss in the two seconds after a push.
+fn tosses(strength: F64, x: F64 = 500.0) -> List<F64> {
+  var rope = Rope(1000.0), found = List<F64>()
+  rope.push(strength)
+  for _ in 0..2 * ticks_per_second {
+    if rope.swing(x) is some(toss) { found.push(toss) }
+  }
+
+  found
+}
+
+test "a full push tosses the food once, at full strength" {
+  expect tosses(1.0).size == 1
+  expect tosses(1.0)[0].is_near(1.0, 0.02)
+}
+
+test "a gentle push doesn't toss the food, and nor does one on a platform" {
+  expect tosses(0.4).is_empty()
+  expect tosses(1.0, x: each(-20.0, 1020.0)).is_empty()
+}
+
+test "pushing on every tick tosses no harder than a little over one push" {
+  var rope = Rope(1000.0)
+  for _ in 0..20 * ticks_per_second {
+    rope.push(1.0)
+    if rope.swing(500.0) is some(toss) { expect 0.85 < toss < 1.15 }
+  }
+}
+
+test "the rope stays tied to both platforms" {
+  var rope = Rope(1000.0)
+  rope.push(1.0)
+  for _ in 0..25 { _ = rope.swing(200.0) }
+  expect rope.height(200.0, 200.0) > rope.sag(200.0) + 30.0
+  expect rope.height(0.0, 200.0) == 0.0 and rope.height(1000.0, 200.0) == 0.0
+}
