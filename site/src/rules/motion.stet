@@ -1,0 +1,134 @@
+// How food slides about the pan, leaves it, flies and lands.
+import ./food { Flight, Food, Slide }
+import ./tick { tick_seconds }
+import ./vector { Vector }
+
+// The pan's floor reaches this far to each side of its middle.
+pub const pan_radius = 86.0
+
+// Food that falls this far below the wire is gone.
+pub const drop_depth = 380.0
+
+// Gravity is gentle, to give the player time to get the pan underneath.
+const gravity = 860.0
+
+// A full bounce throws food up, and a little forward, so the pan has to go after it.
+const toss_velocity = Vector { x: 70.0, y: -500.0 }
+const toss_seconds = -2.0 * toss_velocity.y / gravity
+
+// Food that hits the rim faster than this jumps over it.
+const rim_jump_speed = 520.0
+
+// The pan as the food meets it during one tick: where its middle was, and where it is now.
+pub data Pan { from: Vector, to: Vector, acceleration: F64 = 0.0 }
+
+fn Pan.speed(self) -> F64 { (@to.x - @from.x) / tick_seconds }
+
+// What moving can't do to food: cook it, turn it into another dish, serve it or bring it back.
+pub spec fn has_only_moved(before: Food, after: Food) -> Bool {
+  after.dish == before.dish
+    and after.first == before.first
+    and after.second == before.second
+    and after.is_served() == before.is_served()
+    and (after.is_dropped() or not before.is_dropped())
+}
+
+// Moves food for one tick.
+pub fn advance(edit food: Food, pan: Pan, wind: F64) {
+  claim has_only_moved(old food, food)
+
+  // Food only turns over by landing in the pan, and is only dropped from the air.
+  claim if food.side_down != old food.side_down { old food.is_in_air() and food.is_in_pan() }
+  claim if old food.is_in_pan() { not food.is_dropped() }
+
+  // Food is only caught by a pan that's underneath it.
+  claim if old food.place is :in_air(flight) and food.is_in_pan() {
+    (flown(flight, wind).position.x - pan.to.x).abs() <= pan_radius
+      and flight.position.y <= pan.from.y
+  }
+
+  match food.place {
+    :in_pan(slide) => slide_along(edit food, slid(slide, food.dish.grip, pan), pan)
+    :in_air(flight) => fly(edit food, flight, flown(flight, wind), pan)
+    :served | :dropped => return
+  }
+}
+
+// Throws food that's in the pan, with a strength of 1 for a full bounce.
+pub fn toss(edit food: Food, pan: Pan, strength: F64) {
+  claim has_only_moved(old food, food) and not food.is_in_pan()
+
+  :in_pan(slide) = food.place else return
+  position = pan.to + Vector { x: slide.offset }
+  velocity = toss_velocity * strength + Vector { x: pan.speed() + slide.speed }
+  spin = strength * food.dish.spin / toss_seconds
+  food.move_to(:in_air(Flight { position, velocity, spin }))
+}
+
+// The pan is a shallow bowl that moves out from under the food, and friction drags the food along.
+fn slid(slide: Slide, grip: F64, pan: Pan) -> Slide {
+  free_speed = slide.speed - (pan.acceleration + 4.0 * slide.offset) * tick_seconds
+  friction = (grip + 3.0 * free_speed.abs()) * tick_seconds
+  speed = free_speed - free_speed.clamp(-friction, friction)
+  Slide { offset: slide.offset + speed * tick_seconds, speed }
+}
+
+fn slide_along(edit food: Food, slide: Slide, pan: Pan) {
+  offset = inside_rim(food, slide.offset)
+  if offset == slide.offset {
+    food.move_to(:in_pan(slide))
+  } else if slide.speed.abs() < rim_jump_speed {
+    food.move_to(:in_pan(Slide { offset, speed: -0.2 * slide.speed }))
+  } else {
+    velocity = Vector { x: pan.speed() + 0.6 * slide.speed, y: -260.0 }
+    food.move_to(:in_air(Flight { position: pan.to + Vector { x: offset }, velocity }))
+  }
+}
+
+fn inside_rim(food: Food, offset: F64) -> F64 {
+  room = pan_radius - food.dish.width / 2.0
+  offset.clamp(-room, room)
+}
+
+fn flown(flight: Flight, wind: F64) -> Flight {
+  velocity = flight.velocity + Vector { x: 220.0 * wind, y: gravity } * tick_seconds
+  position = flight.position + velocity * tick_seconds
+  Flight { ..flight, position, velocity, turn: flight.turn + flight.spin * tick_seconds }
+}
+
+fn fly(edit food: Food, from: Flight, to: Flight, pan: Pan) {
+  offset = to.position.x - pan.to.x
+  meets_pan = from.position.y <= pan.from.y and to.position.y > pan.to.y
+  if meets_pan and offset.abs() <= pan_radius {
+    if is_upside_down(to) { food.turn_over() }
+    speed = 0.25 * (to.velocity.x - pan.speed())
+    food.move_to(:in_pan(Slide { offset: inside_rim(food, offset), speed }))
+  } else if to.position.y > drop_depth {
+    food.move_to(:dropped)
+  } else {
+    food.move_to(:in_air(to))
+  }
+}
+
+// Food lands on whichever side is nearer to facing down.
+fn is_upside_down(flight: Flight) -> Bool { flight.turn.round().floor_mod(2.0) == 1.0 }
+
+// Eases a piece of food away from any that it overlaps in the pan. `foods` is all of them, with
+// this one at `index`.
+pub fn make_room(edit food: Food, index: Int, foods: [Food]) {
+  claim has_only_moved(old food, food)
+
+  :in_pan(slide) = food.place else return
+  var Slide { offset, speed } = slide
+  for other_index, other in foods {
+    :in_pan(neighbor) = other.place else continue
+    overlap = (food.dish.width + other.dish.width) / 2.0 - (slide.offset - neighbor.offset).abs()
+    if other_index == index or overlap <= 0.0 { continue }
+
+    away = if (slide.offset, index) < (neighbor.offset, other_index) { -1.0 } else { 1.0 }
+    offset += away * overlap * 0.3
+    if away * (neighbor.speed - slide.speed) > 0.0 { speed += (neighbor.speed - slide.speed) / 2.0 }
+  }
+
+  food.move_to(:in_pan(Slide { offset: inside_rim(food, offset), speed }))
+}

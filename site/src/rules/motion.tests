@@ -1,0 +1,75 @@
+import ./arm { Arm }
+import ./dish { Dish }
+
+fn still_at(x: F64, y: F64 = 0.0) -> Pan { Pan { from: Vector { x, y }, to: Vector { x, y } } }
+
+// Tosses a dish from the origin, and holds the pan in one place until the food has come down.
+fn tossed(dish: Dish, strength: F64, pan: Pan, wind: F64 = 0.0) -> Food {
+  var food = Food(dish, 0.0)
+  toss(edit food, still_at(0.0), strength)
+  while food.is_in_air() { advance(edit food, pan, wind) }
+  food
+}
+
+test "a full bounce flips everything but an egg, if the pan gets underneath" {
+  dish = each(Dish.all)
+  food = tossed(dish, 1.0, still_at(80.0))
+  expect food.is_in_pan()
+  expect (food.side_down == :second) == (dish != :egg)
+}
+
+test "a weak bounce doesn't flip a pancake" {
+  food = tossed(:pancake, 0.55, still_at(0.0))
+  expect food.is_in_pan() and food.side_down == :first
+}
+
+test "food that the pan misses is dropped" {
+  expect tossed(:pancake, 1.0, still_at(each(-20.0, 180.0))).is_dropped()
+}
+
+test "a pan that's held above the food can't catch it" {
+  expect tossed(:pancake, 1.0, still_at(80.0, y: -200.0)).is_dropped()
+}
+
+test "the wind carries food that's in the air" {
+  expect tossed(:pancake, 1.0, still_at(180.0), wind: 0.4).is_in_pan()
+}
+
+// Swings the pan by this far, and returns the pancake once it has left the pan or a quarter of a
+// second has passed.
+fn swung(distance: F64, offset: F64 = 0.0) -> Food {
+  var food = Food(:pancake, offset), arm = Arm { reach: Vector { x: 105.0 } }
+  for _ in 0..30 {
+    before = copy arm
+    arm.follow(Vector { x: 105.0 + distance })
+    acceleration = (arm.velocity.x - before.velocity.x) / tick_seconds
+    if food.is_in_pan() {
+      advance(edit food, Pan { from: before.reach, to: arm.reach, acceleration }, 0.0)
+    }
+  }
+
+  food
+}
+
+fn offset_of(food: Food) -> F64 {
+  :in_pan(slide) = food.place else panic("the food has left the pan")
+  slide.offset
+}
+
+test "a small move of the pan carries the pancake, a large one slides it, and a wild one spills it" {
+  expect offset_of(swung(2.0)) == 0.0
+  expect offset_of(swung(80.0)) < -15.0
+  expect swung(240.0).is_in_air()
+}
+
+test "foods that land in one spot move apart, and stay inside the rim" {
+  spot = each(-50.0, 0.0, 50.0)
+  var foods: List<Food> = [Food(:pancake, spot), Food(:egg, spot)]
+  for _ in 0..60 {
+    before = copy foods
+    for i in 0..2 { make_room(edit foods[i], i, before) }
+  }
+
+  expect offset_of(foods[1]) - offset_of(foods[0]) > 54.0
+  expect offset_of(foods[0]) >= -54.0 and offset_of(foods[1]) <= 63.0
+}
