@@ -63,3 +63,8 @@ pub fn Rider.steadying_reach(self, forces: Forces) -> F64 {
   pull = (forces.tippiness + 0.9) * @lean + 0.4 * @lean_speed + forces.wind
   counterweight * (1.0 - pull / pan_leverage) / F64(pan_grams + forces.food_grams)
 }
+
+// The rider after one more tick of falling, head over heels.
+pub fn Rider.tumbled(self) -> Rider {
+  Rider { ..self, lean: @lean + 2.5 * @lean.sign() * tick_seconds, speed: 0.0 }
+}

@@ -1,0 +1,198 @@
+// One trip along the wire, from taking the order to serving it. This puts the other rules together.
+import ./arm { Arm }
+import ./course { Course }
+import ./food { Food, grams_in_pan, is_cooked_by_rule }
+import ./motion { Pan, has_only_moved }
+import ./rider { Forces, Pedal, Rider, top_speed }
+import ./rope { Rope }
+import ./tick { tick_seconds, ticks_per_second }
+import ./torch { Torch }
+import ./vector { Vector }
+
+// The rider starts this far back on the near platform, and can't go further back.
+pub const start_x = -50.0
+
+const fall_ticks = ticks_per_second * 3 / 2
+
+// What the player is doing during one tick. `aim` is measured from the bottom of the wheel.
+pub data Input { pedal: Pedal = :rest, aim: Vector = arm.resting, bounces: Bool = false }
+
+pub type Ending = arrived | fell | lost_the_food | gave_up
+
+// `ticks` starts counting when the rider first leaves the platform.
+pub type Crossing {
+  pub readonly course: Course,
+  pub readonly foods: List<Food>,
+  pub readonly rope: Rope,
+  pub readonly rider: Rider = Rider { x: start_x },
+  pub readonly arm: Arm = Arm {},
+  pub readonly ticks: Int = 0,
+  pub readonly ticks_falling: Int = 0,
+  pub readonly ending: Ending? = none,
+}
+  // There's one piece of food for each item ordered, at all times.
+  claim @foods.size == @course.order.size
+  claim every i in 0..@foods.size { @foods[i].dish == @course.order[i] }
+
+  // However a crossing ends, every item is then served or dropped.
+  claim @ending is none or every item in @foods { item.is_served() or item.is_dropped() }
+
+  // Food is only served at the far platform.
+  claim @ending == :arrived or every item in @foods { not item.is_served() }
+  claim if @ending == :arrived { @rider.x >= @course.length }
+
+pub fn Crossing.new(course: Course) -> Crossing {
+  // The order is laid out side by side, in the middle of the pan.
+  var foods = List<Food>(), left = -course.order.sum(dish => dish.width) / 2.0
+  for dish in course.order {
+    foods.push(Food(dish, left + dish.width / 2.0))
+    left += dish.width
+  }
+
+  Crossing { course, foods, rope: Rope(course.length) }
+}
+
+pub fn Crossing.is_over(self) -> Bool { @ending is not none }
+pub fn Crossing.is_falling(self) -> Bool { @rider.has_tipped() }
+pub fn Crossing.has_arrived(self) -> Bool { @rider.x >= @course.length and not @is_falling() }
+pub fn Crossing.is_on_wire(self) -> Bool { 0.0 < @rider.x < @course.length and not @is_falling() }
+pub fn Crossing.seconds(self) -> Int { @ticks / ticks_per_second }
+pub fn Crossing.torches(self) -> List<Torch> { @course.torches_at(@ticks) }
+pub fn Crossing.wind(self) -> F64 { @course.wind_at(@ticks) }
+
+// The bottom of the wheel.
+pub fn Crossing.wheel(self) -> Vector {
+  falling = F64(@ticks_falling) * tick_seconds
+  Vector { x: @rider.x, y: @rope.height(@rider.x, @rider.x) + 600.0 * falling * falling }
+}
+
+// The middle of the pan's floor.
+pub fn Crossing.pan(self) -> Vector { @wheel() + @arm.reach }
+
+pub fn Crossing.forces(self) -> Forces {
+  // Only food that's in the pan counts toward the balance, and all of that does.
+  claim result.food_grams
+    == @foods.filter(item => item.place is :in_pan(_)).sum(item => item.dish.grams)
+
+  food_grams = grams_in_pan(@foods)
+  Forces { reach: @arm.reach.x, food_grams, tippiness: @course.tippiness, wind: @wind() }
+}
+
+// Plays one tick.
+pub fn Crossing.step(edit self, input: Input) {
+  claim identical(@course, old @course)
+  claim if old @is_over() { identical(self, old self) }
+
+  // Each strip of each side gains just the heat that's due to it.
+  claim every i in 0..@foods.size {
+    is_cooked_by_rule(old @foods[i], @foods[i], old @pan(), old @torches())
+  }
+
+  // On the wire, the rider moves by the pedals and by those forces alone.
+  claim if not old @is_over() and old @is_on_wire() {
+    identical(@rider, old @rider.on_wire(input.pedal, old @forces()))
+  }
+
+  // Dropped food stays dropped.
+  claim every i in 0..@foods.size { @foods[i].is_dropped() or not old @foods[i].is_dropped() }
+
+  if @is_over() { return }
+
+  (pan_was, pan_speed_was) = (@pan(), @pan_speed())
+  cook(edit @foods, pan_was, @torches())
+  toss = @ride(input)
+  acceleration = (@pan_speed() - pan_speed_was) / tick_seconds
+  move(edit @foods, Pan { from: pan_was, to: @pan(), acceleration }, @wind(), toss)
+  if @ending_due() is some(ending) { @end(ending) }
+}
+
+// Ends the crossing early, and drops all that's left.
+pub fn Crossing.give_up(edit self) {
+  claim @is_over()
+  claim if old @is_over() {
+    identical(self, old self)
+  } else {
+    every item in @foods { item.is_dropped() }
+  }
+
+  if not @is_over() { @end(:gave_up) }
+}
+
+fn Crossing.pan_speed(self) -> F64 { @rider.speed + @arm.velocity.x }
+
+// Moves the rider, the arm and the rope. If that throws the food up, this returns how hard.
+fn Crossing.ride(edit self, input: Input) -> F64? {
+  require not @is_over()
+
+  rider = @next_rider(input.pedal)
+  if @is_falling() {
+    @ticks_falling += 1
+  } else if @is_on_wire() and input.bounces {
+    @rope.push(1.0)
+  } else if @course.has_knot_between(@rider.x, rider.x) {
+    @rope.push(rider.speed.abs() / top_speed)
+  }
+
+  @rider = rider
+  if not @is_falling() { @arm.follow(input.aim) }
+  if not @is_falling() and (@ticks > 0 or @is_on_wire()) { @ticks += 1 }
+  toss = @rope.swing(@rider.x)
+
+  // A rider who falls flings the food out of the pan.
+  if @ticks_falling == 1 { 0.8 } else { toss }
+}
+
+fn Crossing.next_rider(self, pedal: Pedal) -> Rider {
+  if @is_falling() { return @rider.tumbled() }
+  if @is_on_wire() { return @rider.on_wire(pedal, @forces()) }
+  if @has_arrived() { return @rider.on_platform(:rest) }
+
+  rider = @rider.on_platform(pedal)
+  if rider.x < start_x { Rider { ..rider, x: start_x, speed: 0.0 } } else { rider }
+}
+
+// A rider who reaches the platform waits there for any food that's still in the air.
+fn Crossing.ending_due(self) -> Ending? {
+  if @is_falling() {
+    return if @ticks_falling >= fall_ticks { :fell } else { none }
+  }
+
+  if @foods.all(item => item.is_dropped()) { return :lost_the_food }
+  if @has_arrived() and not @foods.any(item => item.is_in_air()) { return :arrived }
+  none
+}
+
+fn Crossing.end(edit self, ending: Ending) {
+  require not @is_over()
+  require ending != :arrived or @rider.x >= @course.length
+
+  settle(edit @foods, ending == :arrived)
+  @ending = ending
+}
+
+fn cook(edit foods: List<Food>, pan: Vector, torches: [Torch]) {
+  for edit item in foods { item.cook(pan, torches) }
+}
+
+fn move(edit foods: List<Food>, pan: Pan, wind: F64, toss: F64?) {
+  claim foods.size == old foods.size
+  claim every i in 0..foods.size { has_only_moved(old foods[i], foods[i]) }
+
+  neighbors = copy foods
+  for index, edit item in foods {
+    motion.make_room(edit item, index, neighbors)
+    motion.advance(edit item, pan, wind)
+    if toss is some(strength) { motion.toss(edit item, pan, strength) }
+  }
+}
+
+// Serves what's in the pan, if there's a table to serve it at, and drops the rest.
+fn settle(edit foods: List<Food>, is_at_table: Bool) {
+  for edit item in foods {
+    if item.is_in_pan() and is_at_table {
+      item.move_to(:served)
+    } else if item.is_in_pan() or item.is_in_air() {
+      item.move_to(:dropped)
+    }
+  }
+}

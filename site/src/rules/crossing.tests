@@ -1,0 +1,118 @@
+import ./course { Post }
+
+const plain = Course { order: [:pancake], length: 1000.0 }
+
+// Plays for this long, with the pan wherever it steadies the rider.
+fn steer(edit crossing: Crossing, seconds: F64, pedal: Pedal = :rest, height: F64 = -70.0) {
+  for _ in 0..(seconds / tick_seconds).to_int_clamped() {
+    aim = Vector { x: crossing.rider.steadying_reach(crossing.forces()), y: height }
+    crossing.step(Input { pedal, aim })
+  }
+}
+
+fn standing_on_wire(course: Course) -> Crossing {
+  var crossing = Crossing(course)
+  steer(edit crossing, 2.0, pedal: :forward)
+  steer(edit crossing, 5.0)
+  crossing
+}
+
+fn bounce(edit crossing: Crossing) {
+  crossing.step(Input { aim: crossing.arm.reach, bounces: true })
+  steer(edit crossing, 0.5)
+}
+
+test "a rider on the near platform can't fall, bounce or back off it, and the clock waits" {
+  var crossing = Crossing(plain)
+  for _ in 0..1200 {
+    crossing.step(Input { pedal: :back, aim: Vector { x: 260.0 }, bounces: true })
+  }
+
+  expect crossing.rider == Rider { x: start_x } and crossing.ticks == 0
+  expect crossing.foods[0].is_in_pan()
+}
+
+test "a steady rider gets across and serves the whole order" {
+  var crossing = Crossing(Course { ..plain, order: [:pancake, :egg, :bacon] })
+  steer(edit crossing, 10.0, pedal: :forward)
+  expect crossing.ending == :arrived and crossing.seconds() == 6
+  expect crossing.foods.map(item => item.place) == [:served, :served, :served]
+}
+
+test "a rider who holds the pan still falls, and drops the order" {
+  var crossing = Crossing(Course { ..plain, length: 3000.0 })
+  for _ in 0..20 * ticks_per_second { crossing.step(Input { pedal: :forward }) }
+  expect crossing.ending == :fell and crossing.foods[0].is_dropped()
+}
+
+test "a pan that's held lower cooks faster" {
+  course = Course { ..plain, posts: [Post { x: 600.0, depth: 120.0 }] }
+  var low = Crossing(course), high = Crossing(course)
+  steer(edit low, 10.0, pedal: :forward, height: 40.0)
+  steer(edit high, 10.0, pedal: :forward, height: -100.0)
+  expect low.foods[0].first[4] > 2 * high.foods[0].first[4] > 0
+}
+
+test "a bounce takes the food's weight off the rider, until it's caught on its other side" {
+  var crossing = standing_on_wire(plain)
+  expect crossing.forces().food_grams == 250
+  bounce(edit crossing)
+  expect crossing.foods[0].is_in_air() and crossing.forces().food_grams == 0
+  steer(edit crossing, 1.5)
+  expect crossing.foods[0].side_down == :second and crossing.forces().food_grams == 250
+}
+
+test "riding away from a toss loses the food, which ends the crossing" {
+  var crossing = standing_on_wire(plain)
+  bounce(edit crossing)
+  steer(edit crossing, 3.0, pedal: :back)
+  expect crossing.ending == :lost_the_food
+}
+
+test "a knot tosses the food at full speed, but not at a crawl" {
+  var fast = Crossing(Course { ..plain, knots: [300.0] })
+  var slow = copy fast
+  steer(edit fast, 3.2, pedal: :forward)
+  expect fast.foods[0].is_in_air()
+
+  while slow.rider.x < 400.0 {
+    steer(edit slow, 0.1, pedal: if slow.rider.speed < 40.0 { :forward } else { :rest })
+    expect slow.foods[0].is_in_pan()
+  }
+}
+
+test "food that's in the air on arrival is served only once it's caught" {
+  var crossing = Crossing(plain)
+  while crossing.rider.x < 860.0 { steer(edit crossing, 0.05, pedal: :forward) }
+  crossing.step(Input { pedal: :forward, aim: crossing.arm.reach, bounces: true })
+  while not crossing.has_arrived() { steer(edit crossing, 0.05, pedal: :forward) }
+  expect crossing.foods[0].is_in_air() and not crossing.is_over()
+
+  is_chased = each(true, false)
+  for _ in 0..360 {
+    crossing.step(Input { aim: Vector { x: if is_chased { 330.0 } else { 110.0 } } })
+  }
+
+  expect crossing.ending == if is_chased { :arrived } else { :lost_the_food }
+}
+
+type Move { pedal: Pedal, x: u8, y: i8, bounces: Bool }
+
+test "however it's played, food stays in the pan's rim, and the order is accounted for" (
+  moves: List<Move>,
+) {
+  var crossing = standing_on_wire(Course { ..plain, order: [:pancake, :egg, :bacon], gusts: 0.4 })
+  for Move { pedal, x, y, bounces } in moves {
+    aim = Vector { x: 100.0 + F64(x), y: F64(y) }
+    for _ in 0..30 { crossing.step(Input { pedal, aim, bounces }) }
+    expect crossing.rider.lean.is_finite()
+    for item in crossing.foods {
+      if item.place is :in_pan(slide) {
+        expect slide.offset.abs() + item.dish.width / 2.0 <= motion.pan_radius
+      }
+    }
+  }
+
+  crossing.give_up()
+  expect crossing.foods.count(item => item.is_served() or item.is_dropped()) == 3
+}
