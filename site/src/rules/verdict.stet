@@ -1,0 +1,90 @@
+// What the guest makes of breakfast.
+import ./crossing { Crossing }
+import ./dish { Side, wanted_doneness }
+import ./food { Food, strip_count }
+
+pub type Score = Int where 0 <= it <= 100
+pub type Stars = Int where 0 <= it <= 3
+
+// A strip that's this close to the doneness that's wanted is perfect, and one that's this far from
+// it is ruined.
+pub const perfect_within = 15
+const ruined_at = 75
+
+const worst_lateness = 15
+
+// One word for how a side looks. `runny` is the top of an egg, left as it should be.
+pub table Look | words: Str {
+  runny        | "Runny"
+  raw          | "Raw"
+  pale         | "Pale"
+  golden       | "Golden"
+  patchy       | "Patchy"
+  dark         | "Overdone"
+  burnt        | "Burnt"
+}
+
+pub fn mean_doneness(food: Food, side: Side) -> Int { donenesses(food, side).sum() / strip_count }
+
+fn donenesses(food: Food, side: Side) -> List<Int> {
+  List.filled_by(strip_count, strip => food.doneness(side, strip))
+}
+
+pub fn look(food: Food, side: Side) -> Look {
+  strips = donenesses(food, side).sorted()
+  mean = mean_doneness(food, side)
+  if mean >= 165 { return :burnt }
+  if wanted_doneness(food.dish, side) == 0 {
+    return if mean <= perfect_within { :runny } else { :dark }
+  }
+
+  if mean <= 25 { return :raw }
+  if strips[strip_count - 1] - strips[0] > 60 { return :patchy }
+  if mean < 100 - perfect_within {
+    :pale
+  } else if mean <= 100 + perfect_within {
+    :golden
+  } else {
+    :dark
+  }
+}
+
+fn strip_score(doneness: Int, wanted: Int) -> Score {
+  miss = (doneness - wanted).abs().clamp(perfect_within, ruined_at)
+  100 * (ruined_at - miss) / (ruined_at - perfect_within)
+}
+
+// Each strip is judged by itself, so a burnt half doesn't make up for a raw one.
+pub fn side_score(food: Food, side: Side) -> Score {
+  wanted = wanted_doneness(food.dish, side)
+  donenesses(food, side).sum(doneness => strip_score(doneness, wanted)) / strip_count
+}
+
+// The worse side counts double.
+pub fn food_score(food: Food) -> Score {
+  claim if not food.is_served() { result == 0 }
+
+  if not food.is_served() { return 0 }
+  (first, second) = (side_score(food, :first), side_score(food, :second))
+  (first + second + min(first, second)) / 3
+}
+
+// `cooking` is the mean score of all that was ordered, and `lateness` is the points taken from it.
+pub data Verdict { cooking: Score, lateness: Int }
+
+pub fn Verdict.of(crossing: Crossing) -> Verdict {
+  claim if crossing.foods.all(item => not item.is_served()) { result.score() == 0 }
+
+  cooking = crossing.foods.sum(food_score) / max(crossing.foods.size, 1)
+  seconds_late = max(crossing.seconds() - crossing.course.patience, 0)
+  Verdict { cooking, lateness: min(seconds_late.ceil_div(2), worst_lateness) }
+}
+
+pub fn Verdict.score(self) -> Score { (@cooking - @lateness).clamp(0, 100) }
+
+pub table stars(score: Score) -> Stars {
+  0..=34  => 0
+  35..=64 => 1
+  65..=89 => 2
+  else    => 3
+}

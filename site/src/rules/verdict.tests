@@ -1,0 +1,81 @@
+import ./course { Course }
+import ./crossing { Input }
+import ./dish { Dish }
+import ./food { Flight, Slide }
+import ./rider
+import ./torch { Torch }
+import ./vector { Vector }
+
+// Served food, whose sides have each had this many ticks over a torch at `torch_x`.
+fn served(dish: Dish, first: Int, second: Int, torch_x: Int = 0) -> Food {
+  var item = Food(dish, 0.0)
+  for ticks in [first, second] {
+    for _ in 0..ticks {
+      item.cook(Vector {}, [Torch { x: torch_x, y: 0, power: 100 }])
+    }
+
+    item.move_to(:in_air(Flight { position: Vector {}, velocity: Vector {} }))
+    item.turn_over()
+    item.move_to(:in_pan(Slide {}))
+  }
+
+  item.move_to(:served)
+  item
+}
+
+test "a pancake that's golden on both sides is perfect" {
+  pancake = served(:pancake, 200, 200)
+  expect donenesses(pancake, :first) == [87, 97, 104, 108, 111, 108, 104, 97, 87]
+  expect food_score(pancake) == 100 and look(pancake, :second) == :golden
+}
+
+test "a side's look follows its doneness" {
+  looks = [0, 100, 200, 260, 400].map(ticks => look(served(:pancake, ticks, 0), :first))
+  expect looks == [:raw, :pale, :golden, :dark, :burnt]
+}
+
+test "a side that's right on average, but cooked from one end, is patchy" {
+  pancake = served(:pancake, 255, 0, torch_x: 28)
+  expect mean_doneness(pancake, :first) == 99 and look(pancake, :first) == :patchy
+  expect side_score(pancake, :first) < 70
+}
+
+test "an egg is wanted with a runny top" {
+  expect food_score(served(:egg, 210, 0)) == 100
+  expect look(served(:egg, 210, 0), :second) == :runny
+  expect look(served(:egg, 210, 210), :second) == :dark
+}
+
+test "food with one side ruined earns no star" {
+  ruined = each(
+    served(:pancake, 200, 0),
+    served(:pancake, 500, 200),
+    served(:egg, 0, 0),
+    served(:egg, 210, 210),
+  )
+  expect food_score(ruined) == 33 and stars(33) == 0
+}
+
+test "stars come at 35, 65 and 90" {
+  expect [34, 35, 64, 65, 89, 90, 100].map(score => stars(score)) == [0, 1, 1, 2, 2, 3, 3]
+}
+
+// A raw egg, which is worth 33, carried across in a little over this many seconds.
+fn raw_egg_after(seconds: Int) -> Verdict {
+  var trip = Crossing(Course { order: [:egg], length: 100.0, patience: 10 })
+  while not trip.is_over() {
+    pedal = if trip.rider.x < 20.0 or trip.seconds() >= seconds {
+      rider.Pedal.forward
+    } else {
+      :rest
+    }
+
+    trip.step(Input { pedal, aim: Vector { x: trip.rider.steadying_reach(trip.forces()) } })
+  }
+
+  Verdict.of(trip)
+}
+
+test "a late breakfast loses a point every two seconds, up to 15" {
+  expect [10, 11, 12, 13, 90].map(seconds => raw_egg_after(seconds).score()) == [33, 32, 32, 31, 18]
+}
