@@ -8,7 +8,7 @@ pub table Dish | title: Str | width: F64 | grams: Int | grip: F64 | spin: F64 | 
   pancake      | "Pancake"  | 64.0       | 250        | 420.0     | 1.0       | 18_000
   egg          | "Egg"      | 46.0       | 150        | 300.0     | 0.3       | 20_000
   bacon        | "Bacon"    | 44.0       | 120        | 520.0     | 1.1       | 22_000
-  toast        | "Toast"    | 52.0       | 140        | 620.0     | 0.95      | 12_000
+  toast        | "Toast"    | 52.0       | 140        | 620.0     | 0.95      | 15_000
 }
 
 // The two sides of a piece of food. The first is the one that starts against the pan.

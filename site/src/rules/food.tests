@@ -37,6 +37,6 @@ test "food that's out of the pan doesn't brown, and weighs nothing" {
 
 test "doneness goes by how much heat the dish needs" {
   var toast = Food(:toast, 28.0)
-  for _ in 0..60 { toast.cook(Vector {}, torches) }
+  for _ in 0..75 { toast.cook(Vector {}, torches) }
   expect toast.doneness(:first, 4) == 50 and toast.doneness(:second, 4) == 0
 }

@@ -84,7 +84,7 @@ pub fn Verdict.score(self) -> Score { (@cooking - @lateness).clamp(0, 100) }
 
 pub table stars(score: Score) -> Stars {
   0..=34  => 0
-  35..=64 => 1
-  65..=89 => 2
+  35..=59 => 1
+  60..=79 => 2
   else    => 3
 }

@@ -56,8 +56,8 @@ test "food with one side ruined earns no star" {
   expect food_score(ruined) == 33 and stars(33) == 0
 }
 
-test "stars come at 35, 65 and 90" {
-  expect [34, 35, 64, 65, 89, 90, 100].map(score => stars(score)) == [0, 1, 1, 2, 2, 3, 3]
+test "stars come at 35, 60 and 80" {
+  expect [34, 35, 59, 60, 79, 80, 100].map(score => stars(score)) == [0, 1, 1, 2, 2, 3, 3]
 }
 
 // A raw egg, which is worth 33, carried across in a little over this many seconds.
