@@ -1,0 +1,29 @@
+// The whole picture, from back to front.
+import ../camera { Camera }
+import ../rules/crossing { Crossing }
+import ./backdrop { Backdrop }
+import ./fire { FireGradients, TorchOnPole }
+import ./rigging { Tower, Wire }
+import ./svg { pair, translate }
+
+pub view Stage(trip: Crossing, camera: Camera, ...svg) {
+  <svg
+    class="stage"
+    viewBox="0 0 {pair(camera.size)}"
+    preserveAspectRatio="none"
+    role="img"
+    aria-label="The high wire"
+    ...
+  >
+    <Backdrop camera={camera}/>
+    <FireGradients/>
+    <g transform={translate(camera.origin * -1.0)}>
+      for i, post in trip.course.posts key i {
+        <TorchOnPole torch={post.torch_at(trip.ticks)} foot_x={post.x}/>
+      }
+      <Wire rope={trip.rope} wheel_x={trip.rider.x} knots={trip.course.knots} wind={trip.wind()}/>
+      <Tower left={-200.0} width={200}/>
+      <Tower left={trip.course.length} width={560}/>
+    </g>
+  </svg>
+}
