@@ -2,7 +2,9 @@
 import ../camera { Camera }
 import ../rules/crossing { Crossing }
 import ./backdrop { Backdrop }
+import ./chef { Chef }
 import ./fire { FireGradients, TorchOnPole }
+import ./pan { FryingPan }
 import ./rigging { Tower, Wire }
 import ./svg { pair, translate }
 
@@ -24,6 +26,12 @@ pub view Stage(trip: Crossing, camera: Camera, ...svg) {
       <Wire rope={trip.rope} wheel_x={trip.rider.x} knots={trip.course.knots} wind={trip.wind()}/>
       <Tower left={-200.0} width={200}/>
       <Tower left={trip.course.length} width={560}/>
+      <g class="rider" transform={translate(trip.wheel())}>
+        <Chef rider={trip.rider} pan={trip.arm.reach}/>
+      </g>
+      <g class="pan" transform={translate(trip.pan())}>
+        <FryingPan at={trip.pan()} torches={trip.torches()}/>
+      </g>
     </g>
   </svg>
 }
