@@ -18,6 +18,9 @@ pub data Slide { offset: F64 = 0.0, speed: F64 = 0.0 }
 // `turn` counts the half turns that food has made since it left the pan.
 pub data Flight { position: Vector, velocity: Vector, turn: F64 = 0.0, spin: F64 = 0.0 }
 
+// Whether the side that left the pan is now nearer to facing up than down.
+pub fn Flight.is_upside_down(self) -> Bool { @turn.round().floor_mod(2.0) == 1.0 }
+
 pub type Place = in_pan(Slide) | in_air(Flight) | served | dropped
 
 pub type Food {

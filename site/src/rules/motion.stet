@@ -100,7 +100,7 @@ fn fly(edit food: Food, from: Flight, to: Flight, pan: Pan) {
   offset = to.position.x - pan.to.x
   meets_pan = from.position.y <= pan.from.y and to.position.y > pan.to.y
   if meets_pan and offset.abs() <= pan_radius {
-    if is_upside_down(to) { food.turn_over() }
+    if to.is_upside_down() { food.turn_over() }
     speed = 0.25 * (to.velocity.x - pan.speed())
     food.move_to(:in_pan(Slide { offset: inside_rim(food, offset), speed }))
   } else if to.position.y > drop_depth {
@@ -109,9 +109,6 @@ fn fly(edit food: Food, from: Flight, to: Flight, pan: Pan) {
     food.move_to(:in_air(to))
   }
 }
-
-// Food lands on whichever side is nearer to facing down.
-fn is_upside_down(flight: Flight) -> Bool { flight.turn.round().floor_mod(2.0) == 1.0 }
 
 // Eases a piece of food away from any that it overlaps in the pan. `foods` is all of them, with
 // this one at `index`.

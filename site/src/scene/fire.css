@@ -1,4 +1,4 @@
-.pole { fill: none; stroke: var(--ink); stroke-width: 8 }
+.pole { fill: none; stroke: #8a5632; stroke-width: 8 }
 .cup { fill: #c98a35; stroke: var(--ink); stroke-width: 2.5; stroke-linejoin: round }
 .cup-band { stroke: var(--ink); stroke-width: 2 }
 .ember { fill: #ffe08a; opacity: 0 }

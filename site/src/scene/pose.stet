@@ -64,12 +64,12 @@ fn limb(root: Vector, end: Vector, bone: F64, bend: F64) -> Limb {
 
 // The pan's handle is a pair of lazy tongs. This is one of their two zigzags, chosen by `side`.
 pub fn tongs(from: Vector, to: Vector, side: F64) -> List<Vector> {
-  links = 12
+  links = 8
   var points: List<Vector> = [from]
   for i in 0..links {
     start = from + (to - from) * (F64(i) / F64(links))
     end = from + (to - from) * (F64(i + 1) / F64(links))
-    points.push(limb(start, end, 12.0, if i % 2 == 0 { side } else { -side }).joint)
+    points.push(limb(start, end, 17.0, if i % 2 == 0 { side } else { -side }).joint)
   }
 
   points.push(to)

@@ -4,6 +4,7 @@ import ../rules/crossing { Crossing }
 import ./backdrop { Backdrop }
 import ./chef { Chef }
 import ./fire { FireGradients, TorchOnPole }
+import ./morsel { Morsel }
 import ./pan { FryingPan }
 import ./rigging { Tower, Wire }
 import ./svg { pair, translate }
@@ -32,6 +33,9 @@ pub view Stage(trip: Crossing, camera: Camera, ...svg) {
       <g class="pan" transform={translate(trip.pan())}>
         <FryingPan at={trip.pan()} torches={trip.torches()}/>
       </g>
+      for i, item in trip.foods key i {
+        <Morsel item={item} pan={trip.pan()} torches={trip.torches()}/>
+      }
     </g>
   </svg>
 }
