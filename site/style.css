@@ -26,6 +26,37 @@ main { position: fixed; inset: 0; overflow: hidden; color: var(--ink); outline: 
   user-select: none;
 }
 
+.paper {
+  border: 3px solid var(--ink);
+  border-radius: 14px;
+  background: var(--cream);
+  color: var(--ink);
+  box-shadow: 0 5px 0 var(--ink);
+}
+
+dialog::backdrop { background: rgb(30 18 40 / 0.55) }
+
+h2 { margin: 0; font-size: 1.5rem; font-weight: 700 }
+
+button {
+  min-height: 2.75rem;
+  padding-inline: 1.1rem;
+  border: 2px solid var(--ink);
+  background: #fffaf0;
+  color: var(--ink);
+  font: 700 1.05rem var(--font-heading);
+  box-shadow: 0 3px 0 var(--ink);
+}
+
+button:hover { background: #ffe9b8 }
+button:active { translate: 0 2px; box-shadow: 0 1px 0 var(--ink) }
+button.primary { background: var(--red); color: #fff }
+button.primary:hover { background: #ad2822 }
+
+kbd { border: 1.5px solid var(--ink); background: #fffaf0; color: var(--ink); font-weight: 700 }
+
+.choices { display: flex; flex-wrap: wrap; justify-content: center; gap: 0.7rem }
+
 /* The morning wears on from one act to the next. */
 .act-first_light {
   --sky-top: #1d2150; --sky-middle: #5d4687; --sky-low: #f09a78;

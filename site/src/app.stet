@@ -1,9 +1,57 @@
 // Breakfast on the High Wire: ride a unicycle along a tightrope, and cook on the way.
+import ./controls
 import ./game
 import ./scene/stage { Stage }
+import ./screens/bill { Bill }
+import ./screens/interval { Countdown, PauseDialog }
 
 view Page() {
-  <main class="act-{game.act.name}">
-    <Stage trip={game.trip} camera={game.camera}/>
+  <main
+    id="game"
+    class="light act-{game.act.name}"
+    tabindex="-1"
+    on.keydown={press_key(event)}
+    on.keyup={controls.release(event.code)}
+  >
+    <Stage
+      trip={game.trip}
+      camera={game.camera}
+      on.pointermove={if game.is_riding { controls.point(event) }}
+      on.pointerdown={press_stage(event)}
+    />
+    match game.phase {
+      :choosing | :serving => <Bill/>
+      :paused => <PauseDialog/>
+      :playing | :resuming(_) | :ending(_) => <Countdown/>
+    }
   </main>
+}
+
+// Space would press any button that had kept the focus.
+task take_the_keys {
+  restart on game.is_riding
+
+  await next_draw()
+  if game.is_riding { Window.focus("game") }
+}
+
+fn press_key(event: KeyEvent) {
+  if not game.is_riding or event.ctrl or event.meta or event.alt { return }
+  if controls.pedal_for(event.code) is some(pedal) {
+    controls.hold(event.code, pedal)
+  } else if event.code == "Space" {
+    if not event.repeat { controls.bounce() }
+  } else if event.code == "Escape" {
+    if not event.repeat { game.pause() }
+  } else {
+    return
+  }
+
+  event.prevent_default()
+}
+
+fn press_stage(event: PointerEvent) {
+  if not game.is_riding or event.button != 0 { return }
+  controls.point(event)
+  controls.bounce()
 }

@@ -1,9 +1,108 @@
-import test_tabs { css, open_tab }
+import test_tabs { css, open_tab, role, wait }
+import ./playing { aim, balance, lean, place, ride_to, start }
 
 with test_tabs
 
-test "the torches are drawn where they give their heat" {
+test "the understudy performs behind the menu, until the player takes the order" {
   tab = open_tab("/")
-  expect tab.count(css(".torch")) == 4
-  expect tab.attribute(css(".torch:first-child"), "transform") == "translate(480 130)"
+  wait(2s)
+  expect place(tab, ".rider").x > 100.0
+  tab.press("enter")
+  wait(1s)
+  expect place(tab, ".rider").x == -50.0 and not tab.is_visible("Take the order")
+}
+
+test "each act has its own torches, knots and food" {
+  tab = open_tab("/")
+  expect place(tab, ".torch:first-child").x == 480.0 and place(tab, ".torch:first-child").y == 130.0
+  expect [".torch", ".knot", ".morsel"].map(part => tab.count(css(part))) == [4, 0, 1]
+  tab.click("Act 5: The Full Breakfast")
+  expect tab.texts(css("h2")) == ["The Full Breakfast"]
+  expect [".torch", ".knot", ".morsel"].map(part => tab.count(css(part))) == [5, 2, 3]
+}
+
+test "the pan goes to the pointer, as far as the arm reaches" {
+  tab = start()
+  aim(tab, 300.0, -120.0)
+  wait(2s)
+  expect place(tab, ".pan").x == 250.0 and place(tab, ".pan").y == -120.0
+  aim(tab, 600.0, 150.0)
+  wait(2s)
+  expect place(tab, ".pan").x == 295.0 and place(tab, ".pan").y == 50.0
+}
+
+test "either pair of keys pedals both ways, and the wheel stops when they're let go" {
+  (forward, back) = each(("d", "a"), ("right", "left"))
+  tab = start()
+  tab.key_down(forward)
+  balance(tab, 20)
+  tab.key_up(forward)
+  balance(tab, 20)
+  expect place(tab, ".rider").x.is_near(250.0, 10.0)
+  tab.key_down(back)
+  balance(tab, 10)
+  tab.key_up(back)
+  balance(tab, 20)
+  expect place(tab, ".rider").x.is_near(145.0, 10.0)
+}
+
+test "both pedals at once cancel out" {
+  tab = start()
+  tab.key_down("a")
+  tab.key_down("d")
+  wait(1s)
+  expect place(tab, ".rider").x == -50.0
+}
+
+test "holding the pan out tips the rider forward, and pulling it in tips them back" {
+  tab = start()
+  ride_to(tab, 100.0)
+  balance(tab, 30)
+  way = each(1.0, -1.0)
+  aim(tab, 215.0 + 70.0 * way, -70.0)
+  wait(1s)
+  expect lean(tab) * way > 6.0
+}
+
+test "Space or a click bounces the food into the air" {
+  tab = start()
+  ride_to(tab, 200.0)
+  expect tab.count(css(".in-air")) == 0
+  if each(true, false) {
+    tab.press("space")
+  } else {
+    tab.pointer_down()
+    tab.pointer_up()
+  }
+
+  balance(tab, 7)
+  expect tab.count(css(".in-air")) == 1
+}
+
+test "a pause stops everything, and play goes on after a count of three" {
+  tab = start()
+  ride_to(tab, 100.0)
+  if each(true, false) { tab.press("escape") } else { tab.hide() }
+  tab.show()
+  paused_at = place(tab, ".rider")
+  wait(10s)
+  tab.click("Go on")
+  wait(200ms)
+  expect tab.texts(role(:timer)) == ["3"]
+  tab.press("space")
+  wait(1s)
+  expect tab.texts(role(:timer)) == ["1"] and place(tab, ".rider") == paused_at
+  balance(tab, 11)
+  expect place(tab, ".rider").x > paused_at.x and tab.count(css(".in-air")) == 0
+}
+
+test "a pedal that's let go during a pause doesn't stick" {
+  tab = start()
+  tab.key_down("d")
+  balance(tab, 10)
+  tab.press("escape")
+  tab.key_up("d")
+  tab.press("escape")
+  balance(tab, 50)
+  expect 90.0 < place(tab, ".rider").x < 110.0
 }

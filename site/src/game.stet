@@ -1,20 +1,74 @@
 // The game's state, and the loop that moves it.
 import ./camera { Camera }
+import ./controls
 import ./rules/act { Act }
 import ./rules/crossing { Crossing }
-import ./rules/tick { tick_seconds }
+import ./rules/tick { tick_seconds, ticks_per_second }
 import ./rules/understudy
 import ./rules/vector { Vector }
 
 // A frame that comes later than this counts as this long, so that a stall can't topple the rider.
 const longest_frame_seconds = 0.1
 
+// After a pause, the player gets three beats of this length to put the pointer back on the pan.
+const beat_ticks = ticks_per_second / 2
+
+// The last moment of a crossing stays on the stage this long.
+const curtain_ticks = ticks_per_second * 3 / 4
+
+// `resuming` and `ending` hold the ticks that are left of them.
+pub type Phase = choosing | playing | paused | resuming(Int) | ending(Int) | serving
+
+pub var phase = Phase.choosing
 pub var act = Act.first_light
 pub var trip = Crossing(Act.first_light.course())
 
 var window = window_size()
 
-pub live camera = Camera.following(@trip, @window, 0.5)
+// The menu covers the left of a wide window, so the understudy performs further right.
+live focus = if @phase == :choosing and @window.x > @window.y { 0.7 } else { 0.5 }
+
+pub live camera = Camera.following(@trip, @window, @focus)
+
+// Whether the keys and the pointer belong to the rider.
+pub live is_riding = @phase is :playing | :resuming(_)
+
+pub live countdown: Int? = if @phase is :resuming(left) { left.ceil_div(beat_ticks) } else { none }
+
+pub fn choose(chosen: Act) {
+  @act = chosen
+  @trip = Crossing(chosen.course())
+  @phase = :choosing
+}
+
+pub fn start(chosen: Act) {
+  choose(chosen)
+  controls.let_go()
+  @phase = :playing
+}
+
+pub fn pause() {
+  if not @is_riding { return }
+  controls.let_go()
+  @phase = :paused
+}
+
+pub fn resume() {
+  if @phase == :paused { @phase = :resuming(3 * beat_ticks) }
+}
+
+pub fn give_up() {
+  if @phase != :paused { return }
+  @trip.give_up()
+  @phase = :serving
+}
+
+task pause_when_away {
+  loop {
+    await Window.wait_for(["blur", "visibilitychange"])
+    pause()
+  }
+}
 
 fn window_size() -> Vector {
   (width, height) = Window.size()
@@ -29,6 +83,8 @@ task follow_window {
 }
 
 task play {
+  run while @phase is not (:paused | :serving)
+
   var last_frame = await Window.next_frame(), seconds_owed = 0.0
   loop {
     now = await Window.next_frame()
@@ -38,13 +94,31 @@ task play {
     // Rounding to the nearest tick keeps the count steady when frames come a little unevenly.
     ticks = (seconds_owed / tick_seconds).round()
     seconds_owed -= ticks * tick_seconds
-    rehearse(ticks.to_int_clamped())
+    for _ in 0..ticks.to_int_clamped() { tick() }
+  }
+}
+
+fn tick() {
+  match @phase {
+    :choosing => rehearse()
+    :playing => perform()
+    :resuming(left) => {
+      // A bounce that's asked for during the count is thrown away.
+      _ = controls.take_input(@camera, @trip.arm.reach)
+      @phase = if left > 1 { :resuming(left - 1) } else { :playing }
+    }
+    :ending(left) => @phase = if left > 1 { :ending(left - 1) } else { :serving }
+    :paused | :serving => return
   }
 }
 
 // The understudy performs the chosen act, over and over.
-fn rehearse(ticks: Int) {
+fn rehearse() {
   if @trip.is_over() { @trip = Crossing(@act.course()) }
-  input = understudy.choose(@trip)
-  for _ in 0..ticks { @trip.step(input) }
+  @trip.step(understudy.choose(@trip))
+}
+
+fn perform() {
+  @trip.step(controls.take_input(@camera, @trip.arm.reach))
+  if @trip.is_over() { @phase = :ending(curtain_ticks) }
 }

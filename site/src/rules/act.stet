@@ -3,7 +3,7 @@ import ./course { Course, Post }
 
 pub table Act    | title: Str           | guest: Str          | pitch: Str {
   first_light    | "First Light"        | "The lamplighter"   | "One pancake, golden on both sides."
-  sunny_side     | "Sunny Side Up"      | "The night nurse"   | "Don't flip it. Knots toss the pan if you hurry."
+  sunny_side     | "Sunny Side Up"      | "The night nurse"   | "One egg, with a runny top. Knots toss it if you hurry."
   short_stack    | "Short Stack"        | "The chimney sweep" | "Two at once, and the torches sway."
   stiff_breeze   | "A Stiff Breeze"     | "The sea captain"   | "Toast is done long before the bacon. Mind the gusts."
   full_breakfast | "The Full Breakfast" | "The ringmaster"    | "A crowded pan, with knots, sway and wind."

@@ -101,7 +101,7 @@ pub fn Crossing.step(edit self, input: Input) {
   (pan_was, pan_speed_was) = (@pan(), @pan_speed())
   cook(edit @foods, pan_was, @torches())
   toss = @ride(input)
-  acceleration = (@pan_speed() - pan_speed_was) / tick_seconds
+  acceleration = @jolt(pan_speed_was)
   move(edit @foods, Pan { from: pan_was, to: @pan(), acceleration }, @wind(), toss)
   if @ending_due() is some(ending) { @end(ending) }
 }
@@ -119,6 +119,13 @@ pub fn Crossing.give_up(edit self) {
 }
 
 fn Crossing.pan_speed(self) -> F64 { @rider.speed + @arm.velocity.x }
+
+// How fast the pan is speeding up. Until the rider sets off, that's softened, so that finding the
+// pan with the pointer can't spill anything.
+fn Crossing.jolt(self, speed_before: F64) -> F64 {
+  acceleration = (@pan_speed() - speed_before) / tick_seconds
+  if @ticks == 0 { acceleration.clamp(-1500.0, 1500.0) } else { acceleration }
+}
 
 // Moves the rider, the arm and the rope. If that throws the food up, this returns how hard.
 fn Crossing.ride(edit self, input: Input) -> F64? {

@@ -32,6 +32,18 @@ test "a rider on the near platform can't fall, bounce or back off it, and the cl
   expect crossing.foods[0].is_in_pan()
 }
 
+test "waving the pan about before setting off spills nothing" {
+  var crossing = Crossing(Course { ..plain, order: [:pancake, :bacon, :egg] })
+  swing_ticks = each(10, 25, 60)
+  for tick in 0..600 {
+    crossing.step(Input {
+      aim: Vector { x: if tick / swing_ticks % 2 == 0 { 0.0 } else { 900.0 } },
+    })
+
+    expect crossing.foods.all(item => item.is_in_pan())
+  }
+}
+
 test "a steady rider gets across and serves the whole order" {
   var crossing = Crossing(Course { ..plain, order: [:pancake, :egg, :bacon] })
   steer(edit crossing, 10.0, pedal: :forward)

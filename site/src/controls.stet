@@ -1,0 +1,54 @@
+// What the player is holding down, and where they're pointing.
+import ./camera { Camera }
+import ./rules/crossing { Input }
+import ./rules/rider { Pedal }
+import ./rules/vector { Vector }
+
+// Each key that's down, with the way that it pedals.
+var held = Map<Text, Pedal>()
+
+// The pointer's place, as shares of the window's width and height.
+var pointer: Vector? = none
+
+var wants_bounce = false
+
+// Keys go by where they are on the keyboard, so these work in any layout and with Caps Lock on.
+pub table pedal_for(code: Str) -> Pedal? {
+  "KeyA" or "ArrowLeft"  => :back
+  "KeyD" or "ArrowRight" => :forward
+  else                   => none
+}
+
+pub fn hold(name: Str, pedal: Pedal) { @held[name] = pedal }
+
+pub fn release(name: Str) { _ = @held.swap_remove(name) }
+
+pub fn point(event: PointerEvent) {
+  @pointer = Vector { x: event.x / max(event.width, 1.0), y: event.y / max(event.height, 1.0) }
+}
+
+pub fn bounce() { @wants_bounce = true }
+
+// A key that's let go behind a dialog or in another window is never reported, so this lets go of
+// everything.
+pub fn let_go() {
+  @held = Map()
+  @pointer = none
+  @wants_bounce = false
+}
+
+// The input for one tick, which uses up any bounce. Until the pointer moves, the pan stays at
+// `reach`.
+pub fn take_input(camera: Camera, reach: Vector) -> Input {
+  aim = @pointer.map(share => camera.from_wheel(share)) else reach
+  bounces = @wants_bounce
+  @wants_bounce = false
+  Input { pedal: pedal(), aim, bounces }
+}
+
+// The two pedals cancel out.
+fn pedal() -> Pedal {
+  forward = @held.any((_, way) => way == :forward)
+  back = @held.any((_, way) => way == :back)
+  if forward == back { :rest } else if forward { :forward } else { :back }
+}

@@ -1,0 +1,44 @@
+// The playbill, where the player chooses an act.
+import ../game
+import ../rules/act { Act }
+
+pub view Bill() {
+  <div class="bill">
+    <header>
+      <h1>"Breakfast " <small>"on the "</small> "High Wire"</h1>
+      <p>"One wheel, one rope, and a frying pan for balance."</p>
+    </header>
+    <form class="paper" on.submit={game.start(game.act)}>
+      <fieldset aria-label="Acts">
+        for act in Act.all { <ActChoice act={act}/> }
+      </fieldset>
+      <div class="pitch">
+        <h2>{game.act.title}</h2>
+        <p>{game.act.pitch}</p>
+      </div>
+      <button class="primary" autofocus>"Take the order"</button>
+      <Instructions/>
+    </form>
+  </div>
+}
+
+view ActChoice(act: Act) {
+  <label>
+    <input
+      type="radio"
+      name="act"
+      aria-label="Act {act.number()}: {act.title}"
+      checked={game.act == act}
+      on.change={game.choose(act)}
+    />
+    <b>{act.number()}</b>
+  </label>
+}
+
+view Instructions() {
+  <dl>
+    <div><dt>"Pointer"</dt><dd>"Pan out tips you forward, pan in tips you back"</dd></div>
+    <div><dt><kbd>"A"</kbd><kbd>"D"</kbd></dt><dd>"Pedal back and forward, or use ← →"</dd></div>
+    <div><dt><kbd>"Space"</kbd></dt><dd>"Bounce the rope to flip, or click"</dd></div>
+  </dl>
+}

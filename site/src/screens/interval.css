@@ -1,0 +1,12 @@
+dialog { width: min(24rem, 92vw); text-align: center }
+
+.countdown {
+  position: absolute;
+  inset: 16% 0 auto;
+  margin: 0;
+  color: var(--cream);
+  font: 700 5rem / 1 var(--font-heading);
+  text-align: center;
+  text-shadow: 0 4px 0 var(--ink);
+  pointer-events: none;
+}

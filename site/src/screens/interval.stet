@@ -1,0 +1,21 @@
+// Pausing, and coming back from a pause.
+import widgets/dialog { Dialog }
+import ../game
+
+pub view PauseDialog() {
+  <Dialog class="paper" aria-label="Paused" on.close={game.resume()}>
+    <h2>"Interval"</h2>
+    <p>"Nothing cooks, and nobody falls. When you go on, put the pointer back on the pan."</p>
+    <div class="choices">
+      <button class="primary" autofocus on.click={game.resume()}>"Go on"</button>
+      <button on.click={game.give_up()}>"Give up"</button>
+    </div>
+    <small>"Giving up drops the order."</small>
+  </Dialog>
+}
+
+pub view Countdown() {
+  if game.countdown is some(count) {
+    <p class="countdown" role="timer">{count}</p>
+  }
+}
