@@ -4,6 +4,7 @@ import ./game
 import ./scene/stage { Stage }
 import ./screens/bill { Bill }
 import ./screens/interval { Countdown, PauseDialog }
+import ./screens/serving { Serving }
 
 view Page() {
   <main
@@ -20,7 +21,8 @@ view Page() {
       on.pointerdown={press_stage(event)}
     />
     match game.phase {
-      :choosing | :serving => <Bill/>
+      :choosing => <Bill/>
+      :serving => <Serving/>
       :paused => <PauseDialog/>
       :playing | :resuming(_) | :ending(_) => <Countdown/>
     }

@@ -1,5 +1,5 @@
 import test_tabs { css, open_tab, role, wait }
-import ./playing { aim, balance, lean, place, ride_to, start }
+import ./playing { aim, balance, lean, place, ride, start }
 
 with test_tabs
 
@@ -35,14 +35,14 @@ test "either pair of keys pedals both ways, and the wheel stops when they're let
   (forward, back) = each(("d", "a"), ("right", "left"))
   tab = start()
   tab.key_down(forward)
-  balance(tab, 20)
+  balance(tab, 2s)
   tab.key_up(forward)
-  balance(tab, 20)
+  balance(tab, 2s)
   expect place(tab, ".rider").x.is_near(250.0, 10.0)
   tab.key_down(back)
-  balance(tab, 10)
+  balance(tab, 1s)
   tab.key_up(back)
-  balance(tab, 20)
+  balance(tab, 2s)
   expect place(tab, ".rider").x.is_near(145.0, 10.0)
 }
 
@@ -56,8 +56,8 @@ test "both pedals at once cancel out" {
 
 test "holding the pan out tips the rider forward, and pulling it in tips them back" {
   tab = start()
-  ride_to(tab, 100.0)
-  balance(tab, 30)
+  ride(tab, 1500ms)
+  balance(tab, 3s)
   way = each(1.0, -1.0)
   aim(tab, 215.0 + 70.0 * way, -70.0)
   wait(1s)
@@ -66,7 +66,7 @@ test "holding the pan out tips the rider forward, and pulling it in tips them ba
 
 test "Space or a click bounces the food into the air" {
   tab = start()
-  ride_to(tab, 200.0)
+  ride(tab, 2s)
   expect tab.count(css(".in-air")) == 0
   if each(true, false) {
     tab.press("space")
@@ -75,13 +75,13 @@ test "Space or a click bounces the food into the air" {
     tab.pointer_up()
   }
 
-  balance(tab, 7)
+  wait(700ms)
   expect tab.count(css(".in-air")) == 1
 }
 
 test "a pause stops everything, and play goes on after a count of three" {
   tab = start()
-  ride_to(tab, 100.0)
+  ride(tab, 1500ms)
   if each(true, false) { tab.press("escape") } else { tab.hide() }
   tab.show()
   paused_at = place(tab, ".rider")
@@ -92,17 +92,17 @@ test "a pause stops everything, and play goes on after a count of three" {
   tab.press("space")
   wait(1s)
   expect tab.texts(role(:timer)) == ["1"] and place(tab, ".rider") == paused_at
-  balance(tab, 11)
+  wait(1100ms)
   expect place(tab, ".rider").x > paused_at.x and tab.count(css(".in-air")) == 0
 }
 
 test "a pedal that's let go during a pause doesn't stick" {
   tab = start()
   tab.key_down("d")
-  balance(tab, 10)
+  balance(tab, 1s)
   tab.press("escape")
   tab.key_up("d")
   tab.press("escape")
-  balance(tab, 50)
+  balance(tab, 5s)
   expect 90.0 < place(tab, ".rider").x < 110.0
 }

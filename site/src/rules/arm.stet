@@ -6,7 +6,8 @@ import ./vector { Vector }
 pub const nearest = Vector { x: 105.0, y: -230.0 }
 pub const farthest = Vector { x: 345.0, y: 50.0 }
 
-pub const resting = Vector { x: 215.0, y: -70.0 }
+// Where the pan is until the player moves it. That's a little out of balance, so they have to.
+pub const resting = Vector { x: 205.0, y: -70.0 }
 
 // The pan is on a spring of this frequency, in radians a second, which never overshoots.
 const quickness = 12.0

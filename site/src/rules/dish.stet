@@ -23,3 +23,10 @@ pub table wanted_doneness(dish: Dish, side: Side) -> Int {
   :egg | :second => 0
   _    | _       => 100
 }
+
+pub table side_name(dish: Dish, side: Side) -> Str {
+  :egg | :first  => "Underside"
+  :egg | :second => "Top"
+  _    | :first  => "First side"
+  _    | :second => "Second side"
+}

@@ -1,0 +1,26 @@
+import ./course { Course, Post }
+import ./crossing { Input }
+import ./vector { Vector }
+
+// What's said after an egg is carried at full speed over this many torches. Each one cooks it
+// by about a quarter.
+fn after_egg_passes(torches: Int) -> Text {
+  posts = List.filled_by(torches, i => Post { x: 500.0 + 130.0 * F64(i), depth: 100.0 })
+  var trip = Crossing(Course { order: [:egg], length: 2000.0, posts })
+  while not trip.is_over() {
+    trip.step(Input {
+      pedal: :forward,
+      aim: Vector { x: trip.rider.steadying_reach(trip.forces()) },
+    })
+  }
+
+  remark(trip)
+}
+
+test "the guest says what's wrong with the food" {
+  expect after_egg_passes(0) == "There's a side of this egg that has never met a flame."
+  expect after_egg_passes(2) == "The egg is looking rather pale."
+  expect after_egg_passes(4) == "Magnificent. And on one wheel!"
+  expect after_egg_passes(6) == "The egg has caught the sun a little."
+  expect after_egg_passes(8) == "I could write my name with this egg."
+}

@@ -1,0 +1,83 @@
+// The end of a crossing: each item on its plate, with both sides shown as they cooked.
+import widgets/dialog { AlertDialog }
+import ../game
+import ../rules/dish { Side, side_name }
+import ../rules/food { Food }
+import ../rules/remark { headline, remark }
+import ../rules/verdict { Verdict, food_score, look, mean_doneness, stars }
+import ../scene/face { Face }
+import ./star_row { StarRow }
+
+pub view Serving() {
+  <AlertDialog class="paper" aria-label="The verdict" on.close={game.choose(game.act)}>
+    // The focus starts here, so that a late press of Space doesn't choose a button.
+    <h2 tabindex="-1" autofocus>{game.trip.ending.map(ending => headline(ending)) else ""}</h2>
+    <blockquote>
+      <p>"“{remark(game.trip)}”"</p>
+      <cite>{game.act.guest}</cite>
+    </blockquote>
+    <ul>
+      for i, item in game.trip.foods key i { <Plate item={item}/> }
+    </ul>
+    if game.trip.ending == :arrived { <Reckoning/> }
+    <Choices/>
+  </AlertDialog>
+}
+
+view Plate(item: Food) {
+  <li class="plate">
+    if item.is_served() {
+      <h3>"{item.dish.title} " <small>"{food_score(item)} of 100"</small></h3>
+      <div class="china">
+        for side in Side.all { <PlatedSide item={item} side={side}/> }
+      </div>
+    } else {
+      <h3>{item.dish.title}</h3>
+      <div class="china"><p class="stamp">"Dropped"</p></div>
+    }
+  </li>
+}
+
+view PlatedSide(item: Food, side: Side) {
+  live name = side_name(item.dish, side)
+
+  <figure>
+    <svg viewBox="-56 -56 112 112" role="img" aria-label="{item.dish.title}, {@name}">
+      <Face item={item} side={side}/>
+    </svg>
+    <figcaption>
+      <small>"{@name} "</small>
+      <b>"{look(item, side).words}, {mean_doneness(item, side)}%"</b>
+    </figcaption>
+  </figure>
+}
+
+view Reckoning() {
+  live judged = Verdict.of(game.trip)
+
+  <div class="reckoning">
+    <div class="rating"><StarRow count={stars(@judged.score())}/></div>
+    <dl>
+      <div><dt>"Cooking"</dt><dd>{@judged.cooking}</dd></div>
+      <div>
+        <dt>"Took {game.trip.seconds()} s"</dt>
+        <dd>
+          if @judged.lateness == 0 { "On time" } else { "−{@judged.lateness}" }
+        </dd>
+      </div>
+      <div class="total"><dt>"Score"</dt><dd>{@judged.score()}</dd></div>
+    </dl>
+  </div>
+}
+
+view Choices() {
+  live next = if stars(Verdict.of(game.trip).score()) > 0 { game.act.next() } else { none }
+
+  <div class="choices">
+    if @next is some(act) {
+      <button class="primary" on.click={game.choose(act)}>"Next act"</button>
+    }
+    <button class.primary={@next is none} on.click={game.start(game.act)}>"Try again"</button>
+    <button on.click={game.choose(game.act)}>"All acts"</button>
+  </div>
+}

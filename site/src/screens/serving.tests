@@ -1,0 +1,55 @@
+import test_tabs { BrowserTab, becomes_true, css, role, wait }
+import ../playing { place, ride, start }
+
+with test_tabs
+
+// The color of each strip of one side on the plate.
+fn colors(tab: BrowserTab, side: Str) -> List<Text> {
+  List.filled_by(9, strip => {
+    tab.attribute(css(".plate [data-side={side}] stop:nth-child({strip + 1})"), "stop-color")
+      else ""
+  })
+}
+
+const raw_batter = "rgb(252 243 217)"
+
+test "a pancake that's never flipped is served with one side brown and the other raw" {
+  set_time_limit(2m)
+  tab = start()
+  ride(tab, 12s, height: 0.0)
+  wait(1s)
+  expect tab.texts(css("h2")) == ["Breakfast is served"]
+
+  // Passing a torch at full speed takes 99 ticks, at 2/3 of its peak heat. The four peaks are 59,
+  // 52, 72 and 61, which comes to 16,100 of the 18,000 that a pancake needs, less some rounding.
+  expect tab.texts(css("figcaption")) == ["First side Golden, 86%", "Second side Raw, 0%"]
+  expect colors(tab, "first") == List<Text>.filled(9, "rgb(226 164 79)")
+  expect colors(tab, "second") == List<Text>.filled(9, raw_batter)
+  expect tab.texts(css("dl div")) == ["Cooking 33", "Took 10 s On time", "Score 33"]
+  expect tab.is_visible(role(:img, "0 of 3 stars")) and not tab.is_visible("Next act")
+}
+
+test "a rider who only pedals falls, and the order is dropped" {
+  tab = start()
+  tab.key_down("d")
+  expect becomes_true(20s, () => tab.is_visible("Over you go"))
+  expect tab.texts(css(".plate")) == ["Pancake Dropped"] and tab.count(css("dl")) == 0
+
+  // The key is still down, but the new rider doesn't set off by themselves.
+  tab.click("Try again")
+  wait(1s)
+  expect place(tab, ".rider").x == -50.0 and tab.count(css(".in-pan")) == 1
+}
+
+test "giving up drops every item" {
+  tab = start("Act 5: The Full Breakfast")
+  tab.press("escape")
+  tab.click("Give up")
+  expect tab.texts(css(".plate")) == ["Pancake Dropped", "Bacon Dropped", "Egg Dropped"]
+  expect tab.texts(css("cite")) == ["The ringmaster"]
+
+  tab.press("space")
+  expect tab.is_visible("The kitchen is closed")
+  if each(true, false) { tab.click("All acts") } else { tab.press("escape") }
+  expect tab.is_visible("Take the order") and tab.is_checked("Act 5: The Full Breakfast")
+}
