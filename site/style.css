@@ -36,7 +36,8 @@ main { position: fixed; inset: 0; overflow: hidden; color: var(--ink); outline: 
 
 dialog::backdrop { background: rgb(30 18 40 / 0.55) }
 
-h2 { margin: 0; font-size: 1.5rem; font-weight: 700 }
+h2, h3 { font-family: var(--font-heading); font-weight: 700 }
+h2 { margin: 0; font-size: 1.5rem }
 
 button {
   min-height: 2.75rem;

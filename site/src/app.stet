@@ -3,6 +3,7 @@ import ./controls
 import ./game
 import ./scene/stage { Stage }
 import ./screens/bill { Bill }
+import ./screens/hud { Hud }
 import ./screens/interval { Countdown, PauseDialog }
 import ./screens/serving { Serving }
 
@@ -17,14 +18,18 @@ view Page() {
     <Stage
       trip={game.trip}
       camera={game.camera}
+      shows_guides={game.is_riding}
       on.pointermove={if game.is_riding { controls.point(event) }}
       on.pointerdown={press_stage(event)}
     />
     match game.phase {
       :choosing => <Bill/>
       :serving => <Serving/>
-      :paused => <PauseDialog/>
-      :playing | :resuming(_) | :ending(_) => <Countdown/>
+      else => {
+        <Hud/>
+        <Countdown/>
+        if game.phase == :paused { <PauseDialog/> }
+      }
     }
   </main>
 }

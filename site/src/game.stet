@@ -1,11 +1,14 @@
 // The game's state, and the loop that moves it.
+import storage
 import ./camera { Camera }
 import ./controls
 import ./rules/act { Act }
 import ./rules/crossing { Crossing }
+import ./rules/logbook { Logbook }
 import ./rules/tick { tick_seconds, ticks_per_second }
 import ./rules/understudy
 import ./rules/vector { Vector }
+import ./rules/verdict { Verdict }
 
 // A frame that comes later than this counts as this long, so that a stall can't topple the rider.
 const longest_frame_seconds = 0.1
@@ -24,6 +27,9 @@ pub var act = Act.first_light
 pub var trip = Crossing(Act.first_light.course())
 
 var window = window_size()
+
+live saved = storage.slot("logbook", Logbook())
+pub live book = @saved.value
 
 // The menu covers the left of a wide window, so the understudy performs further right.
 live focus = if @phase == :choosing and @window.x > @window.y { 0.7 } else { 0.5 }
@@ -45,6 +51,8 @@ pub fn start(chosen: Act) {
   choose(chosen)
   controls.let_go()
   @phase = :playing
+  items = @trip.foods.size
+  @saved.change(it => it.note_order(items))
 }
 
 pub fn pause() {
@@ -120,5 +128,12 @@ fn rehearse() {
 
 fn perform() {
   @trip.step(controls.take_input(@camera, @trip.arm.reach))
-  if @trip.is_over() { @phase = :ending(curtain_ticks) }
+  if @trip.is_over() { finish() }
+}
+
+fn finish() {
+  @phase = :ending(curtain_ticks)
+  (name, score) = (@act.name, Verdict.of(@trip).score())
+  items = @trip.foods.count(item => item.is_served())
+  @saved.change(it => it.note_serving(name, items, score))
 }

@@ -1,6 +1,7 @@
 // Helpers for page tests, which play by looking at the picture as a person would.
 import test_tabs { BrowserTab, css, open_tab, role, wait }
 import ./rules/vector { Vector }
+import ./scene/shade { Shade }
 
 pub fn start(act: Str = "Act 1: First Light") -> BrowserTab {
   tab = open_tab("/")
@@ -10,31 +11,40 @@ pub fn start(act: Str = "Act 1: First Light") -> BrowserTab {
   tab
 }
 
-// The numbers in one of an element's transforms, such as "translate" or "rotate".
-fn transform(tab: BrowserTab, selector: Str, name: Str) -> List<F64> {
-  text = tab.attribute(css(selector), "transform") else panic("{selector} has no transform")
+// The numbers that an attribute passes to a function, such as "translate" or "rgb".
+fn numbers(tab: BrowserTab, selector: Str, attribute: Str, name: Str) -> List<F64> {
+  text = tab.attribute(css(selector), attribute) else panic("{selector} has no {attribute}")
   (_, some(rest)) = text.cut_text("{name}(") else panic("{selector} has no {name}")
   rest.cut(')').0.split(' ').list().map(word => word.to_float() else panic("{word} isn't a number"))
 }
 
+// The color of each strip of one side, from left to right.
+pub fn colors(tab: BrowserTab, within: Str, side: Str) -> List<Shade> {
+  List.filled_by(9, strip => {
+    stop = "{within} [data-side={side}] stop:nth-child({strip + 1})"
+    parts = numbers(tab, stop, "stop-color", "rgb").map(part => part.to_int_clamped())
+    Shade { red: parts[0], green: parts[1], blue: parts[2] }
+  })
+}
+
 pub fn place(tab: BrowserTab, selector: Str) -> Vector {
-  numbers = transform(tab, selector, "translate")
-  Vector { x: numbers[0], y: numbers[1] }
+  parts = numbers(tab, selector, "transform", "translate")
+  Vector { x: parts[0], y: parts[1] }
 }
 
 // The rider's lean, in degrees. They're drawn sitting 5.7 degrees further back.
-pub fn lean(tab: BrowserTab) -> F64 { transform(tab, ".body", "rotate")[0] + 5.7 }
+pub fn lean(tab: BrowserTab) -> F64 { numbers(tab, ".body", "transform", "rotate")[0] + 5.7 }
 
 // Points this far from the wheel. In a window of 1280 by 800, the wheel is at 360, 430.
 pub fn aim(tab: BrowserTab, x: F64, y: F64) {
   tab.point_at(role(:img, "The high wire"), 360.0 + x, 430.0 + y)
 }
 
-// Keeps the rider upright, with the pan at one height. Each step of a test in Chromium is slow, so
+// Follows the dotted line, with the pan at one height. Each step of a test in Chromium is slow, so
 // the pointer moves only twice a second.
 pub fn balance(tab: BrowserTab, time: Duration, height: F64 = -70.0) {
   for _ in 0..time.ms() / 500 {
-    aim(tab, 215.0 - 2.6 * lean(tab), height)
+    aim(tab, place(tab, ".balance-line").x, height)
     wait(500ms)
   }
 }
@@ -44,4 +54,12 @@ pub fn ride(tab: BrowserTab, time: Duration, height: F64 = -70.0) {
   tab.key_down("d")
   balance(tab, time, height: height)
   tab.key_up("d")
+}
+
+// Pedals until the crossing is over, and waits for the verdict.
+pub fn ride_to_the_end(tab: BrowserTab, height: F64) {
+  tab.key_down("d")
+  while tab.count(css(".balance-line")) == 1 { balance(tab, 500ms, height: height) }
+  tab.key_up("d")
+  wait(1s)
 }

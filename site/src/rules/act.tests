@@ -23,8 +23,8 @@ test "every order fits in the pan" {
   expect each(Act.all).course().order.sum(dish => dish.width) < 2.0 * pan_radius
 }
 
-test "every act can be won with three stars, by a player with a person's reactions" {
-  trip = play(Crossing(each(Act.all).course()), 24)
+test "every act can be won with three stars, with instant reactions or with a person's" {
+  trip = play(Crossing(each(Act.all).course()), each(0, 24))
   expect trip.ending == :arrived and stars(Verdict.of(trip).score()) == 3
 }
 

@@ -8,10 +8,17 @@ import ./torch { Torch, coordinate, heat_at }
 import ./vector { Vector }
 import ./verdict { mean_doneness }
 
+// A side is done once no torch would do it this much good.
+const least_benefit = 2500
+
+// The heights at which the pan is held, to cook and not to.
 const low = 35.0
 const high = -200.0
 
-// The places under the pan where the player thinks of putting a torch.
+// The understudy stops pedaling this near to where it wants to be.
+const near_enough = 14.0
+
+// The places under the pan where the understudy thinks of putting a torch.
 const spots = [-75, -50, -25, 0, 25, 50, 75]
 
 // How much good a torch would do, this far from the middle of the pan. Heat helps a strip that's
@@ -40,7 +47,7 @@ pub fn choose(trip: Crossing) -> Input {
   if trip.foods.any(item => item.is_in_air()) { return chase(trip, steady) }
 
   best = spots.max_by(spot => benefit(trip, spot)) else panic("there are spots")
-  if benefit(trip, best) > 1500 { return cook(trip, best, steady) }
+  if benefit(trip, best) > least_benefit { return cook(trip, best, steady) }
 
   aim = Vector { x: steady, y: high }
   if trip.foods.any(item => item.is_in_pan() and needs_a_flip(item)) {
@@ -66,7 +73,9 @@ fn chase(trip: Crossing, steady: F64) -> Input {
 fn cook(trip: Crossing, spot: Int, steady: F64) -> Input {
   pan_x = coordinate(trip.pan().x)
   post = trip.course.posts.min_by(post => (coordinate(post.x) - pan_x).abs()) else panic("no torch")
-  helps = benefit(trip, post.torch_at(trip.ticks).x - pan_x) > benefit(trip, spot) / 2
+  torch_x = post.torch_at(trip.ticks).x - pan_x
+  helps = F64((torch_x - spot).abs()) <= near_enough + 1.0
+    or benefit(trip, torch_x) > benefit(trip, spot) / 2
   aim = Vector { x: steady, y: if helps { low } else { high } }
   Input { pedal: toward(trip, post.x - F64(pan_x + spot)), aim }
 }
@@ -77,5 +86,5 @@ fn toward(trip: Crossing, gap: F64) -> Pedal {
   if is_near_knot and trip.rider.speed.abs() > 25.0 { return :rest }
 
   left = gap - 0.6 * trip.rider.speed
-  if left > 14.0 { :forward } else if left < -14.0 { :back } else { :rest }
+  if left > near_enough { :forward } else if left < -near_enough { :back } else { :rest }
 }

@@ -1,4 +1,5 @@
 // The cook on the unicycle, drawn with the bottom of the wheel at the origin.
+import ../rules/hint { worrying_lean }
 import ../rules/rider { Rider }
 import ../rules/vector { Vector }
 import ./pose { Limb, Pose, hub, tongs, wheel_radius }
@@ -20,7 +21,7 @@ pub view Chef(rider: Rider, pan: Vector) {
     <Leg limb={@stance.near_leg} is_far={false}/>
     <g class="body" transform={@body}>
       <Jacket/>
-      <Head is_worried={rider.lean.abs() > 0.35}/>
+      <Head is_worried={rider.lean.abs() > worrying_lean}/>
     </g>
     for side in [1, -1] {
       path = line_through(tongs(@stance.pan_arm.end, @stance.pan_socket, F64(side)))

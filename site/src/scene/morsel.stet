@@ -1,34 +1,30 @@
 // Food on the stage: sliding in the pan, steaming, or turning in the air.
 import math { pi }
+import ../rules/crossing { Crossing }
 import ../rules/dish { Side }
 import ../rules/food { Food }
-import ../rules/torch { Torch, heat_at }
+import ../rules/hint { is_overdone, is_sizzling }
 import ../rules/vector { Vector }
-import ../rules/verdict { mean_doneness }
 import ./face { Face }
+import ./meter { Meter }
 import ./svg { rotate, translate }
 
-// Food starts to smoke at this doneness.
-const smoke_point = 125
-
-pub view Morsel(item: Food, pan: Vector, torches: List<Torch>) {
+pub view Morsel(item: Food, trip: Crossing) {
   match item.place {
     :in_pan(slide) => {
-      at = pan + Vector { x: slide.offset }
-      <g class="morsel in-pan" transform={translate(at)}>
+      <g class="morsel in-pan" transform={translate(trip.pan() + Vector { x: slide.offset })}>
         <Slab item={item} side_down={item.side_down}/>
-        if heat_at(torches, at) > 8 {
-          <Steam is_smoke={mean_doneness(item, item.side_down) >= smoke_point}/>
-        }
+        <g transform="translate(-22 18) scale(0.44 0.62)">
+          <Meter item={item} side={item.side_down}/>
+        </g>
+        if is_sizzling(trip, item) { <Steam is_smoke={is_overdone(item)}/> }
       </g>
     }
     :in_air(flight) => {
       tilt = (flight.turn - flight.turn.round()) * pi
+      side_down = if flight.is_upside_down() { item.side_down.other() } else { item.side_down }
       <g class="morsel in-air" transform="{translate(flight.position)} {rotate(tilt)}">
-        <Slab
-          item={item}
-          side_down={if flight.is_upside_down() { item.side_down.other() } else { item.side_down }}
-        />
+        <Slab item={item} side_down={side_down}/>
       </g>
     }
     :served | :dropped => {}

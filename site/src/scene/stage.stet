@@ -4,12 +4,13 @@ import ../rules/crossing { Crossing }
 import ./backdrop { Backdrop }
 import ./chef { Chef }
 import ./fire { FireGradients, TorchOnPole }
+import ./guides { BalanceLine, LeanGauge }
 import ./morsel { Morsel }
 import ./pan { FryingPan }
 import ./rigging { Tower, Wire }
 import ./svg { pair, translate }
 
-pub view Stage(trip: Crossing, camera: Camera, ...svg) {
+pub view Stage(trip: Crossing, camera: Camera, shows_guides: Bool, ...svg) {
   <svg
     class="stage"
     viewBox="0 0 {pair(camera.size)}"
@@ -28,13 +29,17 @@ pub view Stage(trip: Crossing, camera: Camera, ...svg) {
       <Tower left={-200.0} width={200}/>
       <Tower left={trip.course.length} width={560}/>
       <g class="rider" transform={translate(trip.wheel())}>
+        if shows_guides and not trip.is_falling() {
+          <LeanGauge lean={trip.rider.lean}/>
+          <BalanceLine trip={trip}/>
+        }
         <Chef rider={trip.rider} pan={trip.arm.reach}/>
       </g>
       <g class="pan" transform={translate(trip.pan())}>
         <FryingPan at={trip.pan()} torches={trip.torches()}/>
       </g>
       for i, item in trip.foods key i {
-        <Morsel item={item} pan={trip.pan()} torches={trip.torches()}/>
+        <Morsel item={item} trip={trip}/>
       }
     </g>
   </svg>

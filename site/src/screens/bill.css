@@ -54,7 +54,7 @@ label:has(:focus-visible) { outline: 3px solid var(--red); outline-offset: 1px }
 label b { font: 700 1.3rem / 1.2 var(--font-heading) }
 input { position: absolute; inset: 0; width: 100%; height: 100%; margin: 0; opacity: 0; cursor: pointer }
 
-.pitch { min-height: 5rem; text-align: center }
+.pitch { min-height: 3.6rem; text-align: center }
 .pitch p { margin: 0.15rem 0 0 }
 
 button { justify-self: stretch; width: 100% }
@@ -63,6 +63,17 @@ dl { display: grid; gap: 0.35rem; margin: 0; font-size: 0.85rem }
 dl div { display: grid; grid-template-columns: 3.8rem 1fr; gap: 0.5rem; align-items: center }
 dt { display: flex; gap: 0.2rem; color: inherit; font-weight: 700 }
 dd { margin: 0 }
+
+.tally {
+  display: flex;
+  flex-wrap: wrap;
+  justify-content: center;
+  gap: 0 1rem;
+  margin: 0;
+  padding-top: 0.5rem;
+  border-top: 2px dotted #b3a48c;
+  font-size: 0.85rem;
+}
 
 @media (orientation: portrait) {
   .bill { inset: 0; justify-content: space-between; align-items: center; width: auto; padding: 1.25rem 0.75rem 0.9rem }

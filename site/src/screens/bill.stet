@@ -1,6 +1,8 @@
 // The playbill, where the player chooses an act.
 import ../game
 import ../rules/act { Act }
+import ../rules/verdict { stars }
+import ./star_row { StarRow }
 
 pub view Bill() {
   <div class="bill">
@@ -18,6 +20,7 @@ pub view Bill() {
       </div>
       <button class="primary" autofocus>"Take the order"</button>
       <Instructions/>
+      if game.book.ordered > 0 { <Tally/> }
     </form>
   </div>
 }
@@ -32,7 +35,19 @@ view ActChoice(act: Act) {
       on.change={game.choose(act)}
     />
     <b>{act.number()}</b>
+    <StarRow count={stars(game.book.best_for(act.name))}/>
   </label>
+}
+
+view Tally() {
+  live best = game.book.best_for(game.act.name)
+
+  <p class="tally">
+    <span>
+      "{game.book.ordered} ordered, {game.book.served} served, {game.book.dropped()} dropped"
+    </span>
+    if @best > 0 { <b>"Best here: {@best}"</b> }
+  </p>
 }
 
 view Instructions() {

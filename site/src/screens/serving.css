@@ -2,7 +2,7 @@ dialog { width: fit-content; min-width: min(34rem, 94vw); max-width: 96vw; max-h
 
 h2 { font-size: 2rem; outline: none }
 
-blockquote { margin: 0; padding: 0; border: 0; color: inherit }
+blockquote { margin: 0.3rem 0 0.7rem; padding: 0; border: 0; color: inherit }
 blockquote p { margin: 0; font: italic 1.15rem var(--font-heading) }
 cite { color: #6b5560; font-size: 0.85rem; font-style: normal }
 

@@ -1,30 +1,21 @@
-import test_tabs { BrowserTab, becomes_true, css, role, wait }
-import ../playing { place, ride, start }
+import test_tabs { becomes_true, css, role, wait }
+import ../playing { colors, place, ride_to_the_end, start }
+import ../scene/shade { Shade }
 
 with test_tabs
-
-// The color of each strip of one side on the plate.
-fn colors(tab: BrowserTab, side: Str) -> List<Text> {
-  List.filled_by(9, strip => {
-    tab.attribute(css(".plate [data-side={side}] stop:nth-child({strip + 1})"), "stop-color")
-      else ""
-  })
-}
-
-const raw_batter = "rgb(252 243 217)"
 
 test "a pancake that's never flipped is served with one side brown and the other raw" {
   set_time_limit(2m)
   tab = start()
-  ride(tab, 12s, height: 0.0)
-  wait(1s)
+  ride_to_the_end(tab, 0.0)
   expect tab.texts(css("h2")) == ["Breakfast is served"]
 
   // Passing a torch at full speed takes 99 ticks, at 2/3 of its peak heat. The four peaks are 59,
   // 52, 72 and 61, which comes to 16,100 of the 18,000 that a pancake needs, less some rounding.
   expect tab.texts(css("figcaption")) == ["First side Golden, 86%", "Second side Raw, 0%"]
-  expect colors(tab, "first") == List<Text>.filled(9, "rgb(226 164 79)")
-  expect colors(tab, "second") == List<Text>.filled(9, raw_batter)
+  expect colors(tab, ".plate", "first") == List.filled(9, Shade { red: 226, green: 164, blue: 79 })
+  expect colors(tab, ".plate", "second")
+    == List.filled(9, Shade { red: 252, green: 243, blue: 217 })
   expect tab.texts(css("dl div")) == ["Cooking 33", "Took 10 s On time", "Score 33"]
   expect tab.is_visible(role(:img, "0 of 3 stars")) and not tab.is_visible("Next act")
 }

@@ -1,0 +1,62 @@
+// The one thing that the player most needs to hear right now.
+import ./crossing { Crossing }
+import ./dish { Side, wanted_doneness }
+import ./food { Food }
+import ./torch { heat_at }
+import ./vector { Vector }
+import ./verdict { mean_doneness, perfect_within }
+
+// A lean of this many radians is worth a warning.
+pub const worrying_lean = 0.35
+
+pub type Tone = calm | good | urgent
+
+pub table Hint | tone: Tone | words: Str {
+  set_off      | :calm      | "Hold the pan on the dotted line, and pedal forward."
+  pull_in      | :urgent    | "Tipping forward! Pull the pan in."
+  push_out     | :urgent    | "Tipping back! Push the pan out."
+  get_under    | :urgent    | "Get the pan underneath!"
+  burning      | :urgent    | "It's burning! Lift the pan, or move on."
+  find_heat    | :calm      | "Stop with the food low over a torch."
+  sizzling     | :calm      | "Sizzling. Cook it until its bar is in the green."
+  flip         | :good      | "That side's done. Bounce to flip it."
+  serve        | :good      | "Done! Lift the pan, and ride to the far platform."
+  arrived      | :good      | "Order up!"
+  lost         | :urgent    | "Look out below!"
+}
+
+pub fn hint(trip: Crossing) -> Hint {
+  if trip.ending == :arrived { return :arrived }
+  if trip.is_over() or trip.is_falling() { return :lost }
+  if trip.ticks == 0 { return :set_off }
+  if trip.foods.any(item => item.is_in_air()) { return :get_under }
+  if trip.rider.lean > worrying_lean { return :pull_in }
+  if trip.rider.lean < -worrying_lean { return :push_out }
+  cooking_hint(trip, trip.foods.filter(item => item.is_in_pan()))
+}
+
+fn cooking_hint(trip: Crossing, in_pan: [Food]) -> Hint {
+  if in_pan.any(item => is_sizzling(trip, item) and is_overdone(item)) { return :burning }
+  if in_pan.any(item => is_underdone(item, item.side_down)) {
+    return if in_pan.any(item => is_sizzling(trip, item)) { :sizzling } else { :find_heat }
+  }
+
+  if in_pan.any(item => is_underdone(item, item.side_down.other())) { :flip } else { :serve }
+}
+
+// The heat under the middle of this item, if it's in the pan.
+pub fn heat_under(trip: Crossing, item: Food) -> Int {
+  :in_pan(slide) = item.place else return 0
+  heat_at(trip.torches(), trip.pan() + Vector { x: slide.offset })
+}
+
+pub fn is_sizzling(trip: Crossing, item: Food) -> Bool { heat_under(trip, item) > 8 }
+
+// Whether the side that's down has had more than enough.
+pub fn is_overdone(item: Food) -> Bool { excess(item, item.side_down) > perfect_within }
+
+fn is_underdone(item: Food, side: Side) -> Bool { excess(item, side) < -perfect_within }
+
+fn excess(item: Food, side: Side) -> Int {
+  mean_doneness(item, side) - wanted_doneness(item.dish, side)
+}

@@ -1,0 +1,41 @@
+import ./act { Act }
+import ./crossing { Input }
+import ./understudy
+
+// Each hint that's given, in the order that they first appear.
+fn hints(act: Act, choose: fn(Crossing) -> Input) -> List<Hint> {
+  var trip = Crossing(act.course()), seen = Set<Hint>()
+  while not trip.is_over() {
+    seen.add(hint(trip))
+    trip.step(choose(trip))
+  }
+
+  seen.add(hint(trip))
+  seen.keys()
+}
+
+test "the hints lead through a pancake" {
+  given = hints(:first_light, understudy.choose)
+  expect given == [:set_off, :find_heat, :sizzling, :flip, :get_under, :serve, :arrived]
+}
+
+test "nobody is told to flip an egg" {
+  given = hints(:sunny_side, understudy.choose)
+  expect given == [:set_off, :find_heat, :sizzling, :serve, :arrived]
+}
+
+test "a rider who's tipping is told which way to move the pan" {
+  (x, warning) = each((300.0, Hint.pull_in), (130.0, Hint.push_out))
+  given = hints(:first_light, _ => Input { pedal: :forward, aim: Vector { x, y: -230.0 } })
+  expect given == [:set_off, :find_heat, warning, :lost]
+}
+
+test "a pan that's left over a torch is said to be burning" {
+  var trip = Crossing(Act.first_light.course())
+  while not is_overdone(trip.foods[0]) {
+    aim = Vector { x: trip.rider.steadying_reach(trip.forces()), y: 40.0 }
+    trip.step(Input { pedal: if trip.rider.x < 220.0 { :forward } else { :rest }, aim })
+  }
+
+  expect hint(trip) == :burning
+}

@@ -1,0 +1,13 @@
+path { stroke-linecap: round; stroke-linejoin: round }
+
+.balance-line { color: #ffd75e; transition: color 0.2s }
+.balance-line.held { color: #8df5bd }
+.dots { stroke: currentColor; stroke-width: 4.5; stroke-dasharray: 0.1 12 }
+.pointer { fill: currentColor; stroke: var(--ink); stroke-width: 2 }
+
+.lean-gauge { fill: none; opacity: 0.5; transition: opacity 0.2s }
+.lean-gauge.worrying { opacity: 1 }
+.safe { stroke: var(--cream); stroke-width: 2.5 }
+.danger { stroke: #ff5a4a; stroke-width: 6 }
+circle { fill: var(--cream); stroke: var(--ink); stroke-width: 2 }
+.worrying circle { fill: #ff5a4a }

@@ -1,0 +1,20 @@
+// A bar that shows how done one side is, against the band that's wanted. It's 100 wide, and its
+// right end is charcoal.
+import ../rules/dish { Side, wanted_doneness }
+import ../rules/food { Food }
+import ../rules/verdict { mean_doneness, perfect_within }
+
+pub view Meter(item: Food, side: Side) {
+  live wanted = wanted_doneness(item.dish, side)
+  live low = across(@wanted - perfect_within)
+  live done = across(mean_doneness(item, side))
+
+  <g class="meter">
+    <rect class="track" width="100" height="14" rx="3"/>
+    <rect class="wanted" x={@low} width={across(@wanted + perfect_within) - @low} height="14"/>
+    <rect class="done" y="4" width={@done} height="6"/>
+    <rect class="needle" x={@done - 2.0} y="-3" width="4" height="20" rx="2"/>
+  </g>
+}
+
+fn across(doneness: Int) -> F64 { F64(doneness.clamp(0, 200)) / 2.0 }

@@ -1,0 +1,68 @@
+/* The pointer passes through all of this but the buttons, so that the pan never loses it. */
+.hud {
+  position: absolute;
+  inset: 0;
+  display: grid;
+  grid-template: auto 1fr / auto auto;
+  justify-content: space-between;
+  align-items: start;
+  gap: 0.6rem;
+  padding: clamp(0.5rem, 2vmin, 1rem);
+  pointer-events: none;
+  user-select: none;
+}
+
+.ticket {
+  --face: clamp(2.3rem, 7.6vmin, 4.4rem);
+  display: flex;
+  justify-self: start;
+  gap: clamp(0.4rem, 2vmin, 1rem);
+  margin: 0;
+  padding: 0.3rem 0.6rem 0.45rem;
+  list-style: none;
+}
+
+li { display: grid; grid-template-columns: repeat(2, var(--face)); gap: 0.1rem 0.2rem; margin: 0 }
+li b { grid-column: span 2; font: 700 clamp(0.7rem, 2.2vmin, 1rem) / 1.4 var(--font-heading); text-align: center }
+li svg { width: 100%; border-radius: 7px }
+li .down { background: #46424f }
+.dropped b { color: var(--red) }
+.dropped svg { opacity: 0.3 }
+
+.corner { display: flex; align-items: start; justify-content: end; gap: 0.5rem }
+button { width: 2.75rem; padding: 0; pointer-events: auto }
+
+.progress { display: flex; align-items: center; gap: 0.7rem; height: 2.75rem; padding: 0 0.8rem; border-width: 2px; box-shadow: 0 3px 0 var(--ink) }
+.progress svg { width: clamp(5rem, 14vw, 10rem) }
+.progress path { fill: none; stroke: var(--ink); stroke-width: 1.3 }
+.flame { fill: #f2702d }
+.wheel { fill: var(--gold); stroke: var(--ink); stroke-width: 1.5 }
+
+.clock { min-width: 5.4rem; font-weight: 700; font-variant-numeric: tabular-nums; text-align: right; white-space: nowrap }
+.late { color: var(--red) }
+
+.hint {
+  grid-column: span 2;
+  place-self: end center;
+  margin: 0;
+  padding: 0.4rem 1.1rem;
+  border: 2px solid var(--cream);
+  border-radius: 1.3rem;
+  background: var(--ink);
+  color: var(--cream);
+  font-size: clamp(0.85rem, 2.4vmin, 1.15rem);
+  font-weight: 700;
+  text-align: center;
+}
+
+.hint.good { background: #1e7355 }
+.hint.urgent { background: var(--red) }
+
+@media (orientation: portrait) {
+  .hud { grid-template: auto auto 1fr / 1fr; justify-content: stretch }
+  .corner { order: -1 }
+  .progress { flex: 1; justify-content: space-between }
+  .progress svg { width: 8.5rem }
+  .ticket { --face: clamp(2.3rem, 12vw, 4.4rem); justify-self: center }
+  .hint { grid-column: 1; align-self: start }
+}

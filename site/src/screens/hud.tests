@@ -1,0 +1,79 @@
+import test_tabs { BrowserTab, css, role, wait }
+import ../playing { aim, balance, colors, place, ride_to_the_end, start }
+
+with test_tabs
+
+fn side_names(tab: BrowserTab) -> List<Text> {
+  ["first", "last"].map(which => tab.name_of(css(".ticket svg:{which}-of-type")))
+}
+
+test "the ticket lists the order, and the clock waits for the rider to set off" {
+  tab = start("Act 4: A Stiff Breeze")
+  wait(3s)
+  expect tab.texts(css(".ticket li")) == ["Toast", "Bacon"]
+  expect tab.texts(css(".clock")) == ["Due in 60 s"]
+  expect tab.texts(role(:status)) == ["Hold the pan on the dotted line, and pedal forward."]
+  tab.key_down("d")
+  wait(3s)
+  expect tab.texts(css(".clock")) == ["Due in 58 s"]
+
+  // The wheel is 357 along a wire of 2,000.
+  along = tab.attribute(css(".progress .wheel"), "cx")?.to_float() else 0.0
+  expect along.is_near(17.9, 0.8)
+}
+
+test "the dotted line is nearer in for a heavier pan" {
+  // 483,750 is shared between the pan's 2,000 grams and the food's.
+  (act, reach) = each(("Act 2: Sunny Side Up", 225.0), ("Act 3: Short Stack", 193.5))
+  expect place(start(act), ".balance-line").x == reach
+}
+
+test "the Pause button pauses, and doesn't keep Space for itself afterward" {
+  tab = start()
+  tab.click("Pause")
+  expect tab.is_visible("Interval")
+  tab.click("Go on")
+  wait(2s)
+  tab.press("space")
+  expect not tab.is_visible("Interval")
+}
+
+test "a torch under one end browns that end, and a flip turns the other side down" {
+  set_time_limit(2m)
+  tab = start()
+
+  // This stops the pancake about 30 short of the first torch.
+  tab.key_down("d")
+  balance(tab, 1500ms, height: -230.0)
+  aim(tab, place(tab, ".balance-line").x, -230.0)
+  wait(400ms)
+  tab.key_up("d")
+  balance(tab, 3s, height: -230.0)
+  expect side_names(tab) == ["First side: 0% done", "Second side: 0% done"]
+
+  balance(tab, 2s, height: 30.0)
+  expect tab.texts(role(:status)) == ["Sizzling. Cook it until its bar is in the green."]
+  expect tab.attribute(css(".ticket .down .face"), "data-side") == "first"
+  browning = colors(tab, ".ticket", "first")
+  expect browning[0].blue > browning[4].blue > browning[8].blue + 5
+
+  balance(tab, 1s, height: -200.0)
+  tab.press("space")
+  balance(tab, 1s, height: -200.0)
+  expect tab.texts(role(:status)) == ["Get the pan underneath!"] and tab.count(css(".down")) == 0
+  first = colors(tab, ".ticket", "first")
+  balance(tab, 1s, height: -200.0)
+  expect tab.attribute(css(".ticket .down .face"), "data-side") == "second"
+
+  // The first side stays as it was in the air, all the way to the plate.
+  ride_to_the_end(tab, 20.0)
+  expect colors(tab, ".plate", "first") == first
+  expect colors(tab, ".plate", "second")[4].blue < 120
+
+  // That's good enough to go on, and is remembered.
+  score = tab.texts(css(".total dd"))[0]
+  tab.click("Next act")
+  expect tab.is_checked("Act 2: Sunny Side Up")
+  tab.reload()
+  expect tab.texts(css(".tally > *")) == ["1 ordered, 1 served, 0 dropped", "Best here: {score}"]
+}
