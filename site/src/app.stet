@@ -16,6 +16,7 @@ view Page() {
     on.keyup={controls.release(event.code)}
   >
     <Stage
+      act={game.act}
       trip={game.trip}
       camera={game.camera}
       shows_guides={game.is_riding}

@@ -21,6 +21,20 @@ test "each act has its own torches, knots and food" {
   expect [".torch", ".knot", ".morsel"].map(part => tab.count(css(part))) == [5, 2, 3]
 }
 
+test "the wind's streaks blow the way that it pushes" {
+  tab = open_tab("/")
+  expect tab.count(css(".wind")) == 0
+  tab.set_frame_rate(10)
+  tab.click("Act 4: A Stiff Breeze")
+
+  // The first gust blows forward, and the second one back.
+  (time, way) = each((3s, 1.0), (7s, -1.0))
+  wait(time)
+  before = place(tab, ".wind path:first-child").x
+  wait(100ms)
+  expect (place(tab, ".wind path:first-child").x - before) * way == 48.0
+}
+
 test "the pan goes to the pointer, as far as the arm reaches" {
   tab = start()
   aim(tab, 300.0, -120.0)

@@ -19,7 +19,7 @@ pub data Input { pedal: Pedal = :rest, aim: Vector = arm.resting, bounces: Bool 
 
 pub type Ending = arrived | fell | lost_the_food | gave_up
 
-// `ticks` starts counting when the rider first leaves the platform.
+// `ticks` counts from when the rider first leaves the platform until they arrive or fall.
 pub type Crossing {
   pub readonly course: Course,
   pub readonly foods: List<Food>,
@@ -142,11 +142,15 @@ fn Crossing.ride(edit self, input: Input) -> F64? {
 
   @rider = rider
   if not @is_falling() { @arm.follow(input.aim) }
-  if not @is_falling() and (@ticks > 0 or @is_on_wire()) { @ticks += 1 }
+  if @is_clock_running() { @ticks += 1 }
   toss = @rope.swing(@rider.x)
 
   // A rider who falls flings the food out of the pan.
   if @ticks_falling == 1 { 0.8 } else { toss }
+}
+
+fn Crossing.is_clock_running(self) -> Bool {
+  @is_on_wire() or (@ticks > 0 and @rider.x <= 0.0 and not @is_falling())
 }
 
 fn Crossing.next_rider(self, pedal: Pedal) -> Rider {
@@ -158,14 +162,15 @@ fn Crossing.next_rider(self, pedal: Pedal) -> Rider {
   if rider.x < start_x { Rider { ..rider, x: start_x, speed: 0.0 } } else { rider }
 }
 
-// A rider who reaches the platform waits there for any food that's still in the air.
+// A rider who reaches the platform rolls to a stop, and waits for any food that's in the air.
 fn Crossing.ending_due(self) -> Ending? {
   if @is_falling() {
     return if @ticks_falling >= fall_ticks { :fell } else { none }
   }
 
   if @foods.all(item => item.is_dropped()) { return :lost_the_food }
-  if @has_arrived() and not @foods.any(item => item.is_in_air()) { return :arrived }
+  is_at_rest = @rider.speed < 20.0 and not @foods.any(item => item.is_in_air())
+  if @has_arrived() and is_at_rest { return :arrived }
   none
 }
 

@@ -2,6 +2,7 @@
 import ./crossing { Crossing }
 import ./dish { Side, wanted_doneness }
 import ./food { Food }
+import ./motion { pan_radius }
 import ./torch { heat_at }
 import ./vector { Vector }
 import ./verdict { mean_doneness, perfect_within }
@@ -18,6 +19,7 @@ pub table Hint | tone: Tone | words: Str {
   get_under    | :urgent    | "Get the pan underneath!"
   burning      | :urgent    | "It's burning! Lift the pan, or move on."
   find_heat    | :calm      | "Stop with the food low over a torch."
+  turn_back    | :calm      | "No torches ahead. Pedal back, or serve it as it is."
   sizzling     | :calm      | "Sizzling. Cook it until its bar is in the green."
   flip         | :good      | "That side's done. Bounce to flip it."
   serve        | :good      | "Done! Lift the pan, and ride to the far platform."
@@ -26,10 +28,10 @@ pub table Hint | tone: Tone | words: Str {
 }
 
 pub fn hint(trip: Crossing) -> Hint {
-  if trip.ending == :arrived { return :arrived }
-  if trip.is_over() or trip.is_falling() { return :lost }
+  if trip.is_falling() or trip.foods.all(item => item.is_dropped()) { return :lost }
   if trip.ticks == 0 { return :set_off }
   if trip.foods.any(item => item.is_in_air()) { return :get_under }
+  if trip.has_arrived() { return :arrived }
   if trip.rider.lean > worrying_lean { return :pull_in }
   if trip.rider.lean < -worrying_lean { return :push_out }
   cooking_hint(trip, trip.foods.filter(item => item.is_in_pan()))
@@ -38,7 +40,9 @@ pub fn hint(trip: Crossing) -> Hint {
 fn cooking_hint(trip: Crossing, in_pan: [Food]) -> Hint {
   if in_pan.any(item => is_sizzling(trip, item) and is_overdone(item)) { return :burning }
   if in_pan.any(item => is_underdone(item, item.side_down)) {
-    return if in_pan.any(item => is_sizzling(trip, item)) { :sizzling } else { :find_heat }
+    if in_pan.any(item => is_sizzling(trip, item)) { return :sizzling }
+    has_torch_ahead = trip.course.posts.any(post => post.x > trip.pan().x - pan_radius)
+    return if has_torch_ahead { :find_heat } else { :turn_back }
   }
 
   if in_pan.any(item => is_underdone(item, item.side_down.other())) { :flip } else { :serve }

@@ -30,6 +30,15 @@ test "a rider who's tipping is told which way to move the pan" {
   expect given == [:set_off, :find_heat, warning, :lost]
 }
 
+test "a rider who passes the last torch with raw food is told so" {
+  given = hints(:first_light, trip => Input {
+    pedal: :forward,
+    aim: Vector { x: trip.rider.steadying_reach(trip.forces()), y: -230.0 },
+  })
+
+  expect given == [:set_off, :find_heat, :turn_back, :arrived]
+}
+
 test "a pan that's left over a torch is said to be burning" {
   var trip = Crossing(Act.first_light.course())
   while not is_overdone(trip.foods[0]) {

@@ -3,6 +3,7 @@ path { stroke-linecap: round; stroke-linejoin: round }
 .balance-line { color: #ffd75e; transition: color 0.2s }
 .balance-line.held { color: #8df5bd }
 .dots { stroke: currentColor; stroke-width: 4.5; stroke-dasharray: 0.1 12 }
+.dots.shadow { stroke: var(--ink); stroke-width: 7; opacity: 0.55 }
 .pointer { fill: currentColor; stroke: var(--ink); stroke-width: 2 }
 
 .lean-gauge { fill: none; opacity: 0.5; transition: opacity 0.2s }

@@ -13,13 +13,15 @@ const gauge_radius = 276.0
 pub view BalanceLine(trip: Crossing) {
   live steady = trip.rider.steadying_reach(trip.forces()).clamp(arm.nearest.x, arm.farthest.x)
   live top = arm.nearest.y - 26.0
+  live line = "M 0 {@top} V {arm.farthest.y + 30.0}"
 
   <g
     class="balance-line"
     class.held={(@steady - trip.arm.reach.x).abs() < 24.0}
     transform={translate(Vector { x: @steady })}
   >
-    <path class="dots" d="M 0 {@top} V {arm.farthest.y + 30.0}"/>
+    <path class="dots shadow" d={@line}/>
+    <path class="dots" d={@line}/>
     <path class="pointer" d="M -9 {@top - 16.0} h 18 l -9 13 Z"/>
   </g>
 }

@@ -33,7 +33,7 @@ pub view Morsel(item: Food, trip: Crossing) {
 
 // The underside shows as an edge below the top. Food that has turned over is mirrored, as its
 // strips are.
-view Slab(item: Food, side_down: Side) {
+pub view Slab(item: Food, side_down: Side) {
   live across = item.dish.width / 100.0 * (if side_down == :first { 1.0 } else { -1.0 })
 
   <g transform="translate(0 -2) scale({@across} 0.24)"><Face item={item} side={side_down}/></g>

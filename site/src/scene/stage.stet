@@ -1,16 +1,19 @@
 // The whole picture, from back to front.
 import ../camera { Camera }
+import ../rules/act { Act }
 import ../rules/crossing { Crossing }
 import ./backdrop { Backdrop }
 import ./chef { Chef }
 import ./fire { FireGradients, TorchOnPole }
+import ./guest { BreakfastTable }
 import ./guides { BalanceLine, LeanGauge }
 import ./morsel { Morsel }
 import ./pan { FryingPan }
 import ./rigging { Tower, Wire }
 import ./svg { pair, translate }
+import ./wind { Wind }
 
-pub view Stage(trip: Crossing, camera: Camera, shows_guides: Bool, ...svg) {
+pub view Stage(act: Act, trip: Crossing, camera: Camera, shows_guides: Bool, ...svg) {
   <svg
     class="stage"
     viewBox="0 0 {pair(camera.size)}"
@@ -20,6 +23,9 @@ pub view Stage(trip: Crossing, camera: Camera, shows_guides: Bool, ...svg) {
     ...
   >
     <Backdrop camera={camera}/>
+    if trip.course.gusts > 0.0 {
+      <Wind wind={trip.wind()} ticks={trip.ticks} camera={camera}/>
+    }
     <FireGradients/>
     <g transform={translate(camera.origin * -1.0)}>
       for i, post in trip.course.posts key i {
@@ -28,6 +34,9 @@ pub view Stage(trip: Crossing, camera: Camera, shows_guides: Bool, ...svg) {
       <Wire rope={trip.rope} wheel_x={trip.rider.x} knots={trip.course.knots} wind={trip.wind()}/>
       <Tower left={-200.0} width={200}/>
       <Tower left={trip.course.length} width={560}/>
+      <g transform="translate({trip.course.length + 380.0})">
+        <BreakfastTable act={act} served={trip.foods.filter(item => item.is_served())}/>
+      </g>
       <g class="rider" transform={translate(trip.wheel())}>
         if shows_guides and not trip.is_falling() {
           <LeanGauge lean={trip.rider.lean}/>

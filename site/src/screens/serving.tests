@@ -9,6 +9,7 @@ test "a pancake that's never flipped is served with one side brown and the other
   tab = start()
   ride_to_the_end(tab, 0.0)
   expect tab.texts(css("h2")) == ["Breakfast is served"]
+  expect tab.count(css(".on-table")) == 1 and tab.count(css(".morsel")) == 0
 
   // Passing a torch at full speed takes 99 ticks, at 2/3 of its peak heat. The four peaks are 59,
   // 52, 72 and 61, which comes to 16,100 of the 18,000 that a pancake needs, less some rounding.
