@@ -5,6 +5,7 @@ import ./scene/stage { Stage }
 import ./screens/bill { Bill }
 import ./screens/hud { Hud }
 import ./screens/interval { Countdown, PauseDialog }
+import ./screens/pads { Pads }
 import ./screens/serving { Serving }
 
 view Page() {
@@ -21,13 +22,14 @@ view Page() {
       camera={game.camera}
       shows_guides={game.is_riding}
       on.pointermove={if game.is_riding { controls.point(event) }}
-      on.pointerdown={press_stage(event)}
+      on.pointerdown={if game.is_riding { controls.press(event) }}
     />
     match game.phase {
       :choosing => <Bill/>
       :serving => <Serving/>
       else => {
         <Hud/>
+        <Pads/>
         <Countdown/>
         if game.phase == :paused { <PauseDialog/> }
       }
@@ -56,10 +58,4 @@ fn press_key(event: KeyEvent) {
   }
 
   event.prevent_default()
-}
-
-fn press_stage(event: PointerEvent) {
-  if not game.is_riding or event.button != 0 { return }
-  controls.point(event)
-  controls.bounce()
 }

@@ -4,11 +4,17 @@ import ./rules/crossing { Input }
 import ./rules/rider { Pedal }
 import ./rules/vector { Vector }
 
-// Each key that's down, with the way that it pedals.
+// The pan is held this far above a finger, which would otherwise hide it.
+const finger_clearance = Vector { y: -90.0 }
+
+// Each key or pad that's down, with the way that it pedals.
 var held = Map<Text, Pedal>()
 
 // The pointer's place, as shares of the window's width and height.
 var pointer: Vector? = none
+
+// The last finger to touch the stage is the one that holds the pan.
+var finger: Int? = none
 
 var wants_bounce = false
 
@@ -23,7 +29,14 @@ pub fn hold(name: Str, pedal: Pedal) { @held[name] = pedal }
 
 pub fn release(name: Str) { _ = @held.swap_remove(name) }
 
+// A click bounces the rope. A finger has to touch the stage to hold the pan, so it doesn't.
+pub fn press(event: PointerEvent) {
+  if event.touch { @finger = event.id } else if event.button == 0 { bounce() }
+  point(event)
+}
+
 pub fn point(event: PointerEvent) {
+  if not event.touch { @finger = none } else if @finger != event.id { return }
   @pointer = Vector { x: event.x / max(event.width, 1.0), y: event.y / max(event.height, 1.0) }
 }
 
@@ -40,7 +53,8 @@ pub fn let_go() {
 // The input for one tick, which uses up any bounce. Until the pointer moves, the pan stays at
 // `reach`.
 pub fn take_input(camera: Camera, reach: Vector) -> Input {
-  aim = @pointer.map(share => camera.from_wheel(share)) else reach
+  clearance = if @finger is none { Vector {} } else { finger_clearance }
+  aim = @pointer.map(share => camera.from_wheel(share) + clearance) else reach
   bounces = @wants_bounce
   @wants_bounce = false
   Input { pedal: pedal(), aim, bounces }

@@ -46,6 +46,7 @@ label {
   border: 2px solid var(--ink);
   border-radius: 8px;
   background: #fffaf0;
+  font-size: 0.85rem;
 }
 
 label:hover { background: #ffe9b8 }
@@ -63,6 +64,13 @@ dl { display: grid; gap: 0.35rem; margin: 0; font-size: 0.85rem }
 dl div { display: grid; grid-template-columns: 3.8rem 1fr; gap: 0.5rem; align-items: center }
 dt { display: flex; gap: 0.2rem; color: inherit; font-weight: 700 }
 dd { margin: 0 }
+
+.for-touch { display: none }
+
+@media (pointer: coarse) {
+  .for-keys { display: none }
+  .for-touch { display: grid }
+}
 
 .tally {
   display: flex;

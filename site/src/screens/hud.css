@@ -13,7 +13,7 @@
 }
 
 .ticket {
-  --face: clamp(2.3rem, 7.6vmin, 4.4rem);
+  --face: clamp(1.8rem, 7.6vmin, 4.4rem);
   display: flex;
   justify-self: start;
   gap: clamp(0.4rem, 2vmin, 1rem);
@@ -57,6 +57,11 @@ button { width: 2.75rem; padding: 0; pointer-events: auto }
 
 .hint.good { background: #1e7355 }
 .hint.urgent { background: var(--red) }
+
+/* This leaves room for the pads. */
+@media (any-pointer: coarse) and (orientation: landscape) {
+  .hint { margin-left: 10rem }
+}
 
 @media (orientation: portrait) {
   .hud { grid-template: auto auto 1fr / 1fr; justify-content: stretch }

@@ -1,0 +1,50 @@
+import test_tabs { BrowserTab, css, open_blank_tab, role, wait }
+import ../playing { place }
+
+with test_tabs
+
+fn phone(width: Int = 390, height: Int = 780) -> BrowserTab {
+  tab = open_blank_tab()
+  tab.add_touch_screen()
+  tab.resize(width, height)
+  tab.visit("/")
+  tab.set_frame_rate(10)
+  tab
+}
+
+test "one thumb pedals while a finger holds the pan, which stays clear of it" {
+  tab = phone()
+  tab.tap("Take the order")
+
+  // The picture is 600 by 1,200, with the wheel at 135, 680.
+  tab.finger_down(role(:img, "The high wire"), 350.0, 700.0)
+  tab.finger_down("Pedal forward", 20.0, 20.0, finger: 2)
+  wait(1500ms)
+  reach = place(tab, ".pan") - place(tab, ".rider")
+  expect reach.x.is_near(215.0, 1.0) and reach.y.is_near(-70.0, 1.0)
+
+  // Touching the stage doesn't bounce the rope, but the Bounce button does.
+  if each(true, false) { tab.finger_up(finger: 2) } else { tab.cancel_touch() }
+  tab.finger_down(role(:img, "The high wire"), 350.0, 700.0, finger: 3)
+  wait(1s)
+  expect tab.count(css(".in-air")) == 0 and place(tab, ".rider").x.is_near(175.0, 15.0)
+  tab.finger_down("Bounce", 20.0, 20.0, finger: 4)
+  wait(700ms)
+  expect tab.count(css(".in-air")) == 1
+}
+
+test "the largest order fits a phone, either way up" {
+  (width, height) = each((360, 640), (667, 375))
+  tab = phone(width: width, height: height)
+  tab.tap("Act 5: The Full Breakfast")
+  tab.tap("Take the order")
+  boxes = [".ticket", ".corner", ".hint", ".pads"].map(part => tab.bounding_box(css(part)))
+  for i, box in boxes {
+    expect 0.0 <= box.x and box.x + box.width <= F64(width) and box.y + box.height <= F64(height)
+    expect not boxes[..i].any(other => other.overlaps(box))
+  }
+
+  tab.tap("Pause")
+  tab.tap("Give up")
+  expect not tab.overflows_horizontally(role(:dialog))
+}
