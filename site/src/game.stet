@@ -4,11 +4,14 @@ import ./camera { Camera }
 import ./controls
 import ./rules/act { Act }
 import ./rules/crossing { Crossing }
+import ./rules/cue { cues }
+import ./rules/hint { heat_under }
 import ./rules/logbook { Logbook }
 import ./rules/tick { tick_seconds, ticks_per_second }
 import ./rules/understudy
 import ./rules/vector { Vector }
 import ./rules/verdict { Verdict }
+import ./sound
 
 // A frame that comes later than this counts as this long, so that a stall can't topple the rider.
 const longest_frame_seconds = 0.1
@@ -49,6 +52,7 @@ pub fn choose(chosen: Act) {
 
 pub fn start(chosen: Act) {
   choose(chosen)
+  sound.wake()
   controls.let_go()
   @phase = :playing
   items = @trip.foods.size
@@ -90,6 +94,14 @@ task follow_window {
   }
 }
 
+live heat = if @phase == :playing { @trip.foods.sum(item => heat_under(@trip, item)) } else { 0 }
+
+task sizzle {
+  restart on @heat, sound.is_muted
+
+  sound.sizzle(@heat)
+}
+
 task play {
   run while @phase is not (:paused | :serving)
 
@@ -127,7 +139,9 @@ fn rehearse() {
 }
 
 fn perform() {
+  before = copy @trip
   @trip.step(controls.take_input(@camera, @trip.arm.reach))
+  for cue in cues(before, @trip) { sound.play(cue) }
   if @trip.is_over() { finish() }
 }
 

@@ -59,7 +59,7 @@ pub fn is_sizzling(trip: Crossing, item: Food) -> Bool { heat_under(trip, item) 
 // Whether the side that's down has had more than enough.
 pub fn is_overdone(item: Food) -> Bool { excess(item, item.side_down) > perfect_within }
 
-fn is_underdone(item: Food, side: Side) -> Bool { excess(item, side) < -perfect_within }
+pub fn is_underdone(item: Food, side: Side) -> Bool { excess(item, side) < -perfect_within }
 
 fn excess(item: Food, side: Side) -> Int {
   mean_doneness(item, side) - wanted_doneness(item.dish, side)

@@ -67,7 +67,7 @@ button { width: 2.75rem; padding: 0; pointer-events: auto }
   .hud { grid-template: auto auto 1fr / 1fr; justify-content: stretch }
   .corner { order: -1 }
   .progress { flex: 1; justify-content: space-between }
-  .progress svg { width: 8.5rem }
+  .progress svg { flex: 1; width: 0; max-width: 9rem }
   .ticket { --face: clamp(2.3rem, 12vw, 4.4rem); justify-self: center }
   .hint { grid-column: 1; align-self: start }
 }

@@ -7,6 +7,7 @@ import ../rules/hint { hint }
 import ../rules/verdict { mean_doneness }
 import ../scene/face { Face }
 import ../scene/meter { Meter }
+import ./sound_switch { SoundSwitch }
 
 pub view Hud() {
   live advice = hint(game.trip)
@@ -17,6 +18,8 @@ pub view Hud() {
     </ul>
     <div class="corner">
       <Progress/>
+      // The focus goes back to the game, or Space would press the switch again.
+      <SoundSwitch on.toggle={Window.focus("game")}/>
       <button aria-label="Pause" on.click={game.pause()}><Icon name={icons.pause}/></button>
     </div>
     <p class="hint {@advice.tone.name}" role="status">{@advice.words}</p>

@@ -38,6 +38,16 @@ test "the Pause button pauses, and doesn't keep Space for itself afterward" {
   expect not tab.is_visible("Interval")
 }
 
+test "muting is remembered, and doesn't keep Space for itself" {
+  tab = start()
+  expect tab.attribute("Mute", "aria-pressed") == "false"
+  tab.click("Mute")
+  tab.press("space")
+  tab.reload()
+  tab.click("Take the order")
+  expect tab.attribute("Mute", "aria-pressed") == "true"
+}
+
 test "a torch under one end browns that end, and a flip turns the other side down" {
   set_time_limit(2m)
   tab = start()
