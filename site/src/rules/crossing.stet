@@ -88,6 +88,15 @@ pub fn Crossing.step(edit self, input: Input) {
     is_cooked_by_rule(old @foods[i], @foods[i], old @pan(), old @torches())
   }
 
+  // So a side that isn't touching the pan never changes.
+  claim every i, was in old @foods {
+    ((was.is_in_pan() and was.side_down == :first) or @foods[i].first == was.first)
+      and ((was.is_in_pan() and was.side_down == :second) or @foods[i].second == was.second)
+  }
+
+  // Food only turns over by coming down from the air.
+  claim every i, was in old @foods { was.is_in_air() or @foods[i].side_down == was.side_down }
+
   // On the wire, the rider moves by the pedals and by those forces alone.
   claim if not old @is_over() and old @is_on_wire() {
     identical(@rider, old @rider.on_wire(input.pedal, old @forces()))
@@ -95,6 +104,11 @@ pub fn Crossing.step(edit self, input: Input) {
 
   // Dropped food stays dropped.
   claim every i in 0..@foods.size { @foods[i].is_dropped() or not old @foods[i].is_dropped() }
+
+  // Food that's in the pan is only dropped by a fall, so what reaches the platform in it is served.
+  claim every i, was in old @foods {
+    @ending == :fell or not (was.is_in_pan() and @foods[i].is_dropped())
+  }
 
   if @is_over() { return }
 
@@ -189,6 +203,10 @@ fn cook(edit foods: List<Food>, pan: Vector, torches: [Torch]) {
 fn move(edit foods: List<Food>, pan: Pan, wind: F64, toss: F64?) {
   claim foods.size == old foods.size
   claim every i in 0..foods.size { has_only_moved(old foods[i], foods[i]) }
+  claim every i, was in old foods {
+    was.is_in_air()
+      or (foods[i].side_down == was.side_down and foods[i].is_dropped() == was.is_dropped())
+  }
 
   neighbors = copy foods
   for index, edit item in foods {
