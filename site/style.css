@@ -22,6 +22,7 @@ main { position: fixed; inset: 0; overflow: hidden; color: var(--ink); outline: 
   width: 100%;
   max-width: none;
   height: 100%;
+  cursor: crosshair;
   touch-action: none;
   user-select: none;
 }

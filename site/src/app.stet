@@ -14,6 +14,7 @@ view Page() {
     class="light act-{game.act.name}"
     tabindex="-1"
     on.keydown={press_key(event)}
+    on.contextmenu={if game.is_riding { event.prevent_default() }}
     on.keyup={controls.release(event.code)}
   >
     <Stage

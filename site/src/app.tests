@@ -1,5 +1,5 @@
-import test_tabs { css, open_tab, role, wait }
-import ./playing { aim, balance, lean, place, ride, start }
+import test_tabs { css, open_blank_tab, open_tab, role, wait }
+import ./playing { aim, balance, lean, numbers, place, ride, start }
 
 with test_tabs
 
@@ -10,6 +10,14 @@ test "the understudy performs behind the menu, until the player takes the order"
   tab.press("enter")
   wait(1s)
   expect place(tab, ".rider").x == -50.0 and not tab.is_visible("Take the order")
+}
+
+test "the understudy keeps still for someone who prefers less motion" {
+  tab = open_blank_tab()
+  tab.set_reduced_motion(true)
+  tab.visit("/")
+  wait(2s)
+  expect place(tab, ".rider").x == -50.0
 }
 
 test "each act has its own torches, knots and food" {
@@ -76,6 +84,7 @@ test "holding the pan out tips the rider forward, and pulling it in tips them ba
   aim(tab, 215.0 + 70.0 * way, -70.0)
   wait(1s)
   expect lean(tab) * way > 6.0
+  expect numbers(tab, ".lean-gauge circle", "transform", "rotate")[0].is_near(lean(tab), 0.2)
 }
 
 test "Space or a click bounces the food into the air" {
@@ -119,4 +128,11 @@ test "a pedal that's let go during a pause doesn't stick" {
   tab.press("escape")
   balance(tab, 5s)
   expect 90.0 < place(tab, ".rider").x < 110.0
+}
+
+test "random steps never break the page" {
+  set_time_limit(2m)
+  tab = open_tab("/")
+  tab.set_frame_rate(10)
+  tab.run_random_steps(40)
 }

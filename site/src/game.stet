@@ -30,6 +30,7 @@ pub var act = Act.first_light
 pub var trip = Crossing(Act.first_light.course())
 
 var window = window_size()
+var prefers_stillness = Window.matches_media("(prefers-reduced-motion: reduce)")
 
 live saved = storage.slot("logbook", Logbook())
 pub live book = @saved.value
@@ -132,8 +133,9 @@ fn tick() {
   }
 }
 
-// The understudy performs the chosen act, over and over.
+// The understudy performs the chosen act, over and over, unless the player prefers less motion.
 fn rehearse() {
+  if @prefers_stillness { return }
   if @trip.is_over() { @trip = Crossing(@act.course()) }
   @trip.step(understudy.choose(@trip))
 }

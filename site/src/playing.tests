@@ -12,10 +12,14 @@ pub fn start(act: Str = "Act 1: First Light") -> BrowserTab {
 }
 
 // The numbers that an attribute passes to a function, such as "translate" or "rgb".
-fn numbers(tab: BrowserTab, selector: Str, attribute: Str, name: Str) -> List<F64> {
+pub fn numbers(tab: BrowserTab, selector: Str, attribute: Str, name: Str) -> List<F64> {
   text = tab.attribute(css(selector), attribute) else panic("{selector} has no {attribute}")
   (_, some(rest)) = text.cut_text("{name}(") else panic("{selector} has no {name}")
   rest.cut(')').0.split(' ').list().map(word => word.to_float() else panic("{word} isn't a number"))
+}
+
+pub fn number(tab: BrowserTab, selector: Str, attribute: Str) -> F64 {
+  tab.attribute(css(selector), attribute)?.to_float() else panic("{attribute} isn't a number")
 }
 
 // The color of each strip of one side, from left to right.

@@ -22,7 +22,7 @@ pub fn wake() {
   context = AudioContext()
   sizzle = GainNode(context, gain: 0.0)
   hiss = BiquadFilterNode(context, type: :highpass, frequency: 3200.0)
-  source = AudioBufferSourceNode(context, buffer: crackle(context), loop_value: true)
+  source = AudioBufferSourceNode(context, buffer: crackle(), loop_value: true)
   source.connect(hiss)
   hiss.connect(sizzle)
   sizzle.connect(context.destination)
@@ -31,7 +31,7 @@ pub fn wake() {
 }
 
 // Two seconds of soft noise, with a loud pop now and then.
-fn crackle(context: AudioContext) -> AudioBuffer {
+fn crackle() -> AudioBuffer {
   buffer = AudioBuffer(length: 88_200, sample_rate: 44_100)
   var rng = random.new(1)
   samples = List.filled_by(

@@ -1,5 +1,5 @@
 import test_tabs { BrowserTab, css, role, wait }
-import ../playing { aim, balance, colors, place, ride_to_the_end, start }
+import ../playing { aim, balance, colors, number, numbers, place, ride_to_the_end, start }
 
 with test_tabs
 
@@ -18,8 +18,7 @@ test "the ticket lists the order, and the clock waits for the rider to set off" 
   expect tab.texts(css(".clock")) == ["Due in 58 s"]
 
   // The wheel is 357 along a wire of 2,000.
-  along = tab.attribute(css(".progress .wheel"), "cx")?.to_float() else 0.0
-  expect along.is_near(17.9, 0.8)
+  expect number(tab, ".progress .wheel", "cx").is_near(17.9, 0.8)
 }
 
 test "the dotted line is nearer in for a heavier pan" {
@@ -49,7 +48,7 @@ test "muting is remembered, and doesn't keep Space for itself" {
 }
 
 test "a torch under one end browns that end, and a flip turns the other side down" {
-  set_time_limit(2m)
+  set_time_limit(3m)
   tab = start()
 
   // This stops the pancake about 30 short of the first torch.
@@ -67,6 +66,12 @@ test "a torch under one end browns that end, and a flip turns the other side dow
   browning = colors(tab, ".ticket", "first")
   expect browning[0].blue > browning[4].blue > browning[8].blue + 5
 
+  // A bar's full width is 200%.
+  percent = 2.0 * number(tab, ".in-pan .done", "width")
+  expect percent > 30.0 and side_names(tab)[0] == "First side: {percent}% done"
+  expect number(tab, ".in-pan .wanted", "x") == 42.5
+    and number(tab, ".in-pan .wanted", "width") == 15.0
+
   balance(tab, 1s, height: -200.0)
   tab.press("space")
   balance(tab, 1s, height: -200.0)
@@ -74,6 +79,11 @@ test "a torch under one end browns that end, and a flip turns the other side dow
   first = colors(tab, ".ticket", "first")
   balance(tab, 1s, height: -200.0)
   expect tab.attribute(css(".ticket .down .face"), "data-side") == "second"
+  expect number(tab, ".in-pan .done", "width") < 5.0
+
+  // In the pan, the first side is now on top, and mirrored.
+  expect tab.attribute(css(".in-pan > g:nth-child(3) .face"), "data-side") == "first"
+  expect numbers(tab, ".in-pan > g:nth-child(3)", "transform", "scale")[0] == -0.64
 
   // The first side stays as it was in the air, all the way to the plate.
   ride_to_the_end(tab, 20.0)

@@ -21,6 +21,24 @@ test "a pancake that's never flipped is served with one side brown and the other
   expect tab.is_visible(role(:img, "0 of 3 stars")) and not tab.is_visible("Next act")
 }
 
+test "a late breakfast loses points" {
+  set_time_limit(3m)
+  tab = start()
+
+  // The rider sets off, thinks better of it, and waits on the platform while the clock runs.
+  for (key, time) in [("d", 700ms), ("a", 2s)] {
+    tab.key_down(key)
+    wait(time)
+    tab.key_up(key)
+  }
+
+  tab.set_frame_rate(10)
+  wait(61500ms)
+  expect tab.texts(css(".clock")) == ["3 s late"]
+  ride_to_the_end(tab, 0.0)
+  expect tab.texts(css("dl div")) == ["Cooking 33", "Took 74 s −7", "Score 26"]
+}
+
 test "a rider who only pedals falls, and the order is dropped" {
   tab = start()
   tab.key_down("d")
