@@ -52,12 +52,12 @@ view Tally() {
 
 view Instructions() {
   <dl class="for-keys">
-    <div><dt>"Pointer"</dt><dd>"Pan out tips you forward, pan in tips you back"</dd></div>
+    <div><dt>"Pointer"</dt><dd>"Move the pan in or out to balance"</dd></div>
     <div><dt><kbd>"A"</kbd><kbd>"D"</kbd></dt><dd>"Pedal back and forward, or use ← →"</dd></div>
     <div><dt><kbd>"Space"</kbd></dt><dd>"Bounce the rope to flip, or click"</dd></div>
   </dl>
   <dl class="for-touch">
-    <div><dt>"Finger"</dt><dd>"Pan out tips you forward, pan in tips you back"</dd></div>
-    <div><dt>"Thumb"</dt><dd>"Pedal with the arrows, and Bounce to flip"</dd></div>
+    <div><dt>"Finger"</dt><dd>"Move the pan in or out to balance"</dd></div>
+    <div><dt>"Thumb"</dt><dd>"Pedal, and bounce the rope to flip"</dd></div>
   </dl>
 }

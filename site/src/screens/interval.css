@@ -1,5 +1,7 @@
 dialog { width: min(24rem, 92vw); text-align: center }
 
+h2 { margin-bottom: 0.9rem }
+
 .countdown {
   position: absolute;
   inset: 16% 0 auto;

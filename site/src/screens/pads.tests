@@ -47,4 +47,6 @@ test "the largest order fits a phone, either way up" {
   tab.tap("Pause")
   tab.tap("Give up")
   expect not tab.overflows_horizontally(role(:dialog))
+  again = tab.bounding_box("Try again")
+  expect again.y + again.height < F64(height)
 }

@@ -51,7 +51,7 @@ h3 small { color: var(--gold); font-size: 0.85rem }
 }
 
 figure { margin: 0 }
-figure svg { display: block; width: var(--face); height: var(--face); filter: drop-shadow(0 3px 0 rgb(90 52 27 / 0.35)) }
+figure svg { display: block; margin-inline: auto; width: var(--face); height: var(--face); filter: drop-shadow(0 3px 0 rgb(90 52 27 / 0.35)) }
 figcaption { display: grid; color: inherit; font-size: 0.85rem; line-height: 1.25 }
 
 .stamp {
@@ -63,6 +63,7 @@ figcaption { display: grid; color: inherit; font-size: 0.85rem; line-height: 1.2
   rotate: -9deg;
 }
 
+.outcome { display: grid; gap: 0.9rem }
 .reckoning { display: flex; flex-wrap: wrap; align-items: center; justify-content: center; gap: 0.4rem 2rem }
 .rating { display: flex; font-size: 2.8rem }
 
@@ -72,7 +73,34 @@ dt { color: #6b5560; font-size: 0.85rem }
 dd { margin: 0; font: 700 1.35rem var(--font-heading) }
 .total dd { color: var(--red) }
 
-@media (max-height: 520px) {
-  h2 { font-size: 1.3rem }
-  .plate, .plate:only-child { --face: 5rem }
+/* On a phone the plates may have to scroll, and the score and the buttons stay in sight. */
+@media (max-width: 600px), (max-height: 520px) {
+  dialog { padding: 0.8rem 0.8rem 0 }
+  h2 { font-size: 1.4rem }
+  blockquote { margin-bottom: 0.4rem }
+  blockquote p { font-size: 1rem }
+  ul { gap: 0.6rem; padding: 0.5rem 0.5rem 0.8rem }
+  .plate, .plate:only-child { --face: 4.4rem }
+  .china { width: 13.2rem; min-height: 8.6rem; border-radius: 3rem }
+  .china.bare { min-height: 5.5rem }
+  figcaption, figcaption small { font-size: 0.7rem }
+
+  .outcome {
+    position: sticky;
+    bottom: 0;
+    z-index: 2;
+    display: flex;
+    flex-wrap: wrap;
+    justify-content: center;
+    gap: 0.5rem 1rem;
+    padding: 0.4rem 0 0.8rem;
+    background: var(--cream);
+  }
+
+  .reckoning, dl { gap: 0.8rem }
+  .rating { font-size: 1.5rem }
+  dt { font-size: 0.75rem }
+  dd { font-size: 1.05rem }
+  .choices { gap: 0.4rem }
+  .choices button { padding-inline: 0.6rem; font-size: 0.95rem }
 }

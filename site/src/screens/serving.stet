@@ -19,8 +19,10 @@ pub view Serving() {
     <ul>
       for i, item in game.trip.foods key i { <Plate item={item}/> }
     </ul>
-    if game.trip.ending == :arrived { <Reckoning/> }
-    <Choices/>
+    <div class="outcome">
+      if game.trip.ending == :arrived { <Reckoning/> }
+      <Choices/>
+    </div>
   </AlertDialog>
 }
 
@@ -33,7 +35,7 @@ view Plate(item: Food) {
       </div>
     } else {
       <h3>{item.dish.title}</h3>
-      <div class="china"><p class="stamp">"Dropped"</p></div>
+      <div class="china bare"><p class="stamp">"Dropped"</p></div>
     }
   </li>
 }
