@@ -29,6 +29,17 @@ test "each act has its own torches, knots and food" {
   expect [".torch", ".knot", ".morsel"].map(part => tab.count(css(part))) == [5, 2, 3]
 }
 
+test "a swaying torch is drawn where it is now" {
+  tab = open_tab("/")
+  tab.set_frame_rate(10)
+  tab.click("Act 3: Short Stack")
+
+  // It's at 500 + 45 sin(500 + 1.1 t), and the clock starts after 0.6 seconds.
+  expect place(tab, ".torch:first-child").x == 479.0
+  wait(4s)
+  expect place(tab, ".torch:first-child").x.is_near(540.0, 3.0)
+}
+
 test "the wind's streaks blow the way that it pushes" {
   tab = open_tab("/")
   expect tab.count(css(".wind")) == 0

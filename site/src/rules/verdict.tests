@@ -79,3 +79,18 @@ fn raw_egg_after(seconds: Int) -> Verdict {
 test "a late breakfast loses a point every two seconds, up to 15" {
   expect [10, 11, 12, 13, 90].map(seconds => raw_egg_after(seconds).score()) == [33, 32, 32, 31, 18]
 }
+
+test "a dropped item scores nothing, and still counts in the mean" {
+  var trip = Crossing(Course { order: [:egg, :egg, :egg], length: 900.0 })
+
+  // The pan doesn't follow the toss, so it misses the egg that's furthest out.
+  while not trip.is_over() {
+    is_flying = trip.foods.any(item => item.is_in_air())
+    x = if is_flying { 210.0 } else { trip.rider.steadying_reach(trip.forces()) }
+    pedal = if trip.rider.x < 100.0 or trip.seconds() > 7 { rider.Pedal.forward } else { :rest }
+    trip.step(Input { pedal, aim: Vector { x }, bounces: trip.ticks == 600 })
+  }
+
+  expect trip.foods.map(item => item.place) == [:served, :served, :dropped]
+  expect Verdict.of(trip).score() == 22
+}

@@ -68,6 +68,8 @@ test "a torch under one end browns that end, and a flip turns the other side dow
 
   // A bar's full width is 200%.
   percent = 2.0 * number(tab, ".in-pan .done", "width")
+  bars = ["first", "last"].map(which => number(tab, ".ticket svg:{which}-of-type .done", "width"))
+  expect bars == [percent / 2.0, 0.0]
   expect percent > 30.0 and side_names(tab)[0] == "First side: {percent}% done"
   expect number(tab, ".in-pan .wanted", "x") == 42.5
     and number(tab, ".in-pan .wanted", "width") == 15.0

@@ -17,6 +17,8 @@ test "a pancake that's never flipped is served with one side brown and the other
   expect colors(tab, ".plate", "first") == List.filled(9, Shade { red: 226, green: 164, blue: 79 })
   expect colors(tab, ".plate", "second")
     == List.filled(9, Shade { red: 252, green: 243, blue: 217 })
+  expect tab.attribute(css("figure:first-child .face"), "data-side") == "first"
+  expect tab.texts(css("h3")) == ["Pancake 33 of 100"]
   expect tab.texts(css("dl div")) == ["Cooking 33", "Took 10 s On time", "Score 33"]
   expect tab.is_visible(role(:img, "0 of 3 stars")) and not tab.is_visible("Next act")
 }
@@ -49,6 +51,8 @@ test "a rider who only pedals falls, and the order is dropped" {
   tab.click("Try again")
   wait(1s)
   expect place(tab, ".rider").x == -50.0 and tab.count(css(".in-pan")) == 1
+  tab.reload()
+  expect tab.texts(css(".tally")) == ["2 ordered, 0 served, 2 dropped"]
 }
 
 test "giving up drops every item" {
