@@ -178,6 +178,11 @@ fn Crossing.next_rider(self, pedal: Pedal) -> Rider {
 
 // A rider who reaches the platform rolls to a stop, and waits for any food that's in the air.
 fn Crossing.ending_due(self) -> Ending? {
+  claim result != :gave_up
+  claim if result == :lost_the_food {
+    every item in @foods { item.is_dropped() }
+  }
+
   if @is_falling() {
     return if @ticks_falling >= fall_ticks { :fell } else { none }
   }
@@ -218,6 +223,14 @@ fn move(edit foods: List<Food>, pan: Pan, wind: F64, toss: F64?) {
 
 // Serves what's in the pan, if there's a table to serve it at, and drops the rest.
 fn settle(edit foods: List<Food>, is_at_table: Bool) {
+  claim every i, was in old foods {
+    if was.is_in_pan() and is_at_table {
+      foods[i].is_served()
+    } else {
+      foods[i].is_served() == was.is_served()
+    }
+  }
+
   for edit item in foods {
     if item.is_in_pan() and is_at_table {
       item.move_to(:served)
