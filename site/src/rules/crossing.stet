@@ -2,7 +2,7 @@
 import ./arm { Arm }
 import ./course { Course }
 import ./food { Food, grams_in_pan, is_cooked_by_rule }
-import ./motion { Pan, has_only_moved }
+import ./motion { Pan, comes_down_on, flown, has_flown_by_rule, has_only_moved }
 import ./rider { Forces, Pedal, Rider, top_speed }
 import ./rope { Rope }
 import ./tick { tick_seconds, ticks_per_second }
@@ -96,6 +96,21 @@ pub fn Crossing.step(edit self, input: Input) {
 
   // Food only turns over by coming down from the air.
   claim every i, was in old @foods { was.is_in_air() or @foods[i].side_down == was.side_down }
+
+  // Food in the air flies in the course's wind, and is caught just when it comes down on the pan
+  // that the rider holds. Only the end of a fall cuts that short, by dropping everything.
+  claim every i, was in old @foods {
+    @ending == :fell
+      or has_flown_by_rule(was, @foods[i], old @pan(), @pan(), @course.wind_at(@ticks))
+  }
+
+  // So nothing gets from the air to the pan, or to the table, without coming down on that pan.
+  claim every i, was in old @foods {
+    if was.place is :in_air(flight) and (@foods[i].is_in_pan() or @foods[i].is_served()) {
+      next = flown(flight, @course.wind_at(@ticks))
+      comes_down_on(flight.position, next.position, old @pan(), @pan())
+    }
+  }
 
   // On the wire, the rider moves by the pedals and by those forces alone.
   claim if not old @is_over() and old @is_on_wire() {
@@ -212,6 +227,8 @@ fn move(edit foods: List<Food>, pan: Pan, wind: F64, toss: F64?) {
     was.is_in_air()
       or (foods[i].side_down == was.side_down and foods[i].is_dropped() == was.is_dropped())
   }
+
+  claim every i, was in old foods { has_flown_by_rule(was, foods[i], pan.from, pan.to, wind) }
 
   neighbors = copy foods
   for index, edit item in foods {

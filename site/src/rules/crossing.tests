@@ -81,6 +81,18 @@ test "riding away from a toss loses the food, which ends the crossing" {
   expect crossing.ending == :lost_the_food
 }
 
+test "tossed food is blown by the gust of the moment" {
+  // From 6.9 to 7.4 on the clock, the wind eases from -0.81 of the course's gusts to -0.66, with a
+  // mean of -0.74. A wind of 1 adds 220 a second to the food's speed.
+  (gusts, gain) = each((0.0, 0.0), (0.2, -16.3), (0.4, -32.6))
+  var crossing = standing_on_wire(Course { ..plain, gusts })
+  bounce(edit crossing)
+  :in_air(before) = crossing.foods[0].place else panic("the bounce has thrown it")
+  steer(edit crossing, 0.5)
+  :in_air(after) = crossing.foods[0].place else panic("a full toss lasts over a second")
+  expect (after.velocity.x - before.velocity.x).is_near(gain, 1.0)
+}
+
 test "a knot tosses the food at full speed, but not at a crawl" {
   var fast = Crossing(Course { ..plain, knots: [300.0] })
   var slow = copy fast
@@ -127,4 +139,30 @@ test "however it's played, food stays in the pan's rim, and the order is account
 
   crossing.give_up()
   expect crossing.foods.count(item => item.is_served() or item.is_dropped()) == 3
+}
+
+// Where an item is in the world, while it's in play.
+fn whereabouts(crossing: Crossing, index: Int) -> Vector? {
+  match crossing.foods[index].place {
+    :in_pan(slide) => crossing.pan() + Vector { x: slide.offset }
+    :in_air(flight) => flight.position
+    :served | :dropped => none
+  }
+}
+
+test "however it's played, food never jumps to the pan or from it" (moves: List<Move>) {
+  var crossing = standing_on_wire(Course { ..plain, gusts: 0.4 })
+  for Move { pedal, x, y, bounces } in moves
+      + [Move { pedal: :rest, x: 115, y: 0, bounces: true }] {
+    aim = Vector { x: 100.0 + F64(x), y: F64(y) }
+    for _ in 0..60 {
+      from = whereabouts(crossing, 0) else return
+      crossing.step(Input { pedal, aim, bounces })
+      to = whereabouts(crossing, 0) else return
+
+      // Nothing moves as fast as 20 in a tick. Food that lands on the rim also slips inside it, by
+      // up to half of its width.
+      expect (to.y - from.y).abs() < 20.0 and (to.x - from.x).abs() < 20.0 + 32.0
+    }
+  }
 }

@@ -33,6 +33,33 @@ pub spec fn has_only_moved(before: Food, after: Food) -> Bool {
     and (after.is_dropped() or not before.is_dropped())
 }
 
+// Whether food that flies from one point to the other comes down on the pan: it starts above the
+// floor, ends below it, and is inside the rim. This is kept apart from `fly`, which it checks.
+pub spec fn comes_down_on(from: Vector, to: Vector, pan_was: Vector, pan: Vector) -> Bool {
+  from.y <= pan_was.y and pan.y < to.y and (to.x - pan.x).abs() <= pan_radius
+}
+
+// What one tick does to food that was in the air, while the pan moves from `pan_was` to `pan`. It's
+// caught if it comes down on the pan, on the side that's then lower. Otherwise it flies on, unless
+// it has fallen too far. Food that's caught may be thrown again at once.
+pub spec fn has_flown_by_rule(
+  before: Food,
+  after: Food,
+  pan_was: Vector,
+  pan: Vector,
+  wind: F64,
+) -> Bool {
+  :in_air(flight) = before.place else return true
+  next = flown(flight, wind)
+  if comes_down_on(flight.position, next.position, pan_was, pan) {
+    not after.is_dropped() and (after.side_down != before.side_down) == next.is_upside_down()
+  } else if next.position.y > drop_depth {
+    after.is_dropped() and after.side_down == before.side_down
+  } else {
+    identical(after.place, :in_air(next)) and after.side_down == before.side_down
+  }
+}
+
 // Moves food for one tick.
 pub fn advance(edit food: Food, pan: Pan, wind: F64) {
   claim has_only_moved(old food, food)
@@ -41,10 +68,11 @@ pub fn advance(edit food: Food, pan: Pan, wind: F64) {
   claim if food.side_down != old food.side_down { old food.is_in_air() and food.is_in_pan() }
   claim if old food.is_in_pan() { not food.is_dropped() }
 
-  // Food is only caught by a pan that's underneath it.
-  claim if old food.place is :in_air(flight) and food.is_in_pan() {
-    (flown(flight, wind).position.x - pan.to.x).abs() <= pan_radius
-      and flight.position.y <= pan.from.y
+  // Food is caught when it comes down on the pan, and at no other time.
+  claim has_flown_by_rule(old food, food, pan.from, pan.to, wind)
+  claim if old food.place is :in_air(flight) {
+    food.is_in_pan()
+      == comes_down_on(flight.position, flown(flight, wind).position, pan.from, pan.to)
   }
 
   match food.place {
@@ -90,7 +118,8 @@ fn inside_rim(food: Food, offset: F64) -> F64 {
   offset.clamp(-room, room)
 }
 
-fn flown(flight: Flight, wind: F64) -> Flight {
+// A flight one tick later, if nothing is in the way.
+pub fn flown(flight: Flight, wind: F64) -> Flight {
   velocity = flight.velocity + Vector { x: 220.0 * wind, y: gravity } * tick_seconds
   position = flight.position + velocity * tick_seconds
   Flight { ..flight, position, velocity, turn: flight.turn + flight.spin * tick_seconds }

@@ -31,6 +31,35 @@ test "a pan that's held above the food can't catch it" {
   expect tossed(:pancake, 1.0, still_at(80.0, y: -200.0)).is_dropped()
 }
 
+// A pancake that starts here and falls by just over 2, during one tick.
+fn fallen_from(x: F64, y: F64, pan: Pan) -> Food {
+  var food = Food(:pancake, 0.0)
+  food.move_to(:in_air(Flight { position: Vector { x, y }, velocity: Vector { y: 240.0 } }))
+  advance(edit food, pan, 0.0)
+  food
+}
+
+test "food is caught in the tick that it reaches the pan's floor, and not before or after" {
+  caught = [-40.0, -2.1, -2.0, 0.0, 0.1].map(y => fallen_from(0.0, y, still_at(0.0)).is_in_pan())
+  expect caught == [false, false, true, true, false]
+}
+
+test "food is caught out to the rim, and no further" {
+  caught = [-86.1, -86.0, 86.0, 86.1].map(x => fallen_from(x, -1.0, still_at(0.0)).is_in_pan())
+  expect caught == [false, true, true, false]
+}
+
+test "a pan can rise to meet the food, but can't be brought down on it" {
+  (below, above) = (Vector { y: 10.0 }, Vector { y: -10.0 })
+  expect fallen_from(0.0, 0.0, Pan { from: below, to: above }).is_in_pan()
+  expect fallen_from(0.0, 0.0, Pan { from: above, to: below }).is_in_air()
+}
+
+test "food lies where it lands, or as near as the rim allows" {
+  offsets = [80.0, 130.0, 180.0].map(x => offset_of(fallen_from(x, -1.0, still_at(100.0))))
+  expect offsets == [-20.0, 30.0, 54.0]
+}
+
 test "the wind carries food that's in the air" {
   expect tossed(:pancake, 1.0, still_at(180.0), wind: 0.4).is_in_pan()
 }
