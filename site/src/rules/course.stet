@@ -21,11 +21,16 @@ pub data Course {
 }
 
 pub fn Post.torch_at(self, ticks: Int) -> Torch {
+  claim result.y == coordinate(@depth) and result.power == @power
+
   swing = (1.1 * F64(ticks) * tick_seconds + @x).sin()
   Torch { x: coordinate(@x + @sway * swing), y: coordinate(@depth), power: @power }
 }
 
 pub fn Course.torches_at(self, ticks: Int) -> List<Torch> {
+  claim result.size == @posts.size
+  claim every i, post in @posts { result[i] == post.torch_at(ticks) }
+
   @posts.map(post => post.torch_at(ticks))
 }
 

@@ -42,6 +42,11 @@ pub type Crossing {
   claim if @ending == :arrived { @rider.x >= @course.length }
 
 pub fn Crossing.new(course: Course) -> Crossing {
+  claim identical(result.course, course) and not result.is_over()
+  claim every item in result.foods {
+    item.is_in_pan() and item.side_down == :first and item.is_raw()
+  }
+
   // The order is laid out side by side, in the middle of the pan.
   var foods = List<Food>(), left = -course.order.sum(dish => dish.width) / 2.0
   for dish in course.order {
@@ -57,8 +62,16 @@ pub fn Crossing.is_falling(self) -> Bool { @rider.has_tipped() }
 pub fn Crossing.has_arrived(self) -> Bool { @rider.x >= @course.length and not @is_falling() }
 pub fn Crossing.is_on_wire(self) -> Bool { 0.0 < @rider.x < @course.length and not @is_falling() }
 pub fn Crossing.seconds(self) -> Int { @ticks / ticks_per_second }
-pub fn Crossing.torches(self) -> List<Torch> { @course.torches_at(@ticks) }
 pub fn Crossing.wind(self) -> F64 { @course.wind_at(@ticks) }
+
+// Where the torches have swayed to by now. These are the ones that cook, and the ones that are
+// drawn.
+pub fn Crossing.torches(self) -> List<Torch> {
+  claim result.size == @course.posts.size
+  claim every i, post in @course.posts { result[i] == post.torch_at(@ticks) }
+
+  @course.torches_at(@ticks)
+}
 
 // The bottom of the wheel.
 pub fn Crossing.wheel(self) -> Vector {
@@ -83,9 +96,9 @@ pub fn Crossing.step(edit self, input: Input) {
   claim identical(@course, old @course)
   claim if old @is_over() { identical(self, old self) }
 
-  // Each strip of each side gains just the heat that's due to it.
+  // Each strip of each side gains just the heat that's due to it, from the torches as they stand.
   claim every i in 0..@foods.size {
-    is_cooked_by_rule(old @foods[i], @foods[i], old @pan(), old @torches())
+    is_cooked_by_rule(old @foods[i], @foods[i], old @pan(), old @course.torches_at(old @ticks))
   }
 
   // So a side that isn't touching the pan never changes.

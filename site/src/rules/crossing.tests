@@ -65,6 +65,30 @@ test "a pan that's held lower cooks faster" {
   expect low.foods[0].first[4] > 2 * high.foods[0].first[4] > 0
 }
 
+test "a swaying torch cooks the food only while it's underneath" {
+  // The pan waits near 465, and the torch swings right past it and back.
+  var crossing =
+    standing_on_wire(Course { ..plain, posts: [Post { x: 540.0, depth: 60.0, sway: 200.0 }] })
+
+  var ticks_under = 0, ticks_away = 0
+  for _ in 0..6 * ticks_per_second {
+    torch_x = 540.0 + 200.0 * (540.0 + 1.1 * F64(crossing.ticks) / 120.0).sin()
+    gap = (torch_x - crossing.pan().x).abs()
+    before = crossing.foods[0].first[4]
+    steer(edit crossing, tick_seconds)
+    gain = crossing.foods[0].first[4] - before
+    if gap < 55.0 {
+      expect gain > 0
+      ticks_under += 1
+    } else if gap > 65.0 {
+      expect gain == 0
+      ticks_away += 1
+    }
+  }
+
+  expect ticks_under > 100 and ticks_away > 100
+}
+
 test "a bounce takes the food's weight off the rider, until it's caught on its other side" {
   var crossing = standing_on_wire(plain)
   expect crossing.forces().food_grams == 250

@@ -38,17 +38,30 @@ pub fn Food.is_in_air(self) -> Bool { @place is :in_air(_) }
 pub fn Food.is_served(self) -> Bool { @place is :served }
 pub fn Food.is_dropped(self) -> Bool { @place is :dropped }
 
+pub spec fn Food.is_raw(self) -> Bool {
+  every strip in 0..strip_count { @first[strip] == 0 and @second[strip] == 0 }
+}
+
 pub fn Food.browning(self, side: Side, strip: Strip) -> Int {
   if side == :first { @first[strip] } else { @second[strip] }
 }
 
 // How done a strip is, where 0 is raw, 100 is just right and 200 is charcoal.
 pub fn Food.doneness(self, side: Side, strip: Strip) -> Int {
+  spec heat = if side == :first { @first[strip] } else { @second[strip] }
+  claim if heat >= 0 {
+    result * @dish.heat_needed <= 100 * heat < (result + 1) * @dish.heat_needed
+  }
+
   @browning(side, strip) * 100 / @dish.heat_needed
 }
 
 // How far a strip is from the middle of the food. A flip swaps its left and right ends.
 pub fn Food.strip_offset(self, strip: Strip) -> F64 {
+  // The strips are of one width, and cover the food from end to end.
+  spec along = (F64(strip) - 4.0) * @dish.width / 9.0
+  claim (result - if @side_down == :first { along } else { -along }).abs() <= 1e-9
+
   from_left = if @side_down == :first { strip } else { strip_count - 1 - strip }
   @dish.width * ((F64(from_left) + 0.5) / F64(strip_count) - 0.5)
 }

@@ -28,10 +28,41 @@ pub fn Torch.heat_at(self, x: Coordinate, y: Coordinate) -> Int {
 // The heat that all the torches together give to one point.
 pub fn heat_at(torches: [Torch], point: Vector) -> Int {
   claim result >= 0
+  claim result == torches.sum(torch => torch.heat_at(coordinate(point.x), coordinate(point.y)))
 
   x = coordinate(point.x)
   y = coordinate(point.y)
   torches.sum(torch => torch.heat_at(x, y))
 }
 
-pub fn coordinate(value: F64) -> Coordinate { value.round().to_int_clamped(-100_000, 100_000) }
+pub fn coordinate(value: F64) -> Coordinate {
+  claim if value.abs() <= 100_000.0 { (F64(result) - value).abs() <= 0.501 }
+
+  value.round().to_int_clamped(-100_000, 100_000)
+}
+
+// Within its column, a torch is hottest low down and in the middle.
+pub proof fn heat_fades_with_distance(
+  torch: Torch,
+  x: Coordinate,
+  y: Coordinate,
+  far_x: Coordinate,
+  far_y: Coordinate,
+) {
+  claim if (x - torch.x).abs() <= (far_x - torch.x).abs() and far_y <= y <= torch.y {
+    torch.heat_at(far_x, far_y) <= torch.heat_at(x, y)
+  }
+
+  (aside, far_aside) = ((x - torch.x).abs(), (far_x - torch.x).abs())
+  if aside <= far_aside < heat_radius and torch.y - heat_height < far_y <= y <= torch.y {
+    near = torch.power * (heat_height - (torch.y - y)) / heat_height
+    far = torch.power * (heat_height - (torch.y - far_y)) / heat_height
+    widest = heat_radius * heat_radius
+    prove torch.power * (heat_height - (torch.y - far_y))
+      <= torch.power * (heat_height - (torch.y - y))
+    prove 0 <= far <= near
+    prove aside * aside <= far_aside * far_aside <= widest
+    prove far * (widest - far_aside * far_aside) <= near * (widest - far_aside * far_aside)
+    prove near * (widest - far_aside * far_aside) <= near * (widest - aside * aside)
+  }
+}

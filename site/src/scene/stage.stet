@@ -28,8 +28,8 @@ pub view Stage(act: Act, trip: Crossing, camera: Camera, shows_guides: Bool, ...
     }
     <FireGradients/>
     <g transform={translate(camera.origin * -1.0)}>
-      for i, post in trip.course.posts key i {
-        <TorchOnPole torch={post.torch_at(trip.ticks)} foot_x={post.x}/>
+      for i, torch in trip.torches() key i {
+        <TorchOnPole torch={torch} foot_x={trip.course.posts[i].x}/>
       }
       <Wire rope={trip.rope} wheel_x={trip.rider.x} knots={trip.course.knots} wind={trip.wind()}/>
       <Tower left={-200.0} width={200}/>
