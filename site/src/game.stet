@@ -10,7 +10,6 @@ import ./rules/logbook { Logbook }
 import ./rules/tick { tick_seconds, ticks_per_second }
 import ./rules/understudy
 import ./rules/vector { Vector }
-import ./rules/verdict { Verdict }
 import ./sound
 
 // A frame that comes later than this counts as this long, so that a stall can't topple the rider.
@@ -56,8 +55,8 @@ pub fn start(chosen: Act) {
   sound.wake()
   controls.let_go()
   @phase = :playing
-  items = @trip.foods.size
-  @saved.change(it => it.note_order(items))
+  started = copy @trip
+  @saved.change(it => it.note_order(started))
 }
 
 pub fn pause() {
@@ -149,7 +148,6 @@ fn perform() {
 
 fn finish() {
   @phase = :ending(curtain_ticks)
-  (name, score) = (@act.name, Verdict.of(@trip).score())
-  items = @trip.foods.count(item => item.is_served())
-  @saved.change(it => it.note_serving(name, items, score))
+  (played, ended) = (@act, copy @trip)
+  @saved.change(it => it.note_serving(played, ended))
 }

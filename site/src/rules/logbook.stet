@@ -1,6 +1,8 @@
 // What's remembered between visits: the best score for each act, and what became of each order.
 import json { Json }
-import ./verdict { Score }
+import ./act { Act }
+import ./crossing { Crossing }
+import ./verdict { Score, Verdict }
 
 // An item counts as dropped from when it's ordered until it's served. So the books still balance if
 // the page is closed halfway across.
@@ -17,22 +19,43 @@ pub fn Logbook.new() -> Logbook { Logbook {} }
 
 pub fn Logbook.dropped(self) -> Int { @ordered - @served }
 
-pub fn Logbook.best_for(self, act: Str) -> Score { @best.get(act) else 0 }
+pub fn Logbook.best_for(self, act: Act) -> Score { @best.get(act.name) else 0 }
 
-pub fn Logbook.note_order(edit self, items: Size) {
-  claim identical(self, Logbook { ..old self, ordered: old @ordered + items })
+pub fn Logbook.note_order(edit self, trip: Crossing) {
+  claim identical(self, Logbook { ..old self, ordered: old @ordered + trip.course.order.size })
 
-  @ordered += items
+  @ordered += trip.foods.size
 }
 
-pub fn Logbook.note_serving(edit self, act: Str, items: Size, score: Score) {
-  claim @served == old @served + items
-  claim @best_for(act) == max(score, old @best_for(act))
-  claim every other, best in old @best { @best_for(other) >= best }
+pub fn Logbook.note_serving(edit self, act: Act, trip: Crossing) {
+  require trip.is_over()
+  claim @served == old @served + trip.foods.count(item => item.place is :served)
+  claim if old @dropped() >= trip.course.order.size { @ordered == old @ordered }
 
-  @best[act] = max(score, @best_for(act))
-  @served += items
+  // No best score is ever lowered, and only this act's can rise.
+  claim @best_for(act) == max(Verdict.of(trip).score(), old @best_for(act))
+  claim every name, best in old @best { (@best.get(name) else 0) >= best }
+  claim every name, best in @best { name == act.name or (old @best).get(name) == best }
+
+  @best[act.name] = max(Verdict.of(trip).score(), @best_for(act))
+  @served += trip.foods.count(item => item.is_served())
 
   // The order itself is missing if the browser's storage was cleared during the crossing.
   @ordered = max(@ordered, @served)
+}
+
+// Once a crossing is over, the book has gained just what was ordered, served and dropped in it.
+pub proof fn counts_every_item(book: Logbook, act: Act, started: Crossing, ended: Crossing) {
+  require identical(started.course, ended.course), ended.is_over()
+  claim if with_crossing(book, act, started, ended) returns after {
+    after.ordered == book.ordered + ended.course.order.size
+      and after.served == book.served + ended.foods.count(item => item.place is :served)
+      and after.dropped() == book.dropped() + ended.foods.count(item => item.place is :dropped)
+  }
+}
+
+fn with_crossing(take book: Logbook, act: Act, started: Crossing, ended: Crossing) -> Logbook {
+  book.note_order(started)
+  book.note_serving(act, ended)
+  book
 }

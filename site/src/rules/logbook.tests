@@ -1,16 +1,45 @@
-test "what isn't served counts as dropped" {
+import ./course { Course }
+import ./crossing { Input }
+import ./dish { Dish }
+import ./rider { Pedal }
+import ./vector { Vector }
+
+// Carries an order across raw, which scores 33 for each egg and 0 for anything else. After a
+// bounce, the pan doesn't follow the toss, so it misses the last of three.
+fn carried(order: List<Dish>, bounces: Bool = false) -> Crossing {
+  var trip = Crossing(Course { order, length: 900.0 })
+  while not trip.is_over() {
+    is_flying = trip.foods.any(item => item.is_in_air())
+    x = if is_flying { 210.0 } else { trip.rider.steadying_reach(trip.forces()) }
+    pedal = if trip.rider.x < 100.0 or trip.seconds() > 7 { Pedal.forward } else { :rest }
+    trip.step(Input { pedal, aim: Vector { x }, bounces: bounces and trip.ticks == 600 })
+  }
+
+  trip
+}
+
+fn counts(book: Logbook) -> (Int, Int, Int) { (book.ordered, book.served, book.dropped()) }
+
+test "what isn't served counts as dropped, though the rider arrives" {
+  trip = carried([:egg, :egg, :egg], bounces: true)
+  expect trip.ending == :arrived
   var book = Logbook()
-  book.note_order(3)
-  book.note_serving("first", 2, 50)
-  book.note_order(1)
-  expect (book.ordered, book.served, book.dropped()) == (4, 2, 2)
+  book.note_order(Crossing(trip.course))
+  book.note_serving(:first_light, trip)
+  book.note_order(Crossing(Act.first_light.course()))
+  expect counts(book) == (4, 2, 2)
+}
+
+test "a serving still counts if its order has been forgotten" {
+  var book = Logbook()
+  book.note_serving(:first_light, carried([:egg, :toast]))
+  expect counts(book) == (2, 2, 0)
 }
 
 test "each act keeps its own best score" {
   var book = Logbook()
-  for (act, score) in [("first", 70), ("first", 40), ("second", 20)] {
-    book.note_serving(act, 1, score)
-  }
-
-  expect ["first", "second", "third"].map(act => book.best_for(act)) == [70, 20, 0]
+  book.note_serving(:first_light, carried([:egg]))
+  book.note_serving(:first_light, carried([:egg, :toast]))
+  book.note_serving(:sunny_side, carried([:egg, :toast, :bacon]))
+  expect [Act.first_light, :sunny_side, :short_stack].map(act => book.best_for(act)) == [33, 11, 0]
 }

@@ -35,12 +35,12 @@ view ActChoice(act: Act) {
       on.change={game.choose(act)}
     />
     <b>{act.number()}</b>
-    <StarRow count={stars(game.book.best_for(act.name))}/>
+    <StarRow count={stars(game.book.best_for(act))}/>
   </label>
 }
 
 view Tally() {
-  live best = game.book.best_for(game.act.name)
+  live best = game.book.best_for(game.act)
 
   <p class="tally">
     <span>
