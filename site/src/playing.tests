@@ -22,10 +22,26 @@ pub fn number(tab: BrowserTab, selector: Str, attribute: Str) -> F64 {
   tab.attribute(css(selector), attribute)?.to_float() else panic("{attribute} isn't a number")
 }
 
-// The color of each strip of one side, from left to right.
+// The color that one side is painted at the middle of each strip, from left to right. This finds
+// the paint as a browser does, by following the surface's fill to the gradient with that id.
 pub fn colors(tab: BrowserTab, within: Str, side: Str) -> List<Shade> {
+  face = "{within} [data-side={side}]"
+  fill = tab.attribute(css("{face} .surface"), "fill") else panic("{face} has no fill")
+  id = fill.strip_prefix("url(#")?.strip_suffix(")") else panic("{fill} isn't a gradient")
+  gradient = "[id='{id}']"
+  expect tab.count(css(gradient)) == 1
+  expect tab.attribute(css(gradient), "gradientUnits") == "userSpaceOnUse"
+
+  // Any of these would turn or shift the paint.
+  expect tab.count(css("{gradient}:is([y1], [y2], [gradientTransform])")) == 0
+  expect tab.count(css("{face}[transform], {face} [transform]")) == 0
+
+  (from, to) = (number(tab, gradient, "x1"), number(tab, gradient, "x2"))
   List.filled_by(9, strip => {
-    stop = "{within} [data-side={side}] stop:nth-child({strip + 1})"
+    // A face runs from -50 to 50.
+    stop = "{gradient} stop:nth-child({strip + 1})"
+    x = from + (to - from) * number(tab, stop, "offset")
+    expect x.is_near(100.0 * (F64(strip) - 4.0) / 9.0, 0.01)
     parts = numbers(tab, stop, "stop-color", "rgb").map(part => part.to_int_clamped())
     Shade { red: parts[0], green: parts[1], blue: parts[2] }
   })
