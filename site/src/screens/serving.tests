@@ -1,6 +1,8 @@
 import test_tabs { becomes_true, css, role, wait }
 import ../playing { colors, place, ride_to_the_end, start }
+import ../scene/face { outline }
 import ../scene/shade { Shade }
+import ../twin { Twin, cooked_colors }
 
 with test_tabs
 
@@ -21,6 +23,89 @@ test "a pancake that's never flipped is served with one side brown and the other
   expect tab.texts(css("h3")) == ["Pancake 33 of 100"]
   expect tab.texts(css("dl div")) == ["Cooking 33", "Took 10 s On time", "Score 33"]
   expect tab.is_visible(role(:img, "0 of 3 stars")) and not tab.is_visible("Next act")
+}
+
+// Carries the full breakfast across, with one stop of two seconds and one bounce. Their times are
+// in half seconds.
+fn full_breakfast(stop_at: Int, bounce_at: Int) -> Twin {
+  var twin = Twin(:full_breakfast), time = 0
+  while not twin.trip.is_over() {
+    twin.play(
+      if stop_at <= time < stop_at + 4 { :rest } else { :forward },
+      bounces: time == bounce_at,
+    )
+    time += 1
+  }
+
+  wait(1s)
+  twin
+}
+
+// Each served item has to be on its own plate, with its own outline and each strip's own color.
+fn expect_plates_as_cooked(twin: Twin) {
+  for i, item in twin.trip.foods {
+    plate = ".plate:nth-child({i + 1})"
+    expect twin.tab.count(css("{plate} .face")) == if item.is_served() { 2 } else { 0 }
+    if not item.is_served() { continue }
+
+    for side in Side.all {
+      figure = "{plate} figure:nth-child({Int(side) + 1})"
+      expect colors(twin.tab, figure, side.name) == cooked_colors(item, side)
+      expect twin.tab.attribute(css("{figure} .surface"), "d") == outline(item.dish)
+      expect twin.tab.count(css("{figure} [transform]")) == 0
+    }
+  }
+}
+
+test "each item of a full breakfast is on its own plate, with both sides as they cooked" {
+  set_time_limit(3m)
+  twin = full_breakfast(3, 5)
+  expect_plates_as_cooked(twin)
+
+  // The ends differ, so a face that was drawn backward would show.
+  ends = cooked_colors(twin.trip.foods[1], :second)
+  expect ends[0].blue > ends[8].blue + 20
+
+  tab = twin.tab
+  expect tab.texts(css("h3")) == ["Pancake 52 of 100", "Bacon 30 of 100", "Egg 100 of 100"]
+  expect tab.texts(css("figcaption")) == [
+    "First side Golden, 102%",
+    "Second side Pale, 42%",
+    "First side Pale, 79%",
+    "Second side Raw, 17%",
+    "Underside Golden, 94%",
+    "Top Runny, 0%",
+  ]
+
+  expect tab.count(css(".plate .yolk")) == 1
+  expect tab.name_of(css(".plate svg:has(.yolk)")) == "Egg, Top"
+  expect tab.texts(css("dl div")) == ["Cooking 60", "Took 18 s On time", "Score 60"]
+  expect tab.is_visible(role(:img, "2 of 3 stars"))
+  tab.click("All acts")
+  expect tab.texts(css(".tally > *")) == ["3 ordered, 3 served, 0 dropped", "Best here: 60"]
+}
+
+test "an item that's dropped on the way has a bare plate, and is counted as dropped" {
+  set_time_limit(3m)
+  twin = full_breakfast(5, 9)
+  expect_plates_as_cooked(twin)
+
+  tab = twin.tab
+  expect tab.texts(css("h2")) == ["Breakfast is served"]
+  expect tab.texts(css("blockquote p")) == ["“I'm sure there was pancake in my order.”"]
+  expect tab.texts(css(".plate")) == [
+    "Pancake Dropped",
+    "Bacon 99 of 100 First side Golden, 96% Second side Golden, 99%",
+    "Egg 56 of 100 Underside Overdone, 157% Top Runny, 0%",
+  ]
+
+  on_table = ["pancake", "bacon", "egg"].map(dish => tab.count(css(".on-table:has(.{dish})")))
+  expect on_table == [0, 1, 1]
+
+  // The pancake's 0 counts in the mean.
+  expect tab.texts(css("dl div")) == ["Cooking 51", "Took 18 s On time", "Score 51"]
+  tab.click("All acts")
+  expect tab.texts(css(".tally > *")) == ["3 ordered, 2 served, 1 dropped", "Best here: 51"]
 }
 
 test "a late breakfast loses points" {

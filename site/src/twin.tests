@@ -1,0 +1,57 @@
+// A helper for page tests, which plays one crossing twice over: in the page, and by the rules
+// alone. A test can then ask whether the page shows just what the rules hold.
+import test_tabs { BrowserTab, wait }
+import ./playing { aim, place, start }
+import ./rules/act { Act }
+import ./rules/crossing { Crossing, Input }
+import ./rules/dish { Side }
+import ./rules/food { Food, strip_count }
+import ./rules/rider { Pedal }
+import ./rules/tick { ticks_per_second }
+import ./rules/vector { Vector }
+import ./scene/shade { Shade, shade }
+
+pub type Twin { pub readonly tab: BrowserTab, pub readonly trip: Crossing, pedal: Pedal = :rest }
+
+pub fn Twin.new(act: Act) -> Twin {
+  Twin { tab: start("Act {act.number()}: {act.title}"), trip: Crossing(act.course()) }
+}
+
+// Plays for half a second, with the pan held low on the dotted line.
+pub fn Twin.play(edit self, pedal: Pedal, bounces: Bool = false) {
+  // The pointer lands on a whole pixel, which is 7/8 of the picture's unit.
+  pixel = ((360.0 + @trip.rider.steadying_reach(@trip.forces())) / 0.875).round()
+  target = Vector { x: pixel * 0.875 - 360.0, y: 32.0 }
+  aim(@tab, target.x, target.y)
+  if pedal != @pedal {
+    if @pedal != :rest { @tab.key_up(key_for(@pedal)) }
+    if pedal != :rest { @tab.key_down(key_for(pedal)) }
+    @pedal = pedal
+  }
+
+  if bounces { @tab.press("space") }
+  wait(500ms)
+  for tick in 0..ticks_per_second / 2 {
+    @trip.step(Input { pedal, aim: target, bounces: bounces and tick == 0 })
+  }
+
+  expect is_drawn_at(@tab, ".rider", @trip.wheel())
+}
+
+fn key_for(pedal: Pedal) -> Str {
+  if pedal == :forward { "d" } else { "a" }
+}
+
+// Places are drawn to a tenth of a unit.
+pub fn is_drawn_at(tab: BrowserTab, selector: Str, point: Vector) -> Bool {
+  (place(tab, selector) - point).length() < 0.1
+}
+
+// The color that each strip of one side has cooked to.
+pub fn cooked_colors(item: Food, side: Side) -> List<Shade> {
+  browning = if side == :first { item.first } else { item.second }
+  List.filled_by(
+    strip_count,
+    strip => shade(item.dish, 100 * browning[strip] / item.dish.heat_needed),
+  )
+}
