@@ -40,3 +40,9 @@ test "doneness goes by how much heat the dish needs" {
   for _ in 0..75 { toast.cook(Vector {}, torches) }
   expect toast.doneness(:first, 4) == 50 and toast.doneness(:second, 4) == 0
 }
+
+test "food in the air is upside down from a quarter of a turn to three quarters" {
+  half_turns = [0.0, 0.49, 0.51, 1.49, 1.51, 2.51]
+  expect half_turns.map(turn => Flight { ..flight, turn }.is_upside_down())
+    == [false, false, true, true, false, true]
+}

@@ -1,0 +1,83 @@
+import math { pi }
+import test_tabs { css }
+import ../playing { colors, number, numbers, place }
+import ../rules/dish { Side }
+import ../rules/food { Food }
+import ../rules/vector { Vector }
+import ../twin { Twin, cooked_colors, is_drawn_at }
+
+with test_tabs
+
+// The dishes of the last act all differ, so this finds one item.
+fn morsel(item: Food) -> Text { ".morsel:has(.{item.dish.name})" }
+
+// An item is drawn in three layers, of which the last is its upper side.
+fn top(item: Food) -> Text { "{morsel(item)} > g:nth-child(3)" }
+
+fn expect_all_in_place(twin: Twin) {
+  (tab, trip) = (twin.tab, twin.trip)
+  expect is_drawn_at(tab, ".pan", trip.pan())
+  for i, post in trip.course.posts {
+    torch = post.torch_at(trip.ticks)
+    expect place(tab, ".torch:nth-child({i + 1})") == Vector { x: F64(torch.x), y: F64(torch.y) }
+  }
+
+  for item in trip.foods {
+    match item.place {
+      :in_pan(slide) =>
+        expect is_drawn_at(tab, morsel(item), trip.pan() + Vector { x: slide.offset })
+      :in_air(flight) => {
+        expect is_drawn_at(tab, morsel(item), flight.position)
+        up = if (flight.turn * pi).cos() < 0.0 { item.side_down } else { item.side_down.other() }
+        expect tab.attribute(css("{top(item)} .face"), "data-side") == up.name
+      }
+      :served | :dropped => expect tab.count(css(morsel(item))) == 0
+    }
+  }
+}
+
+test "the pan, the torches and the food are drawn where the rules have them" {
+  set_time_limit(3m)
+  var twin = Twin(:full_breakfast)
+
+  // The rider stops over a torch, and bounces while setting off again. The pan misses the pancake.
+  for time in 0..14 {
+    twin.play(if 5 <= time < 9 { :rest } else { :forward }, bounces: time == 9)
+    expect_all_in_place(twin)
+  }
+
+  expect twin.trip.foods.map(item => item.is_in_pan()) == [false, true, true]
+  expect twin.tab.texts(css(".ticket li")) == ["Pancake, dropped", "Bacon", "Egg"]
+}
+
+test "the ticket and the pan show each item as it has cooked, with the right side down" {
+  set_time_limit(3m)
+  var twin = Twin(:full_breakfast)
+  for time in 0..10 {
+    twin.play(if 3 <= time < 7 { :rest } else { :forward }, bounces: time == 5)
+    expect_all_in_place(twin)
+  }
+
+  expect twin.trip.foods.map(item => item.side_down) == [:second, :second, :first]
+
+  for i, item in twin.trip.foods {
+    row = ".ticket li:nth-child({i + 1})"
+    expect twin.tab.attribute(css("{row} .down .face"), "data-side") == item.side_down.name
+    for side in Side.all {
+      expect colors(twin.tab, row, side.name) == cooked_colors(item, side)
+    }
+
+    // In the pan, it's as wide as the food, and mirrored by a flip.
+    up = item.side_down.other()
+    expect colors(twin.tab, top(item), up.name) == cooked_colors(item, up)
+    width = 100.0 * numbers(twin.tab, top(item), "transform", "scale")[0]
+    expect width.is_near([-64.0, -44.0, 46.0][i], 0.001)
+  }
+}
+
+test "a torch's glow and the pan's floor are as wide as the rules make them" {
+  twin = Twin(:first_light)
+  glow = ["x", "y", "width"].map(name => number(twin.tab, ".torch:first-child rect", name))
+  expect glow == [-62.0, -280.0, 124.0]
+  expect number(twin.tab, ".pan .floor", "rx") == 86.0
+}
