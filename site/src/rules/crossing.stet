@@ -14,6 +14,9 @@ pub const start_x = -50.0
 
 const fall_ticks = ticks_per_second * 3 / 2
 
+// A rider who's slower than this on the far platform has stopped.
+const resting_speed = 20.0
+
 // What the player is doing during one tick. `aim` is measured from the bottom of the wheel.
 pub data Input { pedal: Pedal = :rest, aim: Vector = arm.resting, bounces: Bool = false }
 
@@ -40,6 +43,13 @@ pub type Crossing {
   // Food is only served at the far platform.
   claim @ending == :arrived or every item in @foods { not item.is_served() }
   claim if @ending == :arrived { @rider.x >= @course.length }
+
+  // A crossing is only called a fall if the rider has tipped, and only an arrival if they haven't,
+  // and there's something to serve.
+  claim if @ending == :fell { @rider.has_tipped() }
+  claim if @ending == :arrived {
+    not @rider.has_tipped() and any item in @foods { item.is_served() }
+  }
 
 pub fn Crossing.new(course: Course) -> Crossing {
   claim identical(result.course, course) and not result.is_over()
@@ -87,8 +97,19 @@ pub fn Crossing.forces(self) -> Forces {
   claim result.food_grams
     == @foods.filter(item => item.place is :in_pan(_)).sum(item => item.dish.grams)
 
+  // It's weighed where the pan is held, in the wind that blows now.
+  claim identical((result.reach, result.wind), (@arm.reach.x, @course.wind_at(@ticks)))
+
   food_grams = grams_in_pan(@foods)
   Forces { reach: @arm.reach.x, food_grams, tippiness: @course.tippiness, wind: @wind() }
+}
+
+// Whether a fall has yet to last its time, or there's food in the air, or food in the pan that has
+// yet to stop at the far platform. This is kept apart from `ending_due`, which it checks.
+spec fn Crossing.has_more_to_come(self) -> Bool {
+  if @rider.has_tipped() { return @ticks_falling < fall_ticks }
+  has_stopped = @rider.x >= @course.length and @rider.speed < resting_speed
+  any item in @foods { item.is_in_air() or (item.is_in_pan() and not has_stopped) }
 }
 
 // Plays one tick.
@@ -126,7 +147,9 @@ pub fn Crossing.step(edit self, input: Input) {
   }
 
   // On the wire, the rider moves by the pedals and by those forces alone.
-  claim if not old @is_over() and old @is_on_wire() {
+  claim if not old @is_over()
+      and 0.0 < old @rider.x < @course.length
+      and not old @rider.has_tipped() {
     identical(@rider, old @rider.on_wire(input.pedal, old @forces()))
   }
 
@@ -137,6 +160,14 @@ pub fn Crossing.step(edit self, input: Input) {
   claim every i, was in old @foods {
     @ending == :fell or not (was.is_in_pan() and @foods[i].is_dropped())
   }
+
+  // A crossing isn't left hanging, and only the player can give it up.
+  claim @is_over() or @has_more_to_come()
+  claim if not old @is_over() and old @rider.has_tipped() {
+    @ticks_falling == old @ticks_falling + 1
+  }
+
+  claim (@ending == :gave_up) == (old @ending == :gave_up)
 
   if @is_over() { return }
 
@@ -171,7 +202,7 @@ fn Crossing.jolt(self, speed_before: F64) -> F64 {
 
 // Moves the rider, the arm and the rope. If that throws the food up, this returns how hard.
 fn Crossing.ride(edit self, input: Input) -> F64? {
-  require not @is_over()
+  proved require not @is_over()
 
   rider = @next_rider(input.pedal)
   if @is_falling() {
@@ -216,14 +247,15 @@ fn Crossing.ending_due(self) -> Ending? {
   }
 
   if @foods.all(item => item.is_dropped()) { return :lost_the_food }
-  is_at_rest = @rider.speed < 20.0 and not @foods.any(item => item.is_in_air())
+  is_at_rest = @rider.speed < resting_speed and not @foods.any(item => item.is_in_air())
   if @has_arrived() and is_at_rest { return :arrived }
   none
 }
 
 fn Crossing.end(edit self, ending: Ending) {
-  require not @is_over()
-  require ending != :arrived or @rider.x >= @course.length
+  proved require not @is_over()
+  proved require ending != :arrived or (@has_arrived() and @foods.any(item => item.is_in_pan()))
+  proved require ending != :fell or @is_falling()
 
   settle(edit @foods, ending == :arrived)
   @ending = ending

@@ -1,3 +1,4 @@
+import ./act { Act }
 import ./course { Post }
 
 const plain = Course { order: [:pancake], length: 1000.0 }
@@ -189,4 +190,19 @@ test "however it's played, food never jumps to the pan or from it" (moves: List<
       expect (to.y - from.y).abs() < 20.0 and (to.x - from.x).abs() < 20.0 + 32.0
     }
   }
+}
+
+test "however it has been played, riding on settles every item, without giving up" (
+  act: Act,
+  moves: List<Move>,
+) {
+  var crossing = standing_on_wire(act.course())
+  for Move { pedal, x, y, bounces } in moves {
+    aim = Vector { x: 100.0 + F64(x), y: F64(y) }
+    for _ in 0..30 { crossing.step(Input { pedal, aim, bounces }) }
+  }
+
+  // The longest wire takes 16 seconds.
+  steer(edit crossing, 25.0, pedal: :forward)
+  expect crossing.is_over()
 }

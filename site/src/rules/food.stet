@@ -97,13 +97,13 @@ pub fn Food.cook(edit self, pan: Vector, torches: [Torch]) {
 
 // Moves food that's still in play. Once it's served or dropped, it stays that way.
 pub fn Food.move_to(edit self, place: Place) {
-  require @is_in_pan() or @is_in_air()
+  proved require @is_in_pan() or @is_in_air()
 
   @place = place
 }
 
 pub fn Food.turn_over(edit self) {
-  require @is_in_air()
+  proved require @is_in_air()
 
   @side_down = @side_down.other()
 }

@@ -102,6 +102,8 @@ fn slid(slide: Slide, grip: F64, pan: Pan) -> Slide {
 }
 
 fn slide_along(edit food: Food, slide: Slide, pan: Pan) {
+  proved require food.is_in_pan()
+
   offset = inside_rim(food, slide.offset)
   if offset == slide.offset {
     food.move_to(:in_pan(slide))
@@ -126,6 +128,8 @@ pub fn flown(flight: Flight, wind: F64) -> Flight {
 }
 
 fn fly(edit food: Food, from: Flight, to: Flight, pan: Pan) {
+  proved require food.is_in_air()
+
   offset = to.position.x - pan.to.x
   meets_pan = from.position.y <= pan.from.y and to.position.y > pan.to.y
   if meets_pan and offset.abs() <= pan_radius {

@@ -18,6 +18,13 @@ test "a full bounce flips everything but an egg, if the pan gets underneath" {
   expect (food.side_down == :second) == (dish != :egg)
 }
 
+test "an egg isn't flipped even by the hardest bounce, from the highest pan to the lowest" {
+  // One bounce after another throws with a strength of up to 1.07. The arm can come down by 280,
+  // and the rope by another 60.
+  egg = tossed(:egg, 1.1, still_at(130.0, y: 340.0))
+  expect egg.is_in_pan() and egg.side_down == :first
+}
+
 test "a weak bounce doesn't flip a pancake" {
   food = tossed(:pancake, 0.55, still_at(0.0))
   expect food.is_in_pan() and food.side_down == :first

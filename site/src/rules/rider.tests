@@ -14,6 +14,14 @@ test "the pan balances the rider at one reach, and tips them either side of it" 
   expect after(1, Forces { ..level, reach: 180.0 }).lean < -0.05
 }
 
+test "each gram in the pan moves the balance in, by the law of the lever" {
+  // Sitting back holds up 483,750 grams times reach, and the pan itself weighs 2,000.
+  food_grams = each(0, 150, 520)
+  forces = Forces { ..level, food_grams, reach: 483_750.0 / F64(2000 + food_grams) }
+  expect after(3, forces).lean.abs() < 1e-9
+  expect after(3, Forces { ..forces, food_grams: food_grams + 1 }).lean > 0.001
+}
+
 test "a lean that's left alone ends in a fall" {
   expect not after(2, level, lean: 0.1).has_tipped()
   expect after(7, level, lean: 0.1).has_tipped() and after(7, level, lean: -0.1).has_tipped()

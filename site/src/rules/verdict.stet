@@ -75,6 +75,13 @@ pub data Verdict { cooking: Score, lateness: Int }
 pub fn Verdict.of(crossing: Crossing) -> Verdict {
   claim if crossing.foods.all(item => not item.is_served()) { result.score() == 0 }
 
+  // A dropped item still counts in the mean, so losing a bad one can't win its share of the points.
+  claim result.cooking * crossing.foods.size <= 100 * crossing.foods.count(item => item.is_served())
+
+  // Only a late breakfast loses points, and never more than 15.
+  claim 0 <= result.lateness <= 15
+  claim (result.lateness > 0) == (crossing.seconds() > crossing.course.patience)
+
   cooking = crossing.foods.sum(food_score) / max(crossing.foods.size, 1)
   seconds_late = max(crossing.seconds() - crossing.course.patience, 0)
   Verdict { cooking, lateness: min(seconds_late.ceil_div(2), worst_lateness) }
