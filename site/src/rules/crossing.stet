@@ -99,6 +99,7 @@ pub fn Crossing.forces(self) -> Forces {
 
   // It's weighed where the pan is held, in the wind that blows now.
   claim identical((result.reach, result.wind), (@arm.reach.x, @course.wind_at(@ticks)))
+  claim identical(result.tippiness, @course.tippiness)
 
   food_grams = grams_in_pan(@foods)
   Forces { reach: @arm.reach.x, food_grams, tippiness: @course.tippiness, wind: @wind() }

@@ -99,6 +99,16 @@ test "a bounce takes the food's weight off the rider, until it's caught on its o
   expect crossing.foods[0].side_down == :second and crossing.forces().food_grams == 250
 }
 
+test "the pan dips with the rope during a bounce" {
+  var crossing = standing_on_wire(plain)
+  before = crossing.pan().y
+  for _ in 0..25 {
+    crossing.step(Input { aim: crossing.arm.reach, bounces: true })
+  }
+
+  expect crossing.rope.dip > 30.0 and (crossing.pan().y - before).is_near(crossing.rope.dip, 0.1)
+}
+
 test "riding away from a toss loses the food, which ends the crossing" {
   var crossing = standing_on_wire(plain)
   bounce(edit crossing)

@@ -1,4 +1,5 @@
 import ./act { Act }
+import ./course { Course, Post }
 import ./crossing { Input }
 import ./understudy
 
@@ -47,4 +48,13 @@ test "a pan that's left over a torch is said to be burning" {
   }
 
   expect hint(trip) == :burning
+}
+
+test "only the item that's over a torch sizzles" {
+  // The pan starts at 155, -70, with a pancake 32 to each side of its middle. The torch is level
+  // with it, and under the one on the right.
+  posts = [Post { x: 187.0, depth: -70.0 }]
+  trip = Crossing(Course { order: [:pancake, :pancake], length: 1000.0, posts })
+  expect trip.foods.map(item => heat_under(trip, item)) == [0, 100]
+  expect trip.foods.map(item => is_sizzling(trip, item)) == [false, true]
 }

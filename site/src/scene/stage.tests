@@ -3,6 +3,7 @@ import test_tabs { css }
 import ../playing { colors, number, numbers, place }
 import ../rules/dish { Side }
 import ../rules/food { Food }
+import ../rules/torch { heat_at }
 import ../rules/vector { Vector }
 import ../twin { Twin, cooked_colors, is_drawn_at }
 
@@ -21,6 +22,11 @@ fn expect_all_in_place(twin: Twin) {
     torch = post.torch_at(trip.ticks)
     expect place(tab, ".torch:nth-child({i + 1})") == Vector { x: F64(torch.x), y: F64(torch.y) }
   }
+
+  // The pan glows fully at a heat of 70.
+  heat = heat_at(trip.course.torches_at(trip.ticks), trip.pan())
+  glow = number(tab, "#glow stop:nth-child(7)", "stop-opacity")
+  expect glow.is_near(min(F64(heat) / 70.0, 1.0), 0.001)
 
   for item in trip.foods {
     match item.place {
