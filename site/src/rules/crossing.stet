@@ -286,6 +286,7 @@ fn move(edit foods: List<Food>, pan: Pan, wind: F64, toss: F64?) {
 
 // Serves what's in the pan, if there's a table to serve it at, and drops the rest.
 fn settle(edit foods: List<Food>, is_at_table: Bool) {
+  claim every item in foods { item.is_served() or item.is_dropped() }
   claim every i, was in old foods {
     if was.is_in_pan() and is_at_table {
       foods[i].is_served()

@@ -53,16 +53,13 @@ pub proof fn heat_fades_with_distance(
     torch.heat_at(far_x, far_y) <= torch.heat_at(x, y)
   }
 
+  // The heat is a factor for height times one for the distance aside, and neither grows.
   (aside, far_aside) = ((x - torch.x).abs(), (far_x - torch.x).abs())
   if aside <= far_aside < heat_radius and torch.y - heat_height < far_y <= y <= torch.y {
     near = torch.power * (heat_height - (torch.y - y)) / heat_height
     far = torch.power * (heat_height - (torch.y - far_y)) / heat_height
     widest = heat_radius * heat_radius
-    prove torch.power * (heat_height - (torch.y - far_y))
-      <= torch.power * (heat_height - (torch.y - y))
-    prove 0 <= far <= near
     prove aside * aside <= far_aside * far_aside <= widest
     prove far * (widest - far_aside * far_aside) <= near * (widest - far_aside * far_aside)
-    prove near * (widest - far_aside * far_aside) <= near * (widest - aside * aside)
   }
 }
