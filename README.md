@@ -29,20 +29,22 @@ The browser keeps your best scores, and a count of what was ordered, served and 
 
 These are proved, for any course and any play:
 
-- **Only the side touching the pan browns.** In each tick, each strip of that side gains exactly the heat at its own position, and no other strip changes. Food in the air doesn't cook. A torch gives no heat outside the column above it. Where each strip lies, and how heat fades inside the column, are only tested.
-- **Food in the air doesn't count toward balance.** On the wire, the weight that's used for the rider's balance is that of just the items in the pan. How that weight then tips the rider is only tested.
-- **Every item ordered ends up served or dropped.** A crossing always has one piece of food for each item, and once it's over, each is one or the other. Nothing is served before the far platform, and nothing that's dropped comes back. Food in the pan is only dropped by a fall or by giving up, though it can be thrown out first. There's no time limit, so a crossing lasts as long as you keep your balance.
-- **Food only turns over by coming down from the air,** and it's only caught by a pan that's underneath it.
-- **An item that isn't served scores nothing,** and recording a score never lowers a best one.
+- **Only the side touching the pan browns.** Food starts raw. In each tick, each strip of that side gains exactly the heat of all the torches at its own position, and no other strip changes. The torches count where they are on that tick of the clock. The nine strips are of one width, cover the food, and swap ends when it's flipped. Food in the air doesn't cook. A torch gives no heat outside the column above it, and inside it the heat never grows with distance. How fast the heat fades, and the path that a torch sways along, are only tested.
+- **Food in the air doesn't count toward balance.** On the wire, the weight that's used for the rider's balance is that of just the items in the pan, at the reach where it's held. How that weight then tips the rider is only tested.
+- **Every item ordered ends up served or dropped.** A crossing always has one piece of food for each item, and once it's over, each is one or the other. Nothing is served before the far platform, and nothing that's dropped comes back. Food in the pan is only dropped when the rider has tipped over or the player gives up, though it can be thrown out first. A crossing is over once a rider who's still upright has lost all the food, or has stopped at the far platform with none in the air. There's no time limit, and it's only tested that riding on, or falling, always comes to an end.
+- **The logbook counts every item once.** Recording a crossing's order and then its end adds just what was ordered, served and dropped in it. That the page records each of those once is only tested, and that the crossing is over by then is checked on every call.
+- **Food is caught just when it comes down on the rider's pan.** That's when it passes from above the pan's floor to below it during one tick, and ends that tick inside the rim. Otherwise it flies on in the course's wind, until it has fallen too far or the crossing is cut short by a fall or by giving up. It only turns over by being caught upside down. How gravity, wind and spin move it, which turns count as upside down, and where it lies once it's caught are only tested. So is how the pan follows the pointer and the rope.
+- **An item that isn't served scores nothing,** and still counts in the mean. Only a late breakfast loses points for time, and at most 15. Recording a crossing never lowers a best score, and only raises that of the act it's recorded for.
 
-The proofs are about calls that return, so they don't rule out a panic.
+The proofs are about calls that return, so they don't rule out a panic. They stop at the rules, and none says what the page draws.
 
 These are only tested:
 
-- How the rider, the rope and the food move, including that a bounce flips the food.
+- **Both sides are shown as they cooked, each item on its own plate.** Page tests play a full breakfast both in the page and by the rules, once with all of it served and once with an item dropped. They compare the color that each strip is painted, and read every plate's words and score, and the tally. They follow the SVG's fills and gradients, and not the pixels, so they'd miss a style sheet that repainted or mirrored the food.
+- The rest of what's drawn. Page tests play by the keys, the pointer and touch. They check that the pan, the food and the torches are where the rules have them, and read back the ticket, the bars and the clock.
+- How the rider, the rope and the food move, including that a bounce flips everything but an egg.
 - The rest of the scoring, the hints, and some of the guest's remarks.
 - That every act can be won with three stars. The understudy, who performs behind the menu, does it with a fifth of a second's delay.
-- All that's drawn. Page tests play by the keys, the pointer and touch, and read back the colors on the plate, the bars, the clock and the scores.
 
 When each sound is due is tested, but not how it sounds.
 
@@ -51,5 +53,6 @@ When each sound is due is tested, but not how it sounds.
 - site/src/rules/ is the game, with no vars or views. Begin with crossing.stet, which has the main claims.
 - site/src/game.stet has the state and the frame loop, and controls.stet has the input.
 - site/src/scene/ draws the picture, and site/src/screens/ has the menu, the ticket and the dialogs.
+- site/src/playing.tests and twin.tests have the helpers for page tests.
 
 It uses Stet's look, dialogs and icons. It leaves out widgets/shortcuts, which runs a command for each press, because the pedals have to know how long a key is held. It leaves out extra/data_table, because the plates are pictures, with nothing to sort or filter.
