@@ -33,7 +33,7 @@ These are proved, for any course and any play:
 - **Food in the air doesn't count toward balance.** On the wire, the weight that's used for the rider's balance is that of just the items in the pan, at the reach where it's held. How that weight then tips the rider is only tested.
 - **Every item ordered ends up served or dropped.** A crossing always has one piece of food for each item, and once it's over, each is one or the other. Nothing is served before the far platform, and nothing that's dropped comes back. Food in the pan is only dropped when the rider has tipped over or the player gives up, though it can be thrown out first. A crossing is over once a rider who's still upright has lost all the food, or has stopped at the far platform with none in the air. There's no time limit, and it's only tested that riding on, or falling, always comes to an end.
 - **The logbook counts every item once.** Recording a crossing's order and then its end adds just what was ordered, served and dropped in it. That the page records each of those once is only tested, and that the crossing is over by then is checked on every call.
-- **Food is caught just when it comes down on the rider's pan.** That's when it passes from above the pan's floor to below it during one tick, and ends that tick inside the rim. Otherwise it flies on in the course's wind, until it has fallen too far or the crossing is cut short by a fall or by giving up. It only turns over by being caught upside down. How gravity, wind and spin move it, which turns count as upside down, and where it lies once it's caught are only tested. So is how the pan follows the pointer and the rope.
+- **Food is caught just when it comes down on the rider's pan.** That's when it passes from above the pan's floor to below it during one tick, and ends that tick inside the rim. Otherwise it flies on in the course's wind, until it has fallen too far. It only turns over by being caught upside down. The exception to all this is that the end of a fall, or giving up, drops everything at once. How gravity, wind and spin move it, which turns count as upside down, and where it lies once it's caught are only tested. So is how the pan follows the pointer and the rope.
 - **An item that isn't served scores nothing,** and still counts in the mean. Only a late breakfast loses points for time, and at most 15. Recording a crossing never lowers a best score, and only raises that of the act it's recorded for.
 
 The proofs are about calls that return, so they don't rule out a panic. They stop at the rules, and none says what the page draws.
