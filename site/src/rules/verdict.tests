@@ -40,6 +40,12 @@ test "a side that's right on average, but cooked from one end, is patchy" {
   expect side_score(pancake, :first) < 70
 }
 
+test "a side with one end scorched and the rest untouched is patchy, and not raw" {
+  pancake = served(:pancake, 1000, 0, torch_x: 80)
+  expect donenesses(pancake, :first) == [0, 0, 0, 0, 0, 0, 0, 50, 161]
+  expect look(pancake, :first) == :patchy
+}
+
 test "an egg is wanted with a runny top" {
   expect food_score(served(:egg, 210, 0)) == 100
   expect look(served(:egg, 210, 0), :second) == :runny
