@@ -11,6 +11,9 @@ pub type Stars = Int where 0 <= it <= 3
 pub const perfect_within = 15
 const ruined_at = 75
 
+// The strips of an evenly cooked side are this close to each other.
+const even_within = 60
+
 const worst_lateness = 15
 
 // One word for how a side looks. `runny` is the top of an egg, left as it should be.
@@ -31,6 +34,24 @@ fn donenesses(food: Food, side: Side) -> List<Int> {
 }
 
 pub fn look(food: Food, side: Side) -> Look {
+  // Unless a side is burnt, it's called patchy just when two of its strips are far apart.
+  spec is_even = every a in 0..strip_count {
+    every b in 0..strip_count {
+      food.doneness(side, a) - food.doneness(side, b) <= even_within
+    }
+  }
+
+  claim result == :burnt or (result == :patchy) == not is_even
+
+  // A side isn't called uncooked if any of it is done, or burnt if none of it is overdone.
+  claim if result is :raw | :runny {
+    every strip in 0..strip_count { food.doneness(side, strip) < 100 - perfect_within }
+  }
+
+  claim if result == :burnt {
+    any strip in 0..strip_count { food.doneness(side, strip) > 100 + perfect_within }
+  }
+
   strips = donenesses(food, side).sorted()
   mean = mean_doneness(food, side)
   if mean >= 165 { return :burnt }
@@ -39,7 +60,7 @@ pub fn look(food: Food, side: Side) -> Look {
   }
 
   if mean <= 25 { return :raw }
-  if strips[strip_count - 1] - strips[0] > 60 { return :patchy }
+  if strips[strip_count - 1] - strips[0] > even_within { return :patchy }
   if mean < 100 - perfect_within {
     :pale
   } else if mean <= 100 + perfect_within {
