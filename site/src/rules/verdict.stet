@@ -55,12 +55,12 @@ pub fn look(food: Food, side: Side) -> Look {
   strips = donenesses(food, side).sorted()
   mean = mean_doneness(food, side)
   if mean >= 165 { return :burnt }
+  if strips[strip_count - 1] - strips[0] > even_within { return :patchy }
   if wanted_doneness(food.dish, side) == 0 {
     return if mean <= perfect_within { :runny } else { :dark }
   }
 
   if mean <= 25 { return :raw }
-  if strips[strip_count - 1] - strips[0] > even_within { return :patchy }
   if mean < 100 - perfect_within {
     :pale
   } else if mean <= 100 + perfect_within {
