@@ -36,6 +36,12 @@ test "a serving still counts if its order has been forgotten" {
   expect counts(book) == (2, 2, 0)
 }
 
+test "a dropped item still counts if its order has been forgotten" {
+  var book = Logbook()
+  book.note_serving(:first_light, carried([:egg, :egg, :egg], bounces: true))
+  expect counts(book) == (3, 2, 1)
+}
+
 test "each act keeps its own best score" {
   var book = Logbook()
   book.note_serving(:first_light, carried([:egg]))
