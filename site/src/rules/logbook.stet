@@ -32,6 +32,11 @@ pub fn Logbook.note_serving(edit self, act: Act, trip: Crossing) {
   claim @served == old @served + trip.foods.count(item => item.place is :served)
   claim if old @dropped() >= trip.course.order.size { @ordered == old @ordered }
 
+  // Even a book that has lost the order then has all that was dropped from it, and invents nothing.
+  claim if old @dropped() < trip.course.order.size {
+    @dropped() == trip.foods.count(item => item.place is :dropped)
+  }
+
   // No best score is ever lowered, and only this act's can rise.
   claim @best_for(act) == max(Verdict.of(trip).score(), old @best_for(act))
   claim every name, best in old @best { (@best.get(name) else 0) >= best }
