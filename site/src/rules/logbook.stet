@@ -43,10 +43,10 @@ pub fn Logbook.note_serving(edit self, act: Act, trip: Crossing) {
   claim every name, best in @best { name == act.name or (old @best).get(name) == best }
 
   @best[act.name] = max(Verdict.of(trip).score(), @best_for(act))
-  @served += trip.foods.count(item => item.is_served())
 
   // The order itself is missing if the browser's storage was cleared during the crossing.
-  @ordered = max(@ordered, @served)
+  @ordered = max(@ordered, @served + trip.foods.size)
+  @served += trip.foods.count(item => item.is_served())
 }
 
 // Once a crossing is over, the book has gained just what was ordered, served and dropped in it.
