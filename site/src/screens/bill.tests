@@ -53,3 +53,10 @@ test "a logbook that makes no sense is ignored" {
   tab.click("Take the order")
   expect tab.is_visible("Pause")
 }
+
+test "a logbook with no room for another order doesn't stop the game" {
+  tab = with_logbook(`{"ordered": 9223372036854775807, "served": 5}`)
+  tab.click("Take the order")
+  tab.reload()
+  expect tally(tab) == ["1 ordered, 0 served, 1 dropped"]
+}
