@@ -31,7 +31,7 @@ pub var trip = Crossing(Act.first_light.course())
 var window = window_size()
 var prefers_stillness = Window.matches_media("(prefers-reduced-motion: reduce)")
 
-live saved = storage.slot("logbook", Logbook())
+live saved = storage.slot("logbook", Logbook(), from_text: Logbook.read)
 pub live book = @saved.value
 
 // The menu covers the left of a wide window, so the understudy performs further right.

@@ -4,6 +4,9 @@ import ./act { Act }
 import ./crossing { Crossing }
 import ./verdict { Score, Verdict }
 
+// Nobody could play this many orders, and there's room to count as many again.
+const most_ordered = Int.max_value() / 2
+
 // An item counts as dropped from when it's ordered until it's served. So the books still balance if
 // the page is closed halfway across.
 pub type Logbook {
@@ -16,6 +19,12 @@ pub type Logbook {
 pub Logbook is Json
 
 pub fn Logbook.new() -> Logbook { Logbook {} }
+
+// Saved text may have been edited by hand, so this is none if it makes no sense.
+pub fn Logbook.read(text: Str) -> Logbook? {
+  book = try json.try_decode<Logbook>(text)
+  if book.ordered <= most_ordered { book } else { none }
+}
 
 pub fn Logbook.dropped(self) -> Int { @ordered - @served }
 
