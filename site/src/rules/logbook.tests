@@ -49,3 +49,19 @@ test "each act keeps its own best score" {
   book.note_serving(:sunny_side, carried([:egg, :toast, :bacon]))
   expect [Act.first_light, :sunny_side, :short_stack].map(act => book.best_for(act)) == [33, 11, 0]
 }
+
+// Counts are drawn from both ends of an Int's range.
+test "a saved book that makes sense is read, and any that's read can take an order" (
+  distance: u32,
+  is_from_top: Bool,
+  unserved: u8,
+) {
+  ordered = if is_from_top { Int.max_value() - Int(distance) } else { Int(distance) }
+  served = ordered - Int(unserved)
+  found = Logbook.read("\{\"ordered\": {ordered}, \"served\": {served}}")
+  expect (found is none) == (is_from_top or served < 0)
+
+  var book = found else return
+  book.note_order(Crossing(Act.full_breakfast.course()))
+  expect counts(book) == (ordered + 3, served, Int(unserved) + 3)
+}

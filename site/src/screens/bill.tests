@@ -60,22 +60,3 @@ test "a logbook with no room for another order doesn't stop the game" {
   tab.reload()
   expect tally(tab) == ["1 ordered, 0 served, 1 dropped"]
 }
-
-// Counts of every size are drawn, from both ends of an Int's range.
-test "whatever counts were saved, an order can be taken, and is counted" (
-  distance: u32,
-  is_from_top: Bool,
-  unserved: u8,
-) {
-  set_time_limit(2m)
-  ordered = if is_from_top { Int.max_value() - Int(distance) } else { Int(distance) }
-  tab = with_logbook("\{\"ordered\": {ordered}, \"served\": {ordered - Int(unserved)}}")
-  was_kept = not tally(tab).is_empty()
-  expect was_kept or is_from_top or ordered < Int(unserved) or ordered == 0
-
-  tab.click("Act 5: The Full Breakfast")
-  tab.click("Take the order")
-  tab.reload()
-  (all, dropped) = if was_kept { (ordered + 3, Int(unserved) + 3) } else { (3, 3) }
-  expect tally(tab) == ["{all} ordered, {all - dropped} served, {dropped} dropped"]
-}
