@@ -130,6 +130,15 @@ test "a pause stops everything, and play goes on after a count of three" {
   expect place(tab, ".rider").x > paused_at.x and tab.count(css(".in-air")) == 0
 }
 
+test "holding Escape down leaves the game paused" {
+  tab = start()
+  tab.key_down("escape")
+  wait(500ms)
+  tab.key_repeat("escape")
+  tab.key_up("escape")
+  expect tab.is_visible("Interval")
+}
+
 test "a pedal that's let go during a pause doesn't stick" {
   tab = start()
   tab.key_down("d")
