@@ -1,4 +1,4 @@
-import test_tabs { css, open_blank_tab, open_tab, role, wait }
+import test_tabs { BrowserTab, css, open_blank_tab, open_tab, role, wait }
 import ./playing { aim, balance, lean, numbers, place, ride, start }
 
 with test_tabs
@@ -137,6 +137,45 @@ test "holding Escape down leaves the game paused" {
   tab.key_repeat("escape")
   tab.key_up("escape")
   expect tab.is_visible("Interval")
+}
+
+// Which of the menu, the pause, the count and the verdict are showing.
+fn screens(tab: BrowserTab) -> List<Bool> {
+  [".bill", "[aria-label=Paused]", ".countdown", ".plate"].map(part => tab.count(css(part)) > 0)
+}
+
+test "a key that's held acts once, on every screen and on the one that it leads to" {
+  set_time_limit(2m)
+  tab = open_tab("/")
+  tab.set_frame_rate(10)
+  for button in each([], ["Take the order"], ["Take the order", "Pause"]) { tab.click(button) }
+
+  key = each("escape", "enter")
+  tab.key_down(key)
+  wait(200ms)
+  after_one_press = screens(tab)
+  for _ in 0..3 {
+    tab.key_repeat(key)
+    expect screens(tab) == after_one_press
+  }
+}
+
+test "a key that's still held when a crossing ends doesn't dismiss the verdict" {
+  set_time_limit(2m)
+  tab = start()
+  tab.key_down("d")
+
+  // The dotted line goes when the rider tips. The fall lasts 1.5 seconds, and the curtain 0.75.
+  while tab.count(css(".balance-line")) == 1 { wait(200ms) }
+  wait(1600ms)
+
+  key = each("escape", "enter", "space")
+  tab.key_down(key)
+  expect screens(tab) == [false, false, false, false]
+  wait(1s)
+  tab.key_repeat(key)
+  tab.key_up(key)
+  expect tab.is_visible("Over you go")
 }
 
 test "a pedal that's let go during a pause doesn't stick" {
