@@ -29,6 +29,11 @@ pub fn hold(name: Str, pedal: Pedal) { @held[name] = pedal }
 
 pub fn release(name: Str) { _ = @held.swap_remove(name) }
 
+// A key that's held from before a dialog opened mustn't close it, or press one of its buttons.
+pub fn ignore_repeat(event: KeyEvent) {
+  if event.repeat and event.key is "Escape" | "Enter" | " " { event.prevent_default() }
+}
+
 // A click bounces the rope. A finger has to touch the stage to hold the pan, so it doesn't.
 pub fn press(event: PointerEvent) {
   if event.touch { @finger = event.id } else if event.button == 0 { bounce() }

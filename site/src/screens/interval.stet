@@ -1,9 +1,15 @@
 // Pausing, and coming back from a pause.
 import widgets/dialog { Dialog }
+import ../controls
 import ../game
 
 pub view PauseDialog() {
-  <Dialog class="paper" aria-label="Paused" on.close={game.resume()}>
+  <Dialog
+    class="paper"
+    aria-label="Paused"
+    on.close={game.resume()}
+    on.keydown={controls.ignore_repeat(event)}
+  >
     <h2>"Interval"</h2>
     <p>"Nothing cooks, and nobody falls. When you go on, put the pointer back on the pan."</p>
     <div class="choices">

@@ -1,5 +1,6 @@
 // The end of a crossing: each item on its plate, with both sides shown as they cooked.
 import widgets/dialog { AlertDialog }
+import ../controls
 import ../game
 import ../rules/dish { Side, side_name }
 import ../rules/food { Food }
@@ -9,7 +10,12 @@ import ../scene/face { Face }
 import ./star_row { StarRow }
 
 pub view Serving() {
-  <AlertDialog class="paper" aria-label="The verdict" on.close={game.choose(game.act)}>
+  <AlertDialog
+    class="paper"
+    aria-label="The verdict"
+    on.close={game.choose(game.act)}
+    on.keydown={controls.ignore_repeat(event)}
+  >
     // The focus starts here, so that a late press of Space doesn't choose a button.
     <h2 tabindex="-1" autofocus>{game.trip.ending.map(ending => headline(ending)) else ""}</h2>
     <blockquote>
