@@ -33,6 +33,17 @@ test "one thumb pedals while a finger holds the pan, which stays clear of it" {
   expect tab.count(css(".in-air")) == 1
 }
 
+test "the finger on the picture gets the pan back after a stray touch" {
+  tab = phone()
+  tab.tap("Take the order")
+  tab.finger_down(role(:img, "The high wire"), 350.0, 700.0)
+  tab.finger_down(role(:img, "The high wire"), 280.0, 1100.0, finger: 2)
+  tab.finger_up(finger: 2)
+  tab.finger_move(role(:img, "The high wire"), 400.0, 700.0)
+  wait(1500ms)
+  expect (place(tab, ".pan") - place(tab, ".rider")).x.is_near(265.0, 1.0)
+}
+
 test "the largest order fits a phone, either way up" {
   (width, height) = each((360, 640), (667, 375))
   tab = phone(width: width, height: height)
