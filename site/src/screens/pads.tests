@@ -44,6 +44,55 @@ test "the finger on the picture gets the pan back after a stray touch" {
   expect (place(tab, ".pan") - place(tab, ".rider")).x.is_near(265.0, 1.0)
 }
 
+// Where finger 1, 2 or 3 touches the picture. The wheel is at 135.
+fn finger_x(finger: Int) -> F64 { 235.0 + 60.0 * F64(finger) }
+
+test "whichever order fingers lift in, the pan is with the latest one that's still down" {
+  set_time_limit(2m)
+  tab = phone()
+  tab.tap("Take the order")
+  var down: List<Int> = [1, 2, 3]
+  for finger in down {
+    tab.finger_down(role(:img, "The high wire"), finger_x(finger), 700.0, finger: finger)
+  }
+
+  // Once they've all gone, the pan stays where the last one left it.
+  var holder = 3
+  while not down.is_empty() {
+    tab.finger_up(finger: down.remove(each(0..down.size)))
+    holder = down.last() else holder
+    wait(1s)
+    expect place(tab, ".pan").x.is_near(finger_x(holder) - 135.0 - 50.0, 1.0)
+  }
+}
+
+test "a finger that was down before the crossing, or before a pause, holds the pan once it moves" {
+  tab = phone(width: 780, height: 390)
+  is_paused = each(true, false)
+  if is_paused { tab.tap("Take the order") }
+
+  // The picture is 1,400 by 700, with the wheel at 500, 430.
+  tab.finger_down(role(:img, "The high wire"), 800.0, 450.0)
+  if is_paused { tab.press("escape") }
+  tab.press("enter")
+  tab.finger_move(role(:img, "The high wire"), 760.0, 450.0)
+  wait(3s)
+  expect (place(tab, ".pan") - place(tab, ".rider")).x.is_near(260.0, 2.0)
+}
+
+test "a pad pedals for as long as any finger is on it" {
+  tab = phone()
+  tab.tap("Take the order")
+  tab.finger_down("Pedal forward", 10.0, 10.0, finger: 1)
+  tab.finger_down("Pedal forward", 50.0, 50.0, finger: 2)
+  (first, last) = each((1, 2), (2, 1))
+  tab.finger_up(finger: first)
+  wait(1s)
+  tab.finger_up(finger: last)
+  wait(1s)
+  expect place(tab, ".rider").x.is_near(100.0, 15.0)
+}
+
 test "the largest order fits a phone, either way up" {
   (width, height) = each((360, 640), (667, 375))
   tab = phone(width: width, height: height)
