@@ -24,6 +24,9 @@ view Page() {
       shows_guides={game.is_riding}
       on.pointermove={if game.is_riding { controls.point(event) }}
       on.pointerdown={if game.is_riding { controls.press(event) }}
+      on.pointerup={controls.lift(event)}
+      on.pointercancel={controls.lift(event)}
+      on.pointerleave={controls.lift(event)}
     />
     match game.phase {
       :choosing => <Bill/>

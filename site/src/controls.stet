@@ -7,14 +7,18 @@ import ./rules/vector { Vector }
 // The pan is held this far above a finger, which would otherwise hide it.
 const finger_clearance = Vector { y: -90.0 }
 
-// Each key or pad that's down, with the way that it pedals.
+// Each key that's down, and each finger on a pad, with the way that it pedals.
 var held = Map<Text, Pedal>()
 
-// The pointer's place, as shares of the window's width and height.
-var pointer: Vector? = none
+// `share` is a place, as shares of the window's width and height. The pan is held `clearance` from
+// it.
+data Pointer { share: Vector, clearance: Vector = Vector {} }
 
-// The last finger to touch the stage is the one that holds the pan.
-var finger: Int? = none
+// What holds the pan, or last held it.
+var pointer: Pointer? = none
+
+// The fingers on the stage, by their ids, in the order that they came. The latest holds the pan.
+var fingers = Map<Int, Pointer>()
 
 var wants_bounce = false
 
@@ -36,13 +40,27 @@ pub fn ignore_repeat(event: KeyEvent) {
 
 // A click bounces the rope. A finger has to touch the stage to hold the pan, so it doesn't.
 pub fn press(event: PointerEvent) {
-  if event.touch { @finger = event.id } else if event.button == 0 { bounce() }
+  if not event.touch and event.button == 0 { bounce() }
   point(event)
 }
 
 pub fn point(event: PointerEvent) {
-  if not event.touch { @finger = none } else if @finger != event.id { return }
-  @pointer = Vector { x: event.x / max(event.width, 1.0), y: event.y / max(event.height, 1.0) }
+  share = Vector { x: event.x / max(event.width, 1.0), y: event.y / max(event.height, 1.0) }
+  if event.touch {
+    @fingers[event.id] = Pointer { share, clearance: finger_clearance }
+    follow_latest_finger()
+  } else {
+    @pointer = Pointer { share }
+  }
+}
+
+pub fn lift(event: PointerEvent) {
+  @fingers.retain((id, _) => id != event.id)
+  follow_latest_finger()
+}
+
+fn follow_latest_finger() {
+  if @fingers.values().last() is some(finger) { @pointer = finger }
 }
 
 pub fn bounce() { @wants_bounce = true }
@@ -52,14 +70,14 @@ pub fn bounce() { @wants_bounce = true }
 pub fn let_go() {
   @held = Map()
   @pointer = none
+  @fingers = Map()
   @wants_bounce = false
 }
 
 // The input for one tick, which uses up any bounce. Until the pointer moves, the pan stays at
 // `reach`.
 pub fn take_input(camera: Camera, reach: Vector) -> Input {
-  clearance = if @finger is none { Vector {} } else { finger_clearance }
-  aim = @pointer.map(share => camera.from_wheel(share) + clearance) else reach
+  aim = @pointer.map(it => camera.from_wheel(it.share) + it.clearance) else reach
   bounces = @wants_bounce
   @wants_bounce = false
   Input { pedal: pedal(), aim, bounces }

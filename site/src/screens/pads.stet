@@ -15,10 +15,10 @@ view PedalPad(pedal: Pedal) {
   <button
     aria-label="Pedal {pedal.name}"
     tabindex="-1"
-    on.pointerdown={controls.hold(pedal.name, pedal)}
-    on.pointerup={controls.release(pedal.name)}
-    on.pointercancel={controls.release(pedal.name)}
-    on.pointerleave={controls.release(pedal.name)}
+    on.pointerdown={controls.hold("finger {event.id}", pedal)}
+    on.pointerup={controls.release("finger {event.id}")}
+    on.pointercancel={controls.release("finger {event.id}")}
+    on.pointerleave={controls.release("finger {event.id}")}
   >
     if pedal == :back {
       <Icon name={icons.chevrons_left}/>
