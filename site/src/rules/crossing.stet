@@ -52,7 +52,7 @@ pub type Crossing {
   }
 
 pub fn Crossing.new(course: Course) -> Crossing {
-  claim identical(result.course, course) and not result.is_over()
+  claim identical(result.course, course) and not result.is_over() and result.ticks == 0
   claim every item in result.foods {
     item.is_in_pan() and item.side_down == :first and item.is_raw()
   }
@@ -71,8 +71,13 @@ pub fn Crossing.is_over(self) -> Bool { @ending is not none }
 pub fn Crossing.is_falling(self) -> Bool { @rider.has_tipped() }
 pub fn Crossing.has_arrived(self) -> Bool { @rider.x >= @course.length and not @is_falling() }
 pub fn Crossing.is_on_wire(self) -> Bool { 0.0 < @rider.x < @course.length and not @is_falling() }
-pub fn Crossing.seconds(self) -> Int { @ticks / ticks_per_second }
 pub fn Crossing.wind(self) -> F64 { @course.wind_at(@ticks) }
+
+pub fn Crossing.seconds(self) -> Int {
+  claim if @ticks >= 0 { 0 <= @ticks - result * ticks_per_second < ticks_per_second }
+
+  @ticks / ticks_per_second
+}
 
 // Where the torches have swayed to by now. These are the ones that cook, and the ones that are
 // drawn.
@@ -152,6 +157,12 @@ pub fn Crossing.step(edit self, input: Input) {
       and 0.0 < old @rider.x < @course.length
       and not old @rider.has_tipped() {
     identical(@rider, old @rider.on_wire(input.pedal, old @forces()))
+  }
+
+  // The clock never runs fast, and never stops for a rider who's on the wire.
+  claim old @ticks <= @ticks <= old @ticks + 1
+  claim if not old @is_over() and 0.0 < @rider.x < @course.length and not @rider.has_tipped() {
+    @ticks == old @ticks + 1
   }
 
   // Dropped food stays dropped.

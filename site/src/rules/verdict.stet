@@ -98,17 +98,26 @@ pub fn Verdict.of(crossing: Crossing) -> Verdict {
 
   // A dropped item still counts in the mean, so losing a bad one can't win its share of the points.
   claim result.cooking * crossing.foods.size <= 100 * crossing.foods.count(item => item.is_served())
+  spec total = crossing.foods.sum(food_score)
+  claim if not crossing.foods.is_empty() {
+    0 <= total - result.cooking * crossing.foods.size < crossing.foods.size
+  }
 
   // Only a late breakfast loses points, and never more than 15.
   claim 0 <= result.lateness <= 15
   claim (result.lateness > 0) == (crossing.seconds() > crossing.course.patience)
+  claim result.cooking - result.lateness <= result.score() <= result.cooking
 
   cooking = crossing.foods.sum(food_score) / max(crossing.foods.size, 1)
   seconds_late = max(crossing.seconds() - crossing.course.patience, 0)
   Verdict { cooking, lateness: min(seconds_late.ceil_div(2), worst_lateness) }
 }
 
-pub fn Verdict.score(self) -> Score { (@cooking - @lateness).clamp(0, 100) }
+pub fn Verdict.score(self) -> Score {
+  claim if @lateness >= 0 { result == max(@cooking - @lateness, 0) }
+
+  (@cooking - @lateness).clamp(0, 100)
+}
 
 pub table stars(score: Score) -> Stars {
   0..=34  => 0
