@@ -39,9 +39,19 @@ pub spec fn comes_down_on(from: Vector, to: Vector, pan_was: Vector, pan: Vector
   from.y <= pan_was.y and pan.y < to.y and (to.x - pan.x).abs() <= pan_radius
 }
 
+// Food that's caught is in the pan, unless it has been served, or thrown again from its floor, in
+// the same tick.
+spec fn has_landed(food: Food, pan: Vector) -> Bool {
+  match food.place {
+    :in_pan(_) | :served => true
+    :in_air(flight) => flight.position.y == pan.y
+    :dropped => false
+  }
+}
+
 // What one tick does to food that was in the air, while the pan moves from `pan_was` to `pan`. It's
 // caught if it comes down on the pan, on the side that's then lower. Otherwise it flies on, unless
-// it has fallen too far. Food that's caught may be thrown again at once.
+// it has fallen too far.
 pub spec fn has_flown_by_rule(
   before: Food,
   after: Food,
@@ -52,7 +62,7 @@ pub spec fn has_flown_by_rule(
   :in_air(flight) = before.place else return true
   next = flown(flight, wind)
   if comes_down_on(flight.position, next.position, pan_was, pan) {
-    not after.is_dropped() and (after.side_down != before.side_down) == next.is_upside_down()
+    has_landed(after, pan) and (after.side_down != before.side_down) == next.is_upside_down()
   } else if next.position.y > drop_depth {
     after.is_dropped() and after.side_down == before.side_down
   } else {
@@ -85,6 +95,8 @@ pub fn advance(edit food: Food, pan: Pan, wind: F64) {
 // Throws food that's in the pan, with a strength of 1 for a full bounce.
 pub fn toss(edit food: Food, pan: Pan, strength: F64) {
   claim has_only_moved(old food, food) and not food.is_in_pan()
+  claim if not old food.is_in_pan() { identical(food, old food) }
+  claim if old food.is_in_pan() and not pan.to.y.is_nan() { has_landed(food, pan.to) }
 
   :in_pan(slide) = food.place else return
   position = pan.to + Vector { x: slide.offset }
