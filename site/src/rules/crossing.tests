@@ -1,5 +1,6 @@
 import ./act { Act }
 import ./course { Post }
+import ./dish { Side }
 
 const plain = Course { order: [:pancake], length: 1000.0 }
 
@@ -97,6 +98,32 @@ test "a bounce takes the food's weight off the rider, until it's caught on its o
   expect crossing.foods[0].is_in_air() and crossing.forces().food_grams == 0
   steer(edit crossing, 1.5)
   expect crossing.foods[0].side_down == :second and crossing.forces().food_grams == 250
+}
+
+test "a pan that's lifted as the food leaves it scoops the food back, unflipped" {
+  // The food leaves about a third of a second after the press.
+  (delay, side_down) = each((0.0, Side.second), (0.25, Side.first))
+  var crossing = standing_on_wire(plain)
+  crossing.step(Input { aim: crossing.arm.reach, bounces: true })
+  steer(edit crossing, delay)
+  steer(edit crossing, 2.0, height: -150.0)
+  expect crossing.foods[0].is_in_pan() and crossing.foods[0].side_down == side_down
+}
+
+test "a bounce is ignored for 0.9 seconds after a knot, even one that's taken at a crawl" {
+  var crossing = Crossing(Course { ..plain, knots: [300.0] })
+  while crossing.rider.x < 300.0 {
+    steer(
+      edit crossing,
+      tick_seconds,
+      pedal: if crossing.rider.speed < 20.0 { :forward } else { :rest },
+    )
+  }
+
+  (delay, is_thrown) = each((0.85, false), (0.95, true))
+  steer(edit crossing, delay)
+  bounce(edit crossing)
+  expect crossing.foods[0].is_in_air() == is_thrown
 }
 
 test "the pan dips with the rope during a bounce" {
