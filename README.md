@@ -9,6 +9,15 @@ It's written in Stet, and drawn in HTML and SVG. Stet's pages are experimental, 
     stet prove          # proves the claims
     stet release        # writes the site to site/dist
 
+## Questions for the owner
+
+The spec leaves these open. Each says what the game does today.
+
+- **Should lifting the pan cancel a flip?** A pan that's rising briskly as the food leaves it, about a third of a second after the press, catches the food at once, on the same side. It could push the food on up instead, but then food would ride on the pan for a moment without browning or weighing anything.
+- **Should a gentle knot block a bounce?** The rope ignores a bounce for 0.9 seconds after any knot, even one that's taken at a crawl and barely moves it. The wait could go by how hard the knot was hit, as long as two pushes never add up to enough to flip an egg.
+- **Should the keyboard be able to hold the pan?** The spec gives it to the pointer, so someone with only a keyboard can reach every screen, but can't balance. Four more keys could move it.
+- **Should food that slides change the balance?** It's weighed at the middle of the pan, wherever it lies. It could be weighed where it is.
+
 ## How to play
 
 | To | Use | On a touch screen |
@@ -18,12 +27,14 @@ It's written in Stet, and drawn in HTML and SVG. Stet's pages are experimental, 
 | Bounce the rope | Space, or a click | The Bounce pad |
 | Pause | Escape | The Pause button |
 
+If several fingers are on the picture, the latest holds the pan, and hands it back when it lifts.
+
 - **Balance.** Holding the pan out tips you forward, and pulling it in tips you back. The dotted line shows where it would steady you. A jerk slides the food, and a wild one throws it over the rim.
 - **Cook.** Stop with the food over a torch. The lower you hold the pan, the hotter it is. The bar under each item shows how done its underside is, and green is just right.
-- **Flip.** A bounce throws the food up and a little ahead, so go after it. Riding fast over a knot bounces the rope too. Eggs are wanted sunny side up, and a bounce only wobbles them.
-- **Serve.** Each side is nine strips, which are judged separately, and an item's worse side counts double. A dropped item scores 0. Being late costs a point every two seconds, up to 15. Stars come at 35, 60 and 80.
+- **Flip.** A bounce throws the food up and a little ahead, so go after it. Riding fast over a knot bounces the rope too. The rope takes 0.9 seconds to settle after either, and is too taut to throw anything close to a platform. Eggs are wanted sunny side up, and a bounce only wobbles them.
+- **Serve.** Each side is nine strips, which are judged separately, and an item's worse side counts double. An uneven side is called patchy, unless it's burnt. A dropped item scores 0. Being late costs a point every two seconds, up to 15. Stars come at 35, 60 and 80.
 
-The browser keeps your best scores, and a count of what was ordered, served and dropped. Giving up or closing the page drops the order.
+The browser keeps your best scores, and a count of what was ordered, served and dropped. Giving up or closing the page drops the order. If what's saved makes no sense, the page starts afresh.
 
 ## The rules that it keeps
 
@@ -32,9 +43,10 @@ These are proved, for any course and any play:
 - **Only the side touching the pan browns.** Food starts raw. In each tick, each strip of that side gains exactly the heat of all the torches at its own position, and no other strip changes. The torches count where they are on that tick of the clock. The nine strips are of one width, cover the food, and swap ends when it's flipped. Food in the air doesn't cook. A torch gives no heat outside the column above it, and inside it the heat never grows with distance. How fast the heat fades, and the path that a torch sways along, are only tested.
 - **Food in the air doesn't count toward balance.** On the wire, the weight that's used for the rider's balance is that of just the items in the pan, at the reach where it's held. How that weight then tips the rider is only tested.
 - **Every item ordered ends up served or dropped.** A crossing always has one piece of food for each item, and once it's over, each is one or the other. Nothing is served before the far platform, and nothing that's dropped comes back. Food in the pan is only dropped when the rider has tipped over or the player gives up, though it can be thrown out first. A crossing is over once a rider who's still upright has lost all the food, or has stopped at the far platform with none in the air. There's no time limit, and it's only tested that riding on, or falling, always comes to an end.
-- **The logbook counts every item once.** Recording a crossing's order and then its end adds just what was ordered, served and dropped in it. That the page records each of those once is only tested, and that the crossing is over by then is checked on every call.
-- **Food is caught just when it comes down on the rider's pan.** That's when it passes from above the pan's floor to below it during one tick, and ends that tick inside the rim. Otherwise it flies on in the course's wind, until it has fallen too far. It only turns over by being caught upside down. The exception to all this is that the end of a fall, or giving up, drops everything at once. How gravity, wind and spin move it, which turns count as upside down, and where it lies once it's caught are only tested. So is how the pan follows the pointer and the rope.
-- **An item that isn't served scores nothing,** and still counts in the mean. Only a late breakfast loses points for time, and at most 15. Recording a crossing never lowers a best score, and only raises that of the act it's recorded for.
+- **The logbook counts every item once.** Recording a crossing's order and then its end adds just what was ordered, served and dropped in it. If the book is emptied in between, it ends up with just that crossing's counts. That the page records each of those once is only tested, and that the crossing is over by then is checked on every call.
+- **Food is caught just when it comes down on the rider's pan.** That's when it passes from above the pan's floor to below it during one tick, and ends that tick inside the rim. So a pan that rises faster than the food catches it too. Otherwise it flies on in the course's wind, until it has fallen too far. It only turns over by being caught upside down. The exception to all this is that the end of a fall, or giving up, drops everything at once. How gravity, wind and spin move it, which turns count as upside down, and where it lies once it's caught are only tested. So is how the pan follows the pointer and the rope.
+- **An item that isn't served scores nothing,** and still counts in the mean. The score is that mean, less any points for time, down to 0. Only a late breakfast loses those, and at most 15. The clock never gains more than a tick in a tick, and doesn't stop on the wire. What a served item scores, and how many points each late second costs, are only tested. Recording a crossing never lowers a best score, and only raises that of the act it's recorded for.
+- **The word for a side fits its strips.** A side is never called raw or runny if any strip is done, or burnt unless one is overdone. Unless it's burnt, it's called patchy just when two of its strips differ by more than 60 points of doneness. Where pale, golden and overdone begin is only tested.
 
 The proofs are about calls that return, so they don't rule out a panic. They stop at the rules, and none says what the page draws.
 

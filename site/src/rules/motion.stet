@@ -95,6 +95,8 @@ pub fn advance(edit food: Food, pan: Pan, wind: F64) {
 // Throws food that's in the pan, with a strength of 1 for a full bounce.
 pub fn toss(edit food: Food, pan: Pan, strength: F64) {
   claim has_only_moved(old food, food) and not food.is_in_pan()
+
+  // Other food is left alone, and what's thrown starts from the pan's floor.
   claim if not old food.is_in_pan() { identical(food, old food) }
   claim if old food.is_in_pan() and not pan.to.y.is_nan() { has_landed(food, pan.to) }
 
