@@ -1,6 +1,6 @@
 import ./act { Act }
 import ./course { Post }
-import ./dish { Side }
+import ./understudy
 
 const plain = Course { order: [:pancake], length: 1000.0 }
 
@@ -19,8 +19,12 @@ fn standing_on_wire(course: Course) -> Crossing {
   crossing
 }
 
-fn bounce(edit crossing: Crossing) {
+fn press_bounce(edit crossing: Crossing) {
   crossing.step(Input { aim: crossing.arm.reach, bounces: true })
+}
+
+fn bounce(edit crossing: Crossing) {
+  press_bounce(edit crossing)
   steer(edit crossing, 0.5)
 }
 
@@ -100,14 +104,40 @@ test "a bounce takes the food's weight off the rider, until it's caught on its o
   expect crossing.foods[0].side_down == :second and crossing.forces().food_grams == 250
 }
 
-test "a pan that's lifted as the food leaves it scoops the food back, unflipped" {
-  // The food leaves about a third of a second after the press.
-  (delay, side_down) = each((0.0, Side.second), (0.25, Side.first))
-  var crossing = standing_on_wire(plain)
-  crossing.step(Input { aim: crossing.arm.reach, bounces: true })
-  steer(edit crossing, delay)
-  steer(edit crossing, 2.0, height: -150.0)
-  expect crossing.foods[0].is_in_pan() and crossing.foods[0].side_down == side_down
+// A rider who has come to a stop in the middle of an act's wire, with the pan at this height.
+fn standing_midway(act: Act, height: F64) -> Crossing {
+  var crossing = Crossing(Course { ..act.course(), knots: [] })
+  while crossing.rider.x < crossing.course.length / 2.0 - 40.0 {
+    steer(edit crossing, 0.05, pedal: :forward, height: height)
+  }
+
+  steer(edit crossing, 3.0, height: height)
+  crossing
+}
+
+// Plays for this long, with the pan at one height, and under any food that's in the air.
+fn chase(edit crossing: Crossing, ticks: Int, height: F64) {
+  for _ in 0..ticks {
+    crossing.step(Input { aim: Vector { x: understudy.choose(crossing).aim.x, y: height } })
+  }
+}
+
+test "a pancake is flipped though the pan is lifted after the bounce" {
+  var crossing = standing_midway(:first_light, 40.0)
+  press_bounce(edit crossing)
+  chase(edit crossing, 24, 40.0)
+  chase(edit crossing, 240, 40.0 - 150.0)
+  expect crossing.foods[0].is_in_pan() and crossing.foods[0].side_down == :second
+}
+
+test "a full breakfast lands the same way up, whether the pan rises or sinks all the way" {
+  (from, to) = each((arm.farthest.y, arm.nearest.y), (arm.nearest.y, arm.farthest.y))
+  var crossing = standing_midway(:full_breakfast, from)
+  press_bounce(edit crossing)
+  chase(edit crossing, each(0, 24, 48, 96), from)
+  chase(edit crossing, 300, to)
+  expect crossing.foods.all(item => item.is_in_pan())
+  expect crossing.foods.map(item => item.side_down) == [:second, :second, :first]
 }
 
 test "a bounce is ignored for 0.9 seconds after a knot, even one that's taken at a crawl" {
