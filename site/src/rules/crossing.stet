@@ -37,6 +37,9 @@ pub type Crossing {
   claim @foods.size == @course.order.size
   claim every i in 0..@foods.size { @foods[i].dish == @course.order[i] }
 
+  // Nothing turns over an egg.
+  claim every item in @foods { item.dish != :egg or item.side_down == :first }
+
   // However a crossing ends, every item is then served or dropped.
   claim @ending is none or every item in @foods { item.is_served() or item.is_dropped() }
 
@@ -149,6 +152,13 @@ pub fn Crossing.step(edit self, input: Input) {
     if was.place is :in_air(flight) and (@foods[i].is_in_pan() or @foods[i].is_served()) {
       next = flown(flight, @course.wind_at(@ticks))
       comes_down_on(flight.position, next.position, old @pan(), @pan())
+    }
+  }
+
+  // Food that's rising stays in the air, whatever the pan does.
+  claim every i, was in old @foods {
+    if was.place is :in_air(flight) and flight.velocity.y < 0.0 {
+      not @foods[i].is_in_pan() and not @foods[i].is_served()
     }
   }
 

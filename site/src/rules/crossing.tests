@@ -1,3 +1,4 @@
+import ../camera { Camera }
 import ./act { Act }
 import ./course { Post }
 import ./understudy
@@ -138,6 +139,46 @@ test "a full breakfast lands the same way up, whether the pan rises or sinks all
   chase(edit crossing, 300, to)
   expect crossing.foods.all(item => item.is_in_pan())
   expect crossing.foods.map(item => item.side_down) == [:second, :second, :first]
+}
+
+// What has to hold of an item that was in the air, one tick later.
+fn expect_fair_flight(before: Crossing, after: Crossing, index: Int) {
+  (was, item) = (before.foods[index], after.foods[index])
+  :in_air(from) = was.place else return
+  expect item.first == was.first and item.second == was.second
+  :in_air(to) = item.place else {
+    expect item.is_in_pan() and from.velocity.y >= 0.0
+    return
+  }
+
+  // No window shows less above the rider than a wide one, and food is drawn up to 24 high.
+  top = Camera.following(after, Vector { x: 1280.0, y: 800.0 }, 0.5).origin.y
+  expect top + 24.0 < to.position.y <= after.pan().y
+}
+
+// The player aims the pan at one height for a while.
+type Lift { height: Int where -230 <= it <= 50, ticks: Int where 1 <= it <= 60 }
+type Lifts = List<Lift> where it.size <= 8
+
+test "however the pan is raised and lowered, a full bounce turns over all but an egg" (
+  act: Act,
+  start: Lift,
+  lifts: Lifts,
+) {
+  var crossing = standing_midway(act, F64(start.height))
+  press_bounce(edit crossing)
+  var heights = ([start] + lifts).flat_map(lift => List.filled(lift.ticks, F64(lift.height)))
+  heights.grow_by(240, heights[heights.size - 1])
+  for tick, height in heights {
+    before = copy crossing
+    chase(edit crossing, 1, height)
+    for i in 0..crossing.foods.size { expect_fair_flight(before, crossing, i) }
+    if tick > 60 and crossing.foods.all(item => item.is_in_pan()) { break }
+  }
+
+  for item in crossing.foods {
+    expect item.is_in_pan() and (item.side_down == :second) == (item.dish != :egg)
+  }
 }
 
 test "a bounce is ignored for 0.9 seconds after a knot, even one that's taken at a crawl" {
