@@ -13,7 +13,6 @@ It's written in Stet, and drawn in HTML and SVG. Stet's pages are experimental, 
 
 The spec leaves these open. Each says what the game does today.
 
-- **Should lifting the pan cancel a flip?** A pan that's rising briskly as the food leaves it, about a third of a second after the press, catches the food at once, on the same side. It could push the food on up instead, but then food would ride on the pan for a moment without browning or weighing anything.
 - **Should a gentle knot block a bounce?** The rope ignores a bounce for 0.9 seconds after any knot, even one that's taken at a crawl and barely moves it. The wait could go by how hard the knot was hit, as long as two pushes never add up to enough to flip an egg.
 - **Should the keyboard be able to hold the pan?** The spec gives it to the pointer, so someone with only a keyboard can reach every screen, but can't balance. Four more keys could move it.
 - **Should food that slides change the balance?** It's weighed at the middle of the pan, wherever it lies. It could be weighed where it is.
@@ -31,7 +30,7 @@ If several fingers are on the picture, the latest holds the pan, and hands it ba
 
 - **Balance.** Holding the pan out tips you forward, and pulling it in tips you back. The dotted line shows where it would steady you. A jerk slides the food, and a wild one throws it over the rim.
 - **Cook.** Stop with the food over a torch. The lower you hold the pan, the hotter it is. The bar under each item shows how done its underside is, and green is just right.
-- **Flip.** A bounce throws the food up and a little ahead, so go after it. Riding fast over a knot bounces the rope too. The rope takes 0.9 seconds to settle after either, and is too taut to throw anything close to a platform. Eggs are wanted sunny side up, and a bounce only wobbles them.
+- **Flip.** A bounce throws the food up and a little ahead, so go after it. A full bounce turns over a pancake, bacon or toast, however you raise or lower the pan, and a throw of less than about 0.7 of that doesn't. Eggs are wanted sunny side up, and a bounce only wobbles them. A pan that overtakes rising food pushes it on up, and it stays in the air until it comes down. Riding fast over a knot bounces the rope too. The rope takes 0.9 seconds to settle after either. It throws more weakly near a platform, and not at all close to one.
 - **Serve.** Each side is nine strips, which are judged separately, and an item's worse side counts double. An uneven side is called patchy, unless it's burnt. A dropped item scores 0. Being late costs a point every two seconds, up to 15. Stars come at 35, 60 and 80.
 
 The browser keeps your best scores, and a count of what was ordered, served and dropped. Giving up or closing the page drops the order. If what's saved makes no sense, the page starts afresh.
@@ -44,7 +43,8 @@ These are proved, for any course and any play:
 - **Food in the air doesn't count toward balance.** On the wire, the weight that's used for the rider's balance is that of just the items in the pan, at the reach where it's held. How that weight then tips the rider is only tested.
 - **Every item ordered ends up served or dropped.** A crossing always has one piece of food for each item, and once it's over, each is one or the other. Nothing is served before the far platform, and nothing that's dropped comes back. Food in the pan is only dropped when the rider has tipped over or the player gives up, though it can be thrown out first. A crossing is over once a rider who's still upright has lost all the food, or has stopped at the far platform with none in the air. There's no time limit, and it's only tested that riding on, or falling, always comes to an end.
 - **The logbook counts every item once.** Recording a crossing's order and then its end adds just what was ordered, served and dropped in it. If the book is emptied in between, it ends up with just that crossing's counts. That the page records each of those once is only tested, and that the crossing is over by then is checked on every call.
-- **Food is caught just when it comes down on the rider's pan.** That's when it passes from above the pan's floor to below it during one tick, and ends that tick inside the rim. So a pan that rises faster than the food catches it too. Otherwise it flies on in the course's wind, until it has fallen too far. It only turns over by being caught upside down. The exception to all this is that the end of a fall, or giving up, drops everything at once. How gravity, wind and spin move it, which turns count as upside down, and where it lies once it's caught are only tested. So is how the pan follows the pointer and the rope.
+- **Food is caught just when it comes down on the rider's pan.** It meets the pan when it would pass from above the pan's floor to below it during one tick, and end that tick inside the rim. If it's rising then, it's pushed up to the floor and stays in the air, and otherwise it's caught. Food that doesn't meet the pan flies on in the course's wind, until it has fallen too far. The exception to all this is that the end of a fall, or giving up, drops everything at once. How gravity and wind move it, that it stays in the picture, and where it lies once it's caught are only tested. So is how the pan follows the pointer and the rope.
+- **The throw alone says which side lands.** That goes by the dish and the throw's strength, and nothing that happens in the air changes it. A throw of at least 0.85 turns over a pancake, bacon or toast that's then caught. No egg ever turns over. That a full bounce throws the food that hard is only tested.
 - **An item that isn't served scores nothing,** and still counts in the mean. The score is that mean, less any points for time, down to 0. Only a late breakfast loses those, and at most 15. The clock never gains more than a tick in a tick, and doesn't stop on the wire. What a served item scores, and how many points each late second costs, are only tested. Recording a crossing never lowers a best score, and only raises that of the act it's recorded for.
 - **The word for a side fits its strips.** A side is never called raw or runny if any strip is done, or burnt unless one is overdone. Unless it's burnt, it's called patchy just when two of its strips differ by more than 60 points of doneness. Where pale, golden and overdone begin is only tested.
 
@@ -54,7 +54,7 @@ These are only tested:
 
 - **Both sides are shown as they cooked, each item on its own plate.** Page tests play a full breakfast both in the page and by the rules, once with all of it served and once with an item dropped. They compare the color that each strip is painted, and read every plate's words and score, and the tally. They follow the SVG's fills and gradients, and not the pixels, so they'd miss a style sheet that repainted or mirrored the food.
 - The rest of what's drawn. Page tests play by the keys, the pointer and touch. They check that the pan, the food and the torches are where the rules have them, and read back the ticket, the bars and the clock.
-- How the rider, the rope and the food move, including that a bounce flips everything but an egg.
+- How the rider, the rope and the food move. One test draws lifts and drops of the pan after a full bounce, in every act, and checks each tick of the flight and the side that lands.
 - The rest of the scoring, the hints, and some of the guest's remarks.
 - That every act can be won with three stars. The understudy, who performs behind the menu, does it with a fifth of a second's delay.
 

@@ -2,7 +2,7 @@
 import ./arm { Arm }
 import ./course { Course }
 import ./food { Food, grams_in_pan, is_cooked_by_rule }
-import ./motion { Pan, comes_down_on, flown, has_flown_by_rule, has_only_moved }
+import ./motion { Pan, comes_down_on, has_flown_by_rule, has_only_moved }
 import ./rider { Forces, Pedal, Rider, top_speed }
 import ./rope { Rope }
 import ./tick { tick_seconds, ticks_per_second }
@@ -38,7 +38,7 @@ pub type Crossing {
   claim every i in 0..@foods.size { @foods[i].dish == @course.order[i] }
 
   // Nothing turns over an egg.
-  claim every item in @foods { item.dish != :egg or item.side_down == :first }
+  claim every item in @foods { item.is_upright_if_egg() }
 
   // However a crossing ends, every item is then served or dropped.
   claim @ending is none or every item in @foods { item.is_served() or item.is_dropped() }
@@ -150,8 +150,7 @@ pub fn Crossing.step(edit self, input: Input) {
   // So nothing gets from the air to the pan, or to the table, without coming down on that pan.
   claim every i, was in old @foods {
     if was.place is :in_air(flight) and (@foods[i].is_in_pan() or @foods[i].is_served()) {
-      next = flown(flight, @course.wind_at(@ticks))
-      comes_down_on(flight.position, next.position, old @pan(), @pan())
+      comes_down_on(flight, @course.wind_at(@ticks), old @pan(), @pan())
     }
   }
 
@@ -260,6 +259,10 @@ fn Crossing.next_rider(self, pedal: Pedal) -> Rider {
 // A rider who reaches the platform rolls to a stop, and waits for any food that's in the air.
 fn Crossing.ending_due(self) -> Ending? {
   claim result != :gave_up
+  claim if result == :arrived {
+    every item in @foods { not item.is_in_air() }
+  }
+
   claim if result == :lost_the_food {
     every item in @foods { item.is_dropped() }
   }
@@ -296,6 +299,7 @@ fn move(edit foods: List<Food>, pan: Pan, wind: F64, toss: F64?) {
   }
 
   claim every i, was in old foods { has_flown_by_rule(was, foods[i], pan.from, pan.to, wind) }
+  claim every i, was in old foods { foods[i].is_upright_if_egg() or not was.is_upright_if_egg() }
 
   neighbors = copy foods
   for index, edit item in foods {

@@ -156,6 +156,23 @@ fn expect_fair_flight(before: Crossing, after: Crossing, index: Int) {
   expect top + 24.0 < to.position.y <= after.pan().y
 }
 
+test "a lift of any size, at any moment, leaves a pancake flipped, and uncooked by its flight" {
+  var pressed = standing_midway(:first_light, 50.0)
+  press_bounce(edit pressed)
+  for delay in 0..180 by 3 {
+    for lift in [10.0, 80.0, 150.0, 280.0] {
+      var crossing = copy pressed
+      for tick in 0..270 {
+        before = copy crossing
+        chase(edit crossing, 1, if tick < delay { 50.0 } else { 50.0 - lift })
+        expect_fair_flight(before, crossing, 0)
+      }
+
+      expect crossing.foods[0].is_in_pan() and crossing.foods[0].side_down == :second
+    }
+  }
+}
+
 // The player aims the pan at one height for a while.
 type Lift { height: Int where -230 <= it <= 50, ticks: Int where 1 <= it <= 60 }
 type Lifts = List<Lift> where it.size <= 8
@@ -172,6 +189,8 @@ test "however the pan is raised and lowered, a full bounce turns over all but an
   for tick, height in heights {
     before = copy crossing
     chase(edit crossing, 1, height)
+    in_pan = crossing.foods.filter(item => item.is_in_pan())
+    expect crossing.forces().food_grams == in_pan.sum(item => item.dish.grams)
     for i in 0..crossing.foods.size { expect_fair_flight(before, crossing, i) }
     if tick > 60 and crossing.foods.all(item => item.is_in_pan()) { break }
   }

@@ -2,13 +2,13 @@
 
 // - `grams` is what it adds to the pan.
 // - `grip` is the most that the pan can speed it up by friction, so a low one slides easily.
-// - `spin` is how many half turns it makes after a full bounce.
+// - `flip` is the weakest throw that turns it over, where 1 is a full bounce.
 // - `heat_needed` is the heat that cooks one strip of it just right.
-pub table Dish | title: Str | width: F64 | grams: Int | grip: F64 | spin: F64 | heat_needed: Int {
-  pancake      | "Pancake"  | 64.0       | 250        | 420.0     | 1.0       | 18_000
-  egg          | "Egg"      | 46.0       | 150        | 300.0     | 0.3       | 20_000
-  bacon        | "Bacon"    | 44.0       | 120        | 520.0     | 1.1       | 22_000
-  toast        | "Toast"    | 52.0       | 140        | 620.0     | 0.95      | 15_000
+pub table Dish | title: Str | width: F64 | grams: Int | grip: F64 | flip: F64? | heat_needed: Int {
+  pancake      | "Pancake"  | 64.0       | 250        | 420.0     | 0.71       | 18_000
+  egg          | "Egg"      | 46.0       | 150        | 300.0     | none       | 20_000
+  bacon        | "Bacon"    | 44.0       | 120        | 520.0     | 0.67       | 22_000
+  toast        | "Toast"    | 52.0       | 140        | 620.0     | 0.73       | 15_000
 }
 
 // The two sides of a piece of food. The first is the one that starts against the pan.

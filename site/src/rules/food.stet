@@ -1,5 +1,6 @@
 // One item of an order: where it is, and how each part of it has browned. Only this file can change
 // either.
+import math { pi }
 import ./dish { Dish, Side }
 import ./torch { Torch, heat_at }
 import ./vector { Vector }
@@ -15,11 +16,24 @@ pub type Browning = [Int; strip_count]
 // How far food is from the middle of the pan, and how fast it's sliding across it.
 pub data Slide { offset: F64 = 0.0, speed: F64 = 0.0 }
 
-// `turn` counts the half turns that food has made since it left the pan.
-pub data Flight { position: Vector, velocity: Vector, turn: F64 = 0.0, spin: F64 = 0.0 }
+// Whether food `turns_over` is settled when it's thrown. The rest only says how that looks: `spun`
+// is the share of its turn, or else of a wobble, that it has made, and `spin` is the share that it
+// makes in a second.
+pub data Flight {
+  position: Vector,
+  velocity: Vector,
+  turns_over: Bool = false,
+  spun: F64 = 0.0,
+  spin: F64 = 0.0,
+}
+
+// How far round the food is, where 1 is upside down.
+pub fn Flight.turn(self) -> F64 {
+  if @turns_over { @spun } else { 0.2 * (@spun * pi).sin() }
+}
 
 // Whether the side that left the pan is now nearer to facing up than down.
-pub fn Flight.is_upside_down(self) -> Bool { @turn.round().floor_mod(2.0) == 1.0 }
+pub fn Flight.is_upside_down(self) -> Bool { @turn() >= 0.5 }
 
 pub type Place = in_pan(Slide) | in_air(Flight) | served | dropped
 
@@ -40,6 +54,13 @@ pub fn Food.is_dropped(self) -> Bool { @place is :dropped }
 
 pub spec fn Food.is_raw(self) -> Bool {
   every strip in 0..strip_count { @first[strip] == 0 and @second[strip] == 0 }
+}
+
+pub spec fn Food.is_turning_over(self) -> Bool { @place is :in_air(flight) and flight.turns_over }
+
+// An egg is sunny side up, and isn't on its way to landing otherwise.
+pub spec fn Food.is_upright_if_egg(self) -> Bool {
+  @dish != :egg or (@side_down == :first and not @is_turning_over())
 }
 
 pub fn Food.browning(self, side: Side, strip: Strip) -> Int {

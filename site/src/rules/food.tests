@@ -41,8 +41,9 @@ test "doneness goes by how much heat the dish needs" {
   expect toast.doneness(:first, 4) == 50 and toast.doneness(:second, 4) == 0
 }
 
-test "food in the air is upside down from a quarter of a turn to three quarters" {
-  half_turns = [0.0, 0.49, 0.51, 1.49, 1.51, 2.51]
-  expect half_turns.map(turn => Flight { ..flight, turn }.is_upside_down())
-    == [false, false, true, true, false, true]
+test "food that's turning over is upside down from halfway, and food that wobbles never is" {
+  shares = [0.0, 0.49, 0.51, 1.0]
+  expect shares.map(spun => Flight { ..flight, turns_over: true, spun }.is_upside_down())
+    == [false, false, true, true]
+  expect not shares.any(spun => Flight { ..flight, spun }.is_upside_down())
 }

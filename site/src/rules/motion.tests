@@ -30,6 +30,34 @@ test "a weak bounce doesn't flip a pancake" {
   expect food.is_in_pan() and food.side_down == :first
 }
 
+test "the strength of a throw says which side lands, however far the food falls" {
+  (dish, least) = each((Dish.pancake, 0.71), (Dish.bacon, 0.67), (Dish.toast, 0.73))
+  pan = still_at(50.0, y: each(-50.0, 0.0, 340.0))
+  foods = [least - 0.01, least].map(strength => tossed(dish, strength, pan))
+  expect foods.all(food => food.is_in_pan())
+  expect foods.map(food => food.side_down) == [:first, :second]
+}
+
+test "by the top of its flight, food lies flat, the way up that it will land" {
+  var food = Food(each(Dish.all), 0.0)
+  toss(edit food, still_at(0.0), each(0.5, 0.75, 1.1))
+  while flight_of(food).velocity.y < 0.0 { advance(edit food, still_at(0.0), 0.0) }
+  expect flight_of(food).turn().is_near(if flight_of(food).turns_over { 1.0 } else { 0.0 }, 0.01)
+}
+
+fn flight_of(food: Food) -> Flight {
+  :in_air(flight) = food.place else panic("the food isn't in the air")
+  flight
+}
+
+test "a pan that overtakes rising food pushes it up, unless the food is outside the rim" {
+  (x, height) = each((86.0, -10.0), (86.1, -0.44))
+  var food = Food(:pancake, 0.0)
+  food.move_to(:in_air(Flight { position: Vector { x }, velocity: Vector { y: -60.0 } }))
+  advance(edit food, Pan { from: Vector {}, to: Vector { y: -10.0 } }, 0.0)
+  expect flight_of(food).position.y.is_near(height, 0.01) and flight_of(food).velocity.y < 0.0
+}
+
 test "food that the pan misses is dropped" {
   expect tossed(:pancake, 1.0, still_at(each(-20.0, 180.0))).is_dropped()
 }

@@ -21,7 +21,7 @@ pub view Morsel(item: Food, trip: Crossing) {
       </g>
     }
     :in_air(flight) => {
-      tilt = (flight.turn - flight.turn.round()) * pi
+      tilt = (flight.turn() - flight.turn().round()) * pi
       side_down = if flight.is_upside_down() { item.side_down.other() } else { item.side_down }
       <g class="morsel in-air" transform="{translate(flight.position)} {rotate(tilt)}">
         <Slab item={item} side_down={side_down}/>

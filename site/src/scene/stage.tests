@@ -34,7 +34,7 @@ fn expect_all_in_place(twin: Twin) {
         expect is_drawn_at(tab, morsel(item), trip.pan() + Vector { x: slide.offset })
       :in_air(flight) => {
         expect is_drawn_at(tab, morsel(item), flight.position)
-        up = if (flight.turn * pi).cos() < 0.0 { item.side_down } else { item.side_down.other() }
+        up = if (flight.turn() * pi).cos() < 0.0 { item.side_down } else { item.side_down.other() }
         expect tab.attribute(css("{top(item)} .face"), "data-side") == up.name
       }
       :served | :dropped => expect tab.count(css(morsel(item))) == 0
