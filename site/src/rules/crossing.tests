@@ -200,20 +200,34 @@ test "however the pan is raised and lowered, a full bounce turns over all but an
   }
 }
 
-test "a bounce is ignored for 0.9 seconds after a knot, even one that's taken at a crawl" {
+// A rider who has just rolled over a knot, at this speed or a little more.
+fn past_a_knot(speed: F64) -> Crossing {
   var crossing = Crossing(Course { ..plain, knots: [300.0] })
   while crossing.rider.x < 300.0 {
-    steer(
-      edit crossing,
-      tick_seconds,
-      pedal: if crossing.rider.speed < 20.0 { :forward } else { :rest },
-    )
+    pedal = if crossing.rider.speed < speed { Pedal.forward } else { :rest }
+    steer(edit crossing, tick_seconds, pedal: pedal)
   }
 
-  (delay, is_thrown) = each((0.85, false), (0.95, true))
-  steer(edit crossing, delay)
+  crossing
+}
+
+test "a bounce just after a gentle knot flips the pancake" {
+  var crossing = past_a_knot(20.0)
+  steer(edit crossing, 0.3)
   bounce(edit crossing)
-  expect crossing.foods[0].is_in_air() == is_thrown
+  expect crossing.foods[0].is_in_air()
+  chase(edit crossing, 180, -70.0)
+  expect crossing.foods[0].is_in_pan() and crossing.foods[0].side_down == :second
+}
+
+test "a bounce is ignored for 0.9 seconds after a knot that's taken at full speed" {
+  (delay, is_ignored) = each((0.3, true), (0.85, true), (0.95, false))
+  var pressed = past_a_knot(top_speed)
+  steer(edit pressed, delay)
+  var unpressed = copy pressed
+  press_bounce(edit pressed)
+  unpressed.step(Input { aim: unpressed.arm.reach })
+  expect (pressed == unpressed) == is_ignored
 }
 
 test "the pan dips with the rope during a bounce" {
