@@ -119,7 +119,13 @@ fn standing_midway(act: Act, height: F64) -> Crossing {
 // Plays for this long, with the pan at one height, and under any food that's in the air.
 fn chase(edit crossing: Crossing, ticks: Int, height: F64) {
   for _ in 0..ticks {
-    crossing.step(Input { aim: Vector { x: understudy.choose(crossing).aim.x, y: height } })
+    x = if crossing.foods.any(item => item.is_in_air()) {
+      understudy.choose(crossing).aim.x
+    } else {
+      crossing.rider.steadying_reach(crossing.forces())
+    }
+
+    crossing.step(Input { aim: Vector { x, y: height } })
   }
 }
 
@@ -228,6 +234,32 @@ test "a bounce is ignored for 0.9 seconds after a knot that's taken at full spee
   press_bounce(edit pressed)
   unpressed.step(Input { aim: unpressed.arm.reach })
   expect (pressed == unpressed) == is_ignored
+}
+
+// How many ticks from now the pancake is thrown, and how fast it rises, if that's within a second.
+fn next_throw(take crossing: Crossing, bounces: Bool) -> (Int, F64)? {
+  for tick in 0..ticks_per_second {
+    crossing.step(Input { aim: crossing.arm.reach, bounces: bounces and tick == 0 })
+    if crossing.foods[0].place is :in_air(flight) { return (tick, flight.velocity.y) }
+  }
+
+  none
+}
+
+type Speed = Int where 5 <= it <= 150
+type Delay = Int where 0 <= it <= 100
+
+test "a knot either throws the food, or leaves a bounce just as it would be on a still rope" (
+  speed: Speed,
+  delay: Delay,
+) {
+  // The weakest knot that throws is taken at about 75.
+  var bumped = past_a_knot(each(F64(speed), 72.0 + F64(speed) / 30.0))
+  if next_throw(bumped, false) is not none { return }
+
+  chase(edit bumped, delay, -70.0)
+  on_still_rope = next_throw(Crossing { ..bumped, rope: Rope(plain.length) }, true)
+  expect on_still_rope is not none and next_throw(bumped, true) == on_still_rope
 }
 
 test "the pan dips with the rope during a bounce" {
