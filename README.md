@@ -13,7 +13,6 @@ It's written in Stet, and drawn in HTML and SVG. Stet's pages are experimental, 
 
 The spec leaves these open. Each says what the game does today.
 
-- **Should a gentle knot block a bounce?** The rope ignores a bounce for 0.9 seconds after any knot, even one that's taken at a crawl and barely moves it. The wait could go by how hard the knot was hit, as long as two pushes never add up to enough to flip an egg.
 - **Should the keyboard be able to hold the pan?** The spec gives it to the pointer, so someone with only a keyboard can reach every screen, but can't balance. Four more keys could move it.
 - **Should food that slides change the balance?** It's weighed at the middle of the pan, wherever it lies. It could be weighed where it is.
 
@@ -30,7 +29,7 @@ If several fingers are on the picture, the latest holds the pan, and hands it ba
 
 - **Balance.** Holding the pan out tips you forward, and pulling it in tips you back. The dotted line shows where it would steady you. A jerk slides the food, and a wild one throws it over the rim.
 - **Cook.** Stop with the food over a torch. The lower you hold the pan, the hotter it is. The bar under each item shows how done its underside is, and green is just right.
-- **Flip.** A bounce throws the food up and a little ahead, so go after it. A full bounce turns over a pancake, bacon or toast, however you raise or lower the pan, and a throw of less than about 0.7 of that doesn't. Eggs are wanted sunny side up, and a bounce only wobbles them. A pan that overtakes rising food pushes it on up, and it stays in the air until it comes down. Riding fast over a knot bounces the rope too. The rope takes 0.9 seconds to settle after either. It throws more weakly near a platform, and not at all close to one.
+- **Flip.** A bounce throws the food up and a little ahead, so go after it. A full bounce turns over a pancake, bacon or toast, however you raise or lower the pan, and a throw of less than about 0.7 of that doesn't. Eggs are wanted sunny side up, and a bounce only wobbles them. A pan that overtakes rising food pushes it on up, and it stays in the air until it comes down. Riding fast over a knot bounces the rope too. The rope takes 0.9 seconds to settle after either, but a knot that's too slow to throw anything leaves it ready. It throws more weakly near a platform, and not at all close to one.
 - **Serve.** Each side is nine strips, which are judged separately, and an item's worse side counts double. An uneven side is called patchy, unless it's burnt. A dropped item scores 0. Being late costs a point every two seconds, up to 15. Stars come at 35, 60 and 80.
 
 The browser keeps your best scores, and a count of what was ordered, served and dropped. Giving up or closing the page drops the order. If what's saved makes no sense, the page starts afresh.
@@ -54,7 +53,7 @@ These are only tested:
 
 - **Both sides are shown as they cooked, each item on its own plate.** Page tests play a full breakfast both in the page and by the rules, once with all of it served and once with an item dropped. They compare the color that each strip is painted, and read every plate's words and score, and the tally. They follow the SVG's fills and gradients, and not the pixels, so they'd miss a style sheet that repainted or mirrored the food.
 - The rest of what's drawn. Page tests play by the keys, the pointer and touch. They check that the pan, the food and the torches are where the rules have them, and read back the ticket, the bars and the clock.
-- How the rider, the rope and the food move. One test draws lifts and drops of the pan after a full bounce, in every act, and checks each tick of the flight and the side that lands.
+- How the rider, the rope and the food move. One test draws lifts and drops of the pan after a full bounce, in every act, and checks each tick of the flight and the side that lands. Another draws gentle knots, and checks that a bounce after one is just as it would be on a still rope.
 - The rest of the scoring, the hints, and some of the guest's remarks.
 - That every act can be won with three stars. The understudy, who performs behind the menu, does it with a fifth of a second's delay.
 

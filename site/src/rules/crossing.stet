@@ -231,7 +231,7 @@ fn Crossing.ride(edit self, input: Input) -> F64? {
   } else if @is_on_wire() and input.bounces {
     @rope.push(1.0)
   } else if @course.has_knot_between(@rider.x, rider.x) {
-    @rope.push(rider.speed.abs() / top_speed)
+    @rope.bump(rider.speed.abs() / top_speed, rider.x)
   }
 
   @rider = rider

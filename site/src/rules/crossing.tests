@@ -269,7 +269,8 @@ test "the pan dips with the rope during a bounce" {
     crossing.step(Input { aim: crossing.arm.reach, bounces: true })
   }
 
-  expect crossing.rope.dip > 30.0 and (crossing.pan().y - before).is_near(crossing.rope.dip, 0.1)
+  expect crossing.rope.dip() > 30.0
+    and (crossing.pan().y - before).is_near(crossing.rope.dip(), 0.1)
 }
 
 test "riding away from a toss loses the food, which ends the crossing" {

@@ -21,37 +21,68 @@ const deepest_sag = 34.0
 // The rope is too taut to move at a platform, and is fully slack this far out.
 const taut_length = 120.0
 
-// `dip` is how far the rope is below its resting place, where it's slack.
-pub type Rope {
-  pub readonly length: F64,
-  pub readonly dip: F64 = 0.0,
+// `dip` is how far it's below its resting place.
+data Spring {
+  dip: F64 = 0.0,
   speed: F64 = 0.0,
   push_strength: F64 = 0.0,
   ticks_since_push: Int = rest_ticks,
 }
 
-pub fn Rope.new(length: F64) -> Rope { Rope { length } }
+fn Spring.is_ringing(self) -> Bool { @ticks_since_push < rest_ticks }
 
-// Pushes the rope down, unless it's still ringing from the last push. A full push has strength 1.
-pub fn Rope.push(edit self, strength: F64) {
-  if @ticks_since_push < rest_ticks { return }
+fn Spring.push(edit self, strength: F64) {
+  if @is_ringing() { return }
   @push_strength = strength
   @ticks_since_push = 0
+}
+
+fn Spring.swing(edit self) {
+  push = if @ticks_since_push < push_ticks { @push_strength * push_force } else { 0.0 }
+  @ticks_since_push = min(@ticks_since_push + 1, rest_ticks)
+  @speed += (push - frequency * frequency * @dip - 2.0 * damping * frequency * @speed)
+    * tick_seconds
+  @dip += @speed * tick_seconds
+}
+
+// The rope moves by the sum of two springs. Only `bounce` throws food. Gentle knots go to `tremor`,
+// where they can't delay a bounce or take from it.
+pub type Rope { pub readonly length: F64, bounce: Spring = Spring {}, tremor: Spring = Spring {} }
+
+pub fn Rope.new(length: F64) -> Rope { Rope { length } }
+
+// How far the rope is below its resting place, where it's slack.
+pub fn Rope.dip(self) -> F64 { @bounce.dip + @tremor.dip }
+
+// Pushes the rope down, unless it's still ringing from the last push. A full push has strength 1.
+pub fn Rope.push(edit self, strength: F64) { @bounce.push(strength) }
+
+// Rolls over a knot at x. That only counts as a push if it's hard enough to throw the food.
+pub fn Rope.bump(edit self, strength: F64, x: F64) {
+  if @bounce.is_ringing() { return }
+  if @would_throw(strength, x) { @push(strength) } else { @tremor.push(strength) }
+}
+
+// What's left of the last bounce adds to a push or takes from it, so this tries it on a copy.
+fn Rope.would_throw(self, strength: F64, x: F64) -> Bool {
+  var trial = copy self
+  trial.push(strength)
+  for _ in 0..rest_ticks {
+    if trial.swing(x) is not none { return true }
+  }
+
+  false
 }
 
 // Moves for one tick, with the rider at x. If that throws the food up, this returns how hard, where
 // 1 is a full bounce.
 pub fn Rope.swing(edit self, x: F64) -> F64? {
-  push = if @ticks_since_push < push_ticks { @push_strength * push_force } else { 0.0 }
-  @ticks_since_push = min(@ticks_since_push + 1, rest_ticks)
+  was_below = @bounce.dip > 0.0
+  @bounce.swing()
+  @tremor.swing()
 
-  was_below = @dip > 0.0
-  @speed += (push - frequency * frequency * @dip - 2.0 * damping * frequency * @speed)
-    * tick_seconds
-  @dip += @speed * tick_seconds
-
-  strength = -@speed * @slack(x) / full_rebound
-  if was_below and @dip <= 0.0 and strength >= weakest_toss { strength } else { none }
+  strength = -@bounce.speed * @slack(x) / full_rebound
+  if was_below and @bounce.dip <= 0.0 and strength >= weakest_toss { strength } else { none }
 }
 
 // The rope's height at x, when it's still.
@@ -62,7 +93,7 @@ pub fn Rope.sag(self, x: F64) -> F64 {
 
 // The rope's height at x, with the rider at `wheel_x`. The dip fades away from the wheel.
 pub fn Rope.height(self, x: F64, wheel_x: F64) -> F64 {
-  @sag(x) + @dip * @slack(x) * (-(x - wheel_x).abs() / 260.0).exp()
+  @sag(x) + @dip() * @slack(x) * (-(x - wheel_x).abs() / 260.0).exp()
 }
 
 fn Rope.slack(self, x: F64) -> F64 { (min(x, @length - x) / taut_length).clamp(0.0, 1.0) }
