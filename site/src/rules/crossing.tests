@@ -20,6 +20,12 @@ fn standing_on_wire(course: Course) -> Crossing {
   crossing
 }
 
+// An upright rider on the wire, with this food in a pan whose middle is at 705, -36.
+pub fn holding(foods: List<Food>, posts: List<Post> = []) -> Crossing {
+  course = Course { ..plain, order: foods.map(item => item.dish), posts }
+  Crossing { course, foods, rope: Rope(course.length), rider: Rider { x: 500.0 }, ticks: 600 }
+}
+
 fn press_bounce(edit crossing: Crossing) {
   crossing.step(Input { aim: crossing.arm.reach, bounces: true })
 }

@@ -1,5 +1,6 @@
 import ./act { Act }
-import ./crossing { Input }
+import ./crossing { Input, holding }
+import ./food { browned }
 import ./understudy
 
 fn heard(choose: fn(Crossing) -> Input) -> List<Cue> {
@@ -15,3 +16,15 @@ fn heard(choose: fn(Crossing) -> Input) -> List<Cue> {
 
 expect heard(understudy.choose) == [:done, :toss, :landing, :done, :service]
 expect heard(_ => Input { pedal: :forward }) == [:fall, :toss, :drop]
+
+fn chimes(before: [Int], after: [Int]) -> Bool {
+  cues(holding([browned(:pancake, before)]), holding([browned(:pancake, after)])).has(:done)
+}
+
+test "the chime waits until a side has no pale part" {
+  expect not chimes([0, 0, 0, 19, 70, 117, 157, 189, 212], [0, 0, 0, 19, 70, 117, 157, 189, 215])
+  expect chimes(
+    [49, 65, 80, 95, 105, 110, 112, 112, 110],
+    [50, 65, 80, 95, 105, 110, 112, 112, 110],
+  )
+}

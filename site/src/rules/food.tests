@@ -47,3 +47,20 @@ test "food that's turning over is upside down from halfway, and food that wobble
     == [false, false, true, true]
   expect not shares.any(spun => Flight { ..flight, spun }.is_upside_down())
 }
+
+// Food in the middle of the pan, with the doneness of each strip from left to right as it lies.
+pub fn browned(dish: Dish, under: [Int], top: [Int] = raw, side_down: Side = :first) -> Food {
+  var food = Food { dish, place: :in_pan(Slide {}), side_down }
+  for strip in 0..strip_count {
+    (first, second) = if side_down == :first {
+      (under[strip], top[strip])
+    } else {
+      (top[8 - strip], under[8 - strip])
+    }
+
+    food.first[strip] = first * dish.heat_needed / 100
+    food.second[strip] = second * dish.heat_needed / 100
+  }
+
+  food
+}

@@ -1,6 +1,7 @@
 import ./act { Act }
 import ./course { Course, Post }
-import ./crossing { Input }
+import ./crossing { Input, holding }
+import ./food { browned }
 import ./understudy
 
 // Each hint that's given, in the order that they first appear.
@@ -57,4 +58,33 @@ test "only the item that's over a torch sizzles" {
   trip = Crossing(Course { order: [:pancake, :pancake], length: 1000.0, posts })
   expect trip.foods.map(item => heat_under(trip, item)) == [0, 100]
   expect trip.foods.map(item => is_sizzling(trip, item)) == [false, true]
+}
+
+const half_raw = [0, 0, 0, 19, 70, 117, 157, 189, 215]
+
+fn told(foods: List<Food>) -> Text { hint(holding(foods)).words }
+
+test "a side that's half raw isn't done, and the hint names its pale end as it lies" {
+  pancake = browned(:pancake, half_raw, side_down: each(Side.all))
+  expect told([pancake]) == "The pancake's left end is pale. Bring it over the flame."
+}
+
+test "a side is done until its palest strip is under 50, and more than 60 short of its darkest" {
+  (done, pale) = (
+    "That side's done. Bounce to flip it.",
+    "The pancake's left end is pale. Bring it over the flame.",
+  )
+  (under, words) = each(
+    ([68, 78, 86, 91, 93, 93, 91, 87, 79], done),
+    ([50, 65, 80, 95, 105, 110, 112, 112, 110], done),
+    ([49, 65, 80, 95, 105, 110, 112, 112, 110], pale),
+    ([49, 65, 80, 95, 105, 109, 109, 109, 109], done),
+    ([49, 65, 80, 95, 105, 109, 110, 109, 109], pale),
+  )
+  expect told([browned(:pancake, under)]) == words
+}
+
+test "a pancake whose top has a pale part has to be flipped again" {
+  pancake = browned(:pancake, [100; 9], top: half_raw, side_down: each(Side.all))
+  expect told([pancake]) == "That side's done. Bounce to flip it."
 }
