@@ -1,7 +1,7 @@
 // The moments that make a sound, found by comparing a crossing before and after a tick.
 import ./crossing { Crossing }
 import ./food { Food }
-import ./hint { is_underdone }
+import ./hint { is_pale_somewhere, is_underdone }
 
 pub type Cue = toss | landing | drop | done | fall | service
 
@@ -16,6 +16,9 @@ pub fn cues(before: Crossing, after: Crossing) -> Set<Cue> {
 }
 
 fn food_cue(before: Food, after: Food) -> Cue? {
+  // The chime is never for a side that has a pale part.
+  claim if result == :done { not is_pale_somewhere(after, after.side_down) }
+
   match (before.place, after.place) {
     (:in_pan(_), :in_air(_)) => :toss
     (:in_air(_), :in_pan(_)) => :landing

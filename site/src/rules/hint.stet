@@ -1,7 +1,7 @@
 // The one thing that the player most needs to hear right now.
 import ./crossing { Crossing }
 import ./dish { Side, wanted_doneness }
-import ./food { Food }
+import ./food { Food, strip_count }
 import ./motion { pan_radius }
 import ./torch { heat_at }
 import ./vector { Vector }
@@ -27,7 +27,30 @@ pub table Hint | tone: Tone | words: Str {
   lost         | :urgent    | "Look out below!"
 }
 
+// Whether a strip is under 50, and another is more than 60 above it. This is kept apart from the
+// code that it checks.
+pub spec fn is_pale_somewhere(item: Food, side: Side) -> Bool {
+  any pale in 0..strip_count {
+    any dark in 0..strip_count {
+      item.doneness(side, pale) < 50 and item.doneness(side, dark) - item.doneness(side, pale) > 60
+    }
+  }
+}
+
 pub fn hint(trip: Crossing) -> Hint {
+  // The player is never told that a side is done while it has a pale part.
+  claim if result is :flip | :serve {
+    every item in trip.foods {
+      not (item.is_in_pan() and is_pale_somewhere(item, item.side_down))
+    }
+  }
+
+  claim if result == :serve {
+    every item in trip.foods {
+      not (item.is_in_pan() and is_pale_somewhere(item, item.side_down.other()))
+    }
+  }
+
   if trip.is_falling() or trip.foods.all(item => item.is_dropped()) { return :lost }
   if trip.ticks == 0 { return :set_off }
   if trip.foods.any(item => item.is_in_air()) { return :get_under }
