@@ -28,7 +28,7 @@ The spec leaves these open. Each says what the game does today.
 If several fingers are on the picture, the latest holds the pan, and hands it back when it lifts.
 
 - **Balance.** Holding the pan out tips you forward, and pulling it in tips you back. The dotted line shows where it would steady you. A jerk slides the food, and a wild one throws it over the rim.
-- **Cook.** Stop with the food over a torch. The lower you hold the pan, the hotter it is. The bar under each item shows how done its underside is, and green is just right.
+- **Cook.** Stop with the food over a torch. The lower you hold the pan, the hotter it is. The bar under each item shows how done its underside is, and green is just right. A side has a pale part when its palest strip is under 50, and its darkest is more than 60 above that. It doesn't count as done then, whatever its mean, and while it's down, the hint names its palest third, as it lies in the pan. A tie goes to the left, and then to the right.
 - **Flip.** A bounce throws the food up and a little ahead, so go after it. A full bounce turns over a pancake, bacon or toast, however you raise or lower the pan, and a throw of less than about 0.7 of that doesn't. Eggs are wanted sunny side up, and a bounce only wobbles them. A pan that overtakes rising food pushes it on up, and it stays in the air until it comes down. Riding fast over a knot bounces the rope too. The rope takes 0.9 seconds to settle after either, but a knot that's too slow to throw anything leaves it ready. It throws more weakly near a platform, and not at all close to one.
 - **Serve.** Each side is nine strips, which are judged separately, and an item's worse side counts double. An uneven side is called patchy, unless it's burnt. A dropped item scores 0. Being late costs a point every two seconds, up to 15. Stars come at 35, 60 and 80.
 
@@ -45,6 +45,7 @@ These are proved, for any course and any play:
 - **Food is caught just when it comes down on the rider's pan.** It meets the pan when it would pass from above the pan's floor to below it during one tick, and end that tick inside the rim. If it's rising then, it's pushed up to the floor and stays in the air, and otherwise it's caught. Food that doesn't meet the pan flies on in the course's wind, until it has fallen too far. The exception to all this is that the end of a fall, or giving up, drops everything at once. How gravity and wind move it, that it stays in the picture, and where it lies once it's caught are only tested. So is how the pan follows the pointer and the rope.
 - **The throw alone says which side lands.** That goes by the dish and the throw's strength, and nothing that happens in the air changes it. A throw of at least 0.85 turns over a pancake, bacon or toast that's then caught. No egg ever turns over. That a full bounce throws the food that hard is only tested.
 - **An item that isn't served scores nothing,** and still counts in the mean. The score is that mean, less any points for time, down to 0. Only a late breakfast loses those, and at most 15. The clock never gains more than a tick in a tick, and doesn't stop on the wire. What a served item scores, and how many points each late second costs, are only tested. Recording a crossing never lowers a best score, and only raises that of the act it's recorded for.
+- **A side with a pale part is never called done.** The chime isn't for such a side. "That side's done" isn't shown while an underside in the pan has a pale part, nor "Done!" while either side of anything in the pan has. That they do come once a side is done, and which item and part the hint names, are only tested.
 - **The word for a side fits its strips.** A side is never called raw or runny if any strip is done, or burnt unless one is overdone. Unless it's burnt, it's called patchy just when two of its strips differ by more than 60 points of doneness. Where pale, golden and overdone begin is only tested.
 
 The proofs are about calls that return, so they don't rule out a panic. They stop at the rules, and none says what the page draws.
@@ -54,7 +55,7 @@ These are only tested:
 - **Both sides are shown as they cooked, each item on its own plate.** Page tests play a full breakfast both in the page and by the rules, once with all of it served and once with an item dropped. They compare the color that each strip is painted, and read every plate's words and score, and the tally. They follow the SVG's fills and gradients, and not the pixels, so they'd miss a style sheet that repainted or mirrored the food.
 - The rest of what's drawn. Page tests play by the keys, the pointer and touch. They check that the pan, the food and the torches are where the rules have them, and read back the ticket, the bars and the clock.
 - How the rider, the rope and the food move. One test draws lifts and drops of the pan after a full bounce, in every act, and checks each tick of the flight and the side that lands. Another draws gentle knots, and checks that a bounce after one is just as it would be on a still rope.
-- The rest of the scoring, the hints, and some of the guest's remarks.
+- The rest of the scoring and the hints, and some of the guest's remarks.
 - That every act can be won with three stars. The understudy, who performs behind the menu, does it with a fifth of a second's delay.
 
 When each sound is due is tested, but not how it sounds.

@@ -1,30 +1,64 @@
 // The one thing that the player most needs to hear right now.
 import ./crossing { Crossing }
-import ./dish { Side, wanted_doneness }
+import ./dish { Dish, Side, wanted_doneness }
 import ./food { Food, strip_count }
 import ./motion { pan_radius }
 import ./torch { heat_at }
 import ./vector { Vector }
-import ./verdict { mean_doneness, perfect_within }
+import ./verdict { doneness_span, donenesses, even_within, mean_doneness, perfect_within }
 
 // A lean of this many radians is worth a warning.
 pub const worrying_lean = 0.35
 
+// A strip that's less done than this is pale, if the rest of its side has left it behind.
+const pale_under = 50
+
 pub type Tone = calm | good | urgent
 
-pub table Hint | tone: Tone | words: Str {
-  set_off      | :calm      | "Hold the pan on the dotted line, and pedal forward."
-  pull_in      | :urgent    | "Tipping forward! Pull the pan in."
-  push_out     | :urgent    | "Tipping back! Push the pan out."
-  get_under    | :urgent    | "Get the pan underneath!"
-  burning      | :urgent    | "It's burning! Lift the pan, or move on."
-  find_heat    | :calm      | "Stop with the food low over a torch."
-  turn_back    | :calm      | "No torches ahead. Pedal back, or serve it as it is."
-  sizzling     | :calm      | "Sizzling. Cook it until its bar is in the green."
-  flip         | :good      | "That side's done. Bounce to flip it."
-  serve        | :good      | "Done! Lift the pan, and ride to the far platform."
-  arrived      | :good      | "Order up!"
-  lost         | :urgent    | "Look out below!"
+// A third of an item, as it lies in the pan.
+pub table Part | words: Str {
+  left_end     | "left end"
+  middle       | "middle"
+  right_end    | "right end"
+}
+
+pub type Hint =
+  | set_off
+  | pull_in
+  | push_out
+  | get_under
+  | burning
+  | pale(Dish, Part)
+  | find_heat
+  | turn_back
+  | sizzling
+  | flip
+  | serve
+  | arrived
+  | lost
+
+pub table tone(advice: Hint) -> Tone {
+  :set_off or :pale(_, _) or :find_heat or :turn_back or :sizzling => :calm
+  :flip or :serve or :arrived                                      => :good
+  :pull_in or :push_out or :get_under or :burning or :lost         => :urgent
+}
+
+pub fn words(advice: Hint) -> Text {
+  match advice {
+    :set_off => "Hold the pan on the dotted line, and pedal forward."
+    :pull_in => "Tipping forward! Pull the pan in."
+    :push_out => "Tipping back! Push the pan out."
+    :get_under => "Get the pan underneath!"
+    :burning => "It's burning! Lift the pan, or move on."
+    :pale(dish, part) => "The {dish.name}'s {part.words} is pale. Bring it over the flame."
+    :find_heat => "Stop with the food low over a torch."
+    :turn_back => "No torches ahead. Pedal back, or serve it as it is."
+    :sizzling => "Sizzling. Cook it until its bar is in the green."
+    :flip => "That side's done. Bounce to flip it."
+    :serve => "Done! Lift the pan, and ride to the far platform."
+    :arrived => "Order up!"
+    :lost => "Look out below!"
+  }
 }
 
 // Whether a strip is under 50, and another is more than 60 above it. This is kept apart from the
@@ -62,6 +96,10 @@ pub fn hint(trip: Crossing) -> Hint {
 
 fn cooking_hint(trip: Crossing, in_pan: [Food]) -> Hint {
   if in_pan.any(item => is_sizzling(trip, item) and is_overdone(item)) { return :burning }
+  if in_pan.first_where(item => has_pale_part(item, item.side_down)) is some(item) {
+    return :pale(item.dish, palest_part(item))
+  }
+
   if in_pan.any(item => is_underdone(item, item.side_down)) {
     if in_pan.any(item => is_sizzling(trip, item)) { return :sizzling }
     has_torch_ahead = trip.course.posts.any(post => post.x > trip.pan().x - pan_radius)
@@ -82,7 +120,30 @@ pub fn is_sizzling(trip: Crossing, item: Food) -> Bool { heat_under(trip, item) 
 // Whether the side that's down has had more than enough.
 pub fn is_overdone(item: Food) -> Bool { excess(item, item.side_down) > perfect_within }
 
-pub fn is_underdone(item: Food, side: Side) -> Bool { excess(item, side) < -perfect_within }
+pub fn is_underdone(item: Food, side: Side) -> Bool {
+  excess(item, side) < -perfect_within or has_pale_part(item, side)
+}
+
+fn has_pale_part(item: Food, side: Side) -> Bool {
+  claim result == is_pale_somewhere(item, side)
+
+  (palest, darkest) = doneness_span(item, side)
+  palest < pale_under and darkest - palest > even_within
+}
+
+// The third of the underside that's least done. A tie goes to the left, and then to the right.
+fn palest_part(item: Food) -> Part {
+  var strips = donenesses(item, item.side_down)
+  if item.side_down == :second { strips.reverse() }
+  (left, middle, right) = (strips[..3].sum(), strips[3..6].sum(), strips[6..].sum())
+  if left <= min(middle, right) {
+    :left_end
+  } else if right <= middle {
+    :right_end
+  } else {
+    :middle
+  }
+}
 
 fn excess(item: Food, side: Side) -> Int {
   mean_doneness(item, side) - wanted_doneness(item.dish, side)

@@ -2,6 +2,7 @@ import ./act { Act }
 import ./course { Course, Post }
 import ./crossing { Input, holding }
 import ./food { browned }
+import ./torch { Torch }
 import ./understudy
 
 // Each hint that's given, in the order that they first appear.
@@ -17,8 +18,12 @@ fn hints(act: Act, choose: fn(Crossing) -> Input) -> List<Hint> {
 }
 
 test "the hints lead through a pancake" {
+  // The right end reaches the torch first, and gets over 60 ahead of the left.
   given = hints(:first_light, understudy.choose)
-  expect given == [:set_off, :find_heat, :sizzling, :flip, :get_under, :serve, :arrived]
+  expect given == [
+    :set_off, :find_heat, :sizzling, :pale(:pancake, :left_end), :flip, :get_under, :serve,
+    :arrived,
+  ]
 }
 
 test "nobody is told to flip an egg" {
@@ -62,7 +67,7 @@ test "only the item that's over a torch sizzles" {
 
 const half_raw = [0, 0, 0, 19, 70, 117, 157, 189, 215]
 
-fn told(foods: List<Food>) -> Text { hint(holding(foods)).words }
+fn told(foods: List<Food>) -> Text { words(hint(holding(foods))) }
 
 test "a side that's half raw isn't done, and the hint names its pale end as it lies" {
   pancake = browned(:pancake, half_raw, side_down: each(Side.all))
@@ -74,17 +79,57 @@ test "a side is done until its palest strip is under 50, and more than 60 short 
     "That side's done. Bounce to flip it.",
     "The pancake's left end is pale. Bring it over the flame.",
   )
-  (under, words) = each(
+  (under, expected) = each(
     ([68, 78, 86, 91, 93, 93, 91, 87, 79], done),
     ([50, 65, 80, 95, 105, 110, 112, 112, 110], done),
     ([49, 65, 80, 95, 105, 110, 112, 112, 110], pale),
     ([49, 65, 80, 95, 105, 109, 109, 109, 109], done),
     ([49, 65, 80, 95, 105, 109, 110, 109, 109], pale),
   )
-  expect told([browned(:pancake, under)]) == words
+  expect told([browned(:pancake, under)]) == expected
 }
 
 test "a pancake whose top has a pale part has to be flipped again" {
   pancake = browned(:pancake, [100; 9], top: half_raw, side_down: each(Side.all))
   expect told([pancake]) == "That side's done. Bounce to flip it."
+}
+
+test "the pale part is the third with the least sum, and a tie goes left and then right" {
+  (under, part) = each(
+    ([120, 120, 120, 120, 120, 120, 90, 40, 0], Part.right_end),
+    ([120, 120, 120, 40, 0, 40, 120, 120, 120], Part.middle),
+    ([0, 120, 120, 70, 70, 70, 120, 120, 120], Part.middle),
+    ([0, 90, 90, 60, 60, 60, 90, 90, 0], Part.left_end),
+    ([0, 0, 0, 0, 0, 0, 0, 0, 61], Part.left_end),
+    ([61, 0, 0, 0, 0, 0, 0, 0, 0], Part.right_end),
+  )
+  toast = browned(:toast, under, side_down: each(Side.all))
+  expect hint(holding([toast])) == :pale(:toast, part)
+}
+
+test "of the items with a pale underside, the first on the ticket is named" {
+  var dropped = browned(:pancake, half_raw)
+  dropped.move_to(:dropped)
+  first = each(dropped, browned(:pancake, [10; 9], top: half_raw))
+  foods: List<Food> = [first, browned(:bacon, half_raw.reversed()), browned(:egg, half_raw)]
+  expect told(foods) == "The bacon's right end is pale. Bring it over the flame."
+}
+
+test "burning outranks a pale part, which outranks sizzling" {
+  (under, advice) = each(
+    ([0, 200, 200, 200, 200, 200, 200, 200, 200], Hint.burning),
+    (half_raw, Hint.pale(:pancake, :left_end)),
+  )
+  expect hint(holding([browned(:pancake, under)], posts: [Post { x: 705.0, depth: 100.0 }]))
+    == advice
+}
+
+test "a torch under one end has the other end named, before a flip and after it" {
+  (torch_x, part) = each((50, Part.left_end), (-50, Part.right_end))
+  var pancake = browned(:pancake, [0; 9], side_down: each(Side.all))
+  for _ in 0..400 {
+    pancake.cook(Vector {}, [Torch { x: torch_x, y: 0, power: 100 }])
+  }
+
+  expect hint(holding([pancake])) == :pale(:pancake, part)
 }

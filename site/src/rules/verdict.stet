@@ -12,7 +12,7 @@ pub const perfect_within = 15
 const ruined_at = 75
 
 // The strips of an evenly cooked side are this close to each other.
-const even_within = 60
+pub const even_within = 60
 
 const worst_lateness = 15
 
@@ -29,7 +29,13 @@ pub table Look | words: Str {
 
 pub fn mean_doneness(food: Food, side: Side) -> Int { donenesses(food, side).sum() / strip_count }
 
-fn donenesses(food: Food, side: Side) -> List<Int> {
+// The doneness of a side's palest strip, and of its darkest.
+pub fn doneness_span(food: Food, side: Side) -> (Int, Int) {
+  strips = donenesses(food, side).sorted()
+  (strips[0], strips[strip_count - 1])
+}
+
+pub fn donenesses(food: Food, side: Side) -> List<Int> {
   List.filled_by(strip_count, strip => food.doneness(side, strip))
 }
 
@@ -52,10 +58,10 @@ pub fn look(food: Food, side: Side) -> Look {
     any strip in 0..strip_count { food.doneness(side, strip) > 100 + perfect_within }
   }
 
-  strips = donenesses(food, side).sorted()
+  (palest, darkest) = doneness_span(food, side)
   mean = mean_doneness(food, side)
   if mean >= 165 { return :burnt }
-  if strips[strip_count - 1] - strips[0] > even_within { return :patchy }
+  if darkest - palest > even_within { return :patchy }
   if wanted_doneness(food.dish, side) == 0 {
     return if mean <= perfect_within { :runny } else { :dark }
   }

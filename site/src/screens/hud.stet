@@ -3,7 +3,7 @@ import icons { Icon }
 import ../game
 import ../rules/dish { Side, side_name }
 import ../rules/food { Food }
-import ../rules/hint { hint }
+import ../rules/hint { hint, tone, words }
 import ../rules/verdict { mean_doneness }
 import ../scene/face { Face }
 import ../scene/meter { Meter }
@@ -22,7 +22,7 @@ pub view Hud() {
       <SoundSwitch on.toggle={Window.focus("game")}/>
       <button aria-label="Pause" on.click={game.pause()}><Icon name={icons.pause}/></button>
     </div>
-    <p class="hint {@advice.tone.name}" role="status">{@advice.words}</p>
+    <p class="hint {tone(@advice).name}" role="status">{words(@advice)}</p>
   </div>
 }
 

@@ -60,8 +60,10 @@ test "a torch under one end browns that end, and a flip turns the other side dow
   balance(tab, 3s, height: -230.0)
   expect side_names(tab) == ["First side: 0% done", "Second side: 0% done"]
 
-  balance(tab, 2s, height: 30.0)
+  balance(tab, 500ms, height: 30.0)
   expect tab.texts(role(:status)) == ["Sizzling. Cook it until its bar is in the green."]
+  balance(tab, 1500ms, height: 30.0)
+  expect tab.texts(role(:status)) == ["The pancake's left end is pale. Bring it over the flame."]
   expect tab.attribute(css(".ticket .down .face"), "data-side") == "first"
   browning = colors(tab, ".ticket", "first")
   expect browning[0].blue > browning[4].blue > browning[8].blue + 5
