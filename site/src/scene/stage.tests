@@ -73,6 +73,13 @@ test "the ticket and the pan show each item as it has cooked, with the right sid
       expect colors(twin.tab, row, side.name) == cooked_colors(item, side)
     }
 
+    // A bar's full width is a doneness of 200.
+    strips = List.filled_by(9, strip => F64(item.doneness(item.side_down, strip))).sorted()
+    for bar in ["{row} .down .span", "{morsel(item)} .span"] {
+      (from, length) = (number(twin.tab, bar, "x"), number(twin.tab, bar, "width"))
+      expect (2.0 * from, 2.0 * (from + length)) == (strips[0], strips[8])
+    }
+
     // In the pan, it's as wide as the food, and mirrored by a flip.
     up = item.side_down.other()
     expect colors(twin.tab, top(item), up.name) == cooked_colors(item, up)

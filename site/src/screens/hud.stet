@@ -38,7 +38,13 @@ view TicketItem(item: Food) {
         role="img"
         aria-label="{side_name(item.dish, side)}: {mean_doneness(item, side)}% done"
       >
-        <Face item={item} side={side}/>
+        // While the second side is underneath, it's mirrored as in the pan, so that the end which
+        // the hint calls left is on the left here too.
+        <g
+          transform={if side == :second and item.side_down == side { "scale(-1 1)" } else { none }}
+        >
+          <Face item={item} side={side}/>
+        </g>
         <g transform="translate(-50 61)"><Meter item={item} side={side}/></g>
       </svg>
     }

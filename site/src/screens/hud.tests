@@ -1,5 +1,6 @@
 import test_tabs { BrowserTab, css, role, wait }
-import ../playing { aim, balance, colors, number, numbers, place, ride_to_the_end, start }
+import ../playing { aim, balance, colors, number, numbers, place, ride, ride_to_the_end, start }
+import ../rules/dish { Side }
 
 with test_tabs
 
@@ -100,4 +101,39 @@ test "a torch under one end browns that end, and a flip turns the other side dow
   expect tab.is_checked("Act 2: Sunny Side Up")
   tab.reload()
   expect tab.texts(css(".tally > *")) == ["1 ordered, 1 served, 0 dropped", "Best here: {score}"]
+}
+
+// Where a bar's span begins and ends, as doneness. A bar's full width is 200.
+fn span(tab: BrowserTab, bar: Str) -> (F64, F64) {
+  from = number(tab, "{bar} .span", "x")
+  (2.0 * from, 2.0 * (from + number(tab, "{bar} .span", "width")))
+}
+
+test "a pancake that's held 50 short of a torch has a pale left end, before a flip or after" {
+  set_time_limit(3m)
+  tab = start()
+  ride(tab, 1s, height: -230.0)
+  balance(tab, 3s, height: -230.0)
+  side = each(Side.all)
+  if side == :second {
+    tab.press("space")
+    balance(tab, 4s, height: -230.0)
+  }
+
+  // The torch is at 480, and the rider covers 15 in a frame.
+  tab.key_down("d")
+  wait(100ms * ((430.0 - place(tab, ".morsel").x) / 15.0).round().to_int_clamped())
+  tab.key_up("d")
+  balance(tab, 2s, height: -230.0)
+  expect place(tab, ".morsel").x.is_near(430.0, 8.0)
+  balance(tab, 5s, height: 50.0)
+  expect tab.attribute(css(".ticket .down .face"), "data-side") == side.name
+  expect tab.texts(role(:status)) == ["The pancake's left end is pale. Bring it over the flame."]
+  bars = [".in-pan", ".ticket .down", ".ticket svg:not(.down)"].map(bar => span(tab, bar))
+  expect bars == [(0.0, 200.0), (0.0, 200.0), (0.0, 0.0)]
+
+  // The ticket shows the raw end on the left too.
+  var shown = colors(tab, ".ticket", side.name)
+  if tab.count(css(".ticket .down > [transform='scale(-1 1)'] .face")) == 1 { shown.reverse() }
+  expect shown[0].blue == 217 and shown[8].blue == 18
 }
