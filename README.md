@@ -4,10 +4,11 @@ A game in a web page. You ride a unicycle along a tightrope at dawn, with a heav
 
 It's written in Stet, and drawn in HTML and SVG. Stet's pages are experimental, and this one has only been tried in Chromium.
 
-    stet run --watch    # serves it at http://127.0.0.1:8080
-    stet test           # runs the tests, which need Node 22.15 or later and Chromium
-    stet prove          # proves the claims
-    stet release        # writes the site to site/dist
+    stet run --watch       # serves it at http://127.0.0.1:8080
+    stet test              # runs the tests, which need Node 22.15 or later and Chromium
+    stet test --scripts    # also runs those that read screenshots
+    stet prove             # proves the claims
+    stet release           # writes the site to site/dist
 
 ## Questions for the owner
 
@@ -52,7 +53,7 @@ The proofs are about calls that return, so they don't rule out a panic. They sto
 
 These are only tested:
 
-- **Both sides are shown as they cooked, each item on its own plate.** Page tests play a full breakfast both in the page and by the rules, once with all of it served and once with an item dropped. They compare the color that each strip is painted, and read every plate's words and score, and the tally. They follow the SVG's fills and gradients, and not the pixels, so they'd miss a style sheet that repainted or mirrored the food.
+- **Both sides are shown as they cooked, each item on its own plate.** Page tests play a full breakfast both in the page and by the rules, once with all of it served and once with an item dropped. They compare the color that each strip is painted, and read every plate's words and score, and the tally. Those follow the SVG's fills and gradients. Another test finds each strip's color in its own place in a screenshot of the plates, so it fails if a style sheet repaints or mirrors the food. It has no toast, and doesn't read the pixels of the ticket or the pan.
 - The rest of what's drawn. Page tests play by the keys, the pointer and touch. They check that the pan, the food and the torches are where the rules have them, and read back the ticket, the bars and the clock.
 - How the rider, the rope and the food move. One test draws lifts and drops of the pan after a full bounce, in every act, and checks each tick of the flight and the side that lands. Another draws gentle knots, and checks that a bounce after one is just as it would be on a still rope.
 - The rest of the scoring and the hints, and some of the guest's remarks.
@@ -65,6 +66,6 @@ When each sound is due is tested, but not how it sounds.
 - site/src/rules/ is the game, with no vars or views. Begin with crossing.stet, which has the main claims.
 - site/src/game.stet has the state and the frame loop, and controls.stet has the input.
 - site/src/scene/ draws the picture, and site/src/screens/ has the menu, the ticket and the dialogs.
-- site/src/playing.tests and twin.tests have the helpers for page tests.
+- site/src/playing.tests and twin.tests have the helpers for page tests. pixels.tests reads screenshots through pixels.mjs, and is run by test/pixels.sh.
 
 It uses Stet's look, dialogs and icons. It leaves out widgets/shortcuts, which runs a command for each press, because the pedals have to know how long a key is held. It leaves out extra/data_table, because the plates are pictures, with nothing to sort or filter.

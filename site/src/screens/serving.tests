@@ -27,7 +27,7 @@ test "a pancake that's never flipped is served with one side brown and the other
 
 // Carries the full breakfast across, with one stop of two seconds and one bounce. Their times are
 // in half seconds.
-fn full_breakfast(stop_at: Int, bounce_at: Int) -> Twin {
+pub fn full_breakfast(stop_at: Int, bounce_at: Int) -> Twin {
   var twin = Twin(:full_breakfast), time = 0
   while not twin.trip.is_over() {
     twin.play(

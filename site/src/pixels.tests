@@ -1,0 +1,59 @@
+// These tests read the pixels that the browser painted, after every style sheet has had its say.
+// A test can't read a file, so pixels.mjs decodes their screenshots. Starting it takes `--scripts`,
+// so they're left out of a plain run, and test/pixels.sh runs them.
+import test_tabs { BoundingBox, BrowserTab, browser_only, css }
+import ./rules/dish { Side }
+import ./scene/shade { Shade }
+import ./screens/serving { full_breakfast }
+import ./twin { cooked_colors }
+
+port Pixels {
+  open(screenshot: Str)
+  column(x: Int, top: Int, bottom: Int) -> List<Shade>
+}
+
+with test_tabs, Pixels = process("pixels.mjs")
+
+// Takes the picture that `column` then reads. Tests run side by side, so each needs its own name.
+fn photograph(tab: BrowserTab, name: Str) {
+  tab.screenshot(name)
+  Pixels.open(name)
+}
+
+// The pixels down a box, at this share of its width.
+fn column(box: BoundingBox, share: F64) -> List<Shade> {
+  (top, bottom) = (box.y.to_int_clamped(), (box.y + box.height).to_int_clamped())
+  Pixels.column((box.x + share * box.width).to_int_clamped(), top, bottom)
+}
+
+fn are_alike(a: Shade, b: Shade) -> Bool {
+  [a.red - b.red, a.green - b.green, a.blue - b.blue].all(gap => gap.abs() <= 2)
+}
+
+test "each strip on the plates is painted its own color, in its own place" {
+  browser_only()
+  set_time_limit(3m)
+
+  // One breakfast goes straight across, and the other has a stop and a bounce.
+  (name, stop_at, bounce_at) = each(("plates-straight", 99, 99), ("plates-bounced", 3, 5))
+  twin = full_breakfast(stop_at, bounce_at)
+  photograph(twin.tab, name)
+
+  var has_uneven_side = false
+  for i, item in twin.trip.foods {
+    for side in Side.all {
+      figure = ".plate:nth-child({i + 1}) figure:nth-child({Int(side) + 1})"
+      box = twin.tab.bounding_box(css("{figure} svg"))
+      cooked = cooked_colors(item, side)
+      if (cooked[0].blue - cooked[8].blue).abs() > 20 { has_uneven_side = true }
+      for strip, color in cooked {
+        // The face takes up 100 of the box's 112. Its markings hide some of each column.
+        painted = column(box, 0.5 + 100.0 / 112.0 * (F64(strip) - 4.0) / 9.0)
+        expect painted.count(pixel => are_alike(pixel, color)) >= 15
+      }
+    }
+  }
+
+  // Otherwise a face that was mirrored wouldn't show.
+  expect has_uneven_side
+}
