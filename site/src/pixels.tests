@@ -2,7 +2,9 @@
 // A test can't read a file, so pixels.mjs decodes their screenshots. Starting it takes `--scripts`,
 // so they're left out of a plain run, and test/pixels.sh runs them.
 import test_tabs { BoundingBox, BrowserTab, browser_only, css }
+import ./rules/act { Act }
 import ./rules/dish { Side }
+import ./scene/guides { on_touch_screen }
 import ./scene/shade { Shade }
 import ./screens/serving { full_breakfast }
 import ./twin { cooked_colors }
@@ -56,4 +58,21 @@ test "each strip on the plates is painted its own color, in its own place" {
 
   // Otherwise a face that was mirrored wouldn't show.
   expect has_uneven_side
+}
+
+test "the lean gauge is solid, with a dark edge, against every act's sky and town" {
+  browser_only()
+  set_time_limit(3m)
+  act = each(Act.all)
+  tab = on_touch_screen(act, 844, 390)
+  photograph(tab, "gauge-{act.name}")
+
+  box = tab.bounding_box(css(".lean-gauge"))
+  ink = Shade { red: 0x2a, green: 0x1b, blue: 0x2e }
+  safe = Shade { red: 0xff, green: 0xf4, blue: 0xdc }
+  danger = Shade { red: 0xff, green: 0x5a, blue: 0x4a }
+  for (share, color) in [(0.08, danger), (0.3, safe), (0.7, safe), (0.92, danger)] {
+    painted = column(box, share)
+    expect [color, ink].all(wanted => painted.any(pixel => are_alike(pixel, wanted)))
+  }
 }

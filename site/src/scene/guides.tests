@@ -1,7 +1,14 @@
-import test_tabs { BoundingBox, BrowserTab, css, open_blank_tab }
+import test_tabs { BoundingBox, BrowserTab, css, open_blank_tab, role, wait }
+import ../camera { Camera }
+import ../playing { place }
 import ../rules/act { Act }
+import ../rules/arm
+import ../rules/crossing { Crossing }
+import ../rules/vector { Vector }
 
 with test_tabs
+
+const sizes = [(1280, 800), (390, 800), (844, 390)]
 
 // The start of a crossing, in a window of this size that has the pads.
 pub fn on_touch_screen(act: Act, width: Int, height: Int) -> BrowserTab {
@@ -22,11 +29,49 @@ fn expect_gauge_in_the_open(tab: BrowserTab, width: Int, height: Int) {
   gauge = BoundingBox { x: x - 6.0, y: y - 6.0, width: across + 12.0, height: down + 12.0 }
   expect 0.0 <= gauge.x and gauge.x + gauge.width <= F64(width)
   expect 0.0 <= gauge.y and gauge.y + gauge.height <= F64(height)
-  expect not tab.bounding_boxes(css(".hud > *, .pads button")).any(box => box.overlaps(gauge))
+  expect not tab.bounding_boxes(css(".hud > *, .pads button, .pan")).any(box => box.overlaps(gauge))
 }
 
-test "the full breakfast's lean gauge is in the window, and isn't covered" {
-  set_time_limit(2m)
-  (width, height) = each((1280, 800), (390, 800), (844, 390))
-  expect_gauge_in_the_open(on_touch_screen(:full_breakfast, width, height), width, height)
+// Points this far from the wheel, in a window of any size.
+fn aim(tab: BrowserTab, width: Int, height: Int, reach: Vector) {
+  window = Vector { x: F64(width), y: F64(height) }
+  point = Camera.following(Crossing(Act.first_light.course()), window, 0.5).anchor + reach
+  tab.point_at(role(:img, "The high wire"), point.x, point.y)
+}
+
+test "the lean gauge is in the open in every act, with the pan pulled in high or low" {
+  set_time_limit(3m)
+  (width, height) = each(sizes)
+  tab = on_touch_screen(each(Act.all), width, height)
+  expect_gauge_in_the_open(tab, width, height)
+  for y in [arm.nearest.y, arm.farthest.y] {
+    aim(tab, width, height, Vector { x: arm.nearest.x, y })
+    wait(600ms)
+    expect_gauge_in_the_open(tab, width, height)
+  }
+}
+
+test "the lean gauge stays in the open under the longest hint, and through a bounce" {
+  set_time_limit(3m)
+  (width, height) = each(sizes)
+  tab = on_touch_screen(:first_light, width, height)
+
+  // This stops the pancake just past the first torch.
+  tab.key_down("d")
+  for time in 0..12 {
+    aim(tab, width, height, Vector {
+      x: place(tab, ".balance-line").x,
+      y: if time < 7 { -230.0 } else { 50.0 },
+    })
+
+    wait(if time == 4 { 400ms } else { 500ms })
+    if time == 4 { tab.key_up("d") }
+  }
+
+  expect tab.texts(role(:status)) == ["The pancake's right end is pale. Bring it over the flame."]
+  tab.press("space")
+  for _ in 0..6 {
+    expect_gauge_in_the_open(tab, width, height)
+    wait(100ms)
+  }
 }
