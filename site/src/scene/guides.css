@@ -6,9 +6,9 @@ path { stroke-linecap: round; stroke-linejoin: round }
 .dots.shadow { stroke: var(--ink); stroke-width: 7; opacity: 0.55 }
 .pointer { fill: currentColor; stroke: var(--ink); stroke-width: 2 }
 
-.lean-gauge { fill: none; opacity: 0.5; transition: opacity 0.2s }
-.lean-gauge.worrying { opacity: 1 }
-.safe { stroke: var(--cream); stroke-width: 2.5 }
-.danger { stroke: #ff5a4a; stroke-width: 6 }
-circle { fill: var(--cream); stroke: var(--ink); stroke-width: 2 }
+.lean-gauge { fill: none }
+.edge { stroke: var(--ink); stroke-width: 14 }
+.safe { stroke: var(--cream); stroke-width: 6 }
+.danger { stroke: #ff5a4a; stroke-width: 7 }
+circle { fill: var(--gold); stroke: var(--ink); stroke-width: 3.5 }
 .worrying circle { fill: #ff5a4a }

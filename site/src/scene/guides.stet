@@ -4,10 +4,11 @@ import ../rules/crossing { Crossing }
 import ../rules/hint { worrying_lean }
 import ../rules/rider { tipping_lean }
 import ../rules/vector { Vector }
-import ./pose { hub }
 import ./svg { pair, rotate, translate }
 
-const gauge_radius = 276.0
+// The gauge is narrow enough for an upright phone, and hangs just below the pan's reach.
+const gauge_radius = 130.0
+const gauge_center = Vector { y: gauge_radius + 106.0 }
 
 // The line marks where the pan would bring the rider upright.
 pub view BalanceLine(trip: Crossing) {
@@ -26,13 +27,20 @@ pub view BalanceLine(trip: Crossing) {
   </g>
 }
 
-// An arc over the rider's head. They fall when the bead reaches either end.
+// A dial under the wheel, where the ticket and the hint leave room. The rider falls when the bead
+// reaches either end.
 pub view LeanGauge(lean: F64) {
-  <g class="lean-gauge" class.worrying={lean.abs() > worrying_lean} transform={translate(hub)}>
-    <path class="safe" d={arc(-tipping_lean, tipping_lean)}/>
+  live scale = "{arc(-tipping_lean, tipping_lean)} M 0 {-gauge_radius - 9.0} v 18"
+
+  <g
+    class="lean-gauge"
+    class.worrying={lean.abs() > worrying_lean}
+    transform={translate(gauge_center)}
+  >
+    <path class="edge" d={@scale}/>
+    <path class="safe" d={@scale}/>
     <path class="danger" d="{arc(-tipping_lean, -0.55)} {arc(0.55, tipping_lean)}"/>
-    <path class="safe" d="M 0 {-gauge_radius - 7.0} v 14"/>
-    <circle cy={-gauge_radius} r="7" transform={rotate(lean)}/>
+    <circle cy={-gauge_radius} r="10" transform={rotate(lean)}/>
   </g>
 }
 

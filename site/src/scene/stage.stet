@@ -14,6 +14,8 @@ import ./svg { pair, translate }
 import ./wind { Wind }
 
 pub view Stage(act: Act, trip: Crossing, camera: Camera, shows_guides: Bool, ...svg) {
+  live has_guides = shows_guides and not trip.is_falling()
+
   <svg
     class="stage"
     viewBox="0 0 {pair(camera.size)}"
@@ -38,10 +40,7 @@ pub view Stage(act: Act, trip: Crossing, camera: Camera, shows_guides: Bool, ...
         <BreakfastTable act={act} served={trip.foods.filter(item => item.is_served())}/>
       </g>
       <g class="rider" transform={translate(trip.wheel())}>
-        if shows_guides and not trip.is_falling() {
-          <LeanGauge lean={trip.rider.lean}/>
-          <BalanceLine trip={trip}/>
-        }
+        if @has_guides { <BalanceLine trip={trip}/> }
         <Chef rider={trip.rider} pan={trip.arm.reach}/>
       </g>
       <g class="pan" transform={translate(trip.pan())}>
@@ -51,5 +50,9 @@ pub view Stage(act: Act, trip: Crossing, camera: Camera, shows_guides: Bool, ...
         <Morsel item={item} trip={trip}/>
       }
     </g>
+    // The gauge is in front of everything, and doesn't bounce with the rope.
+    if @has_guides {
+      <g transform={translate(camera.anchor)}><LeanGauge lean={trip.rider.lean}/></g>
+    }
   </svg>
 }
