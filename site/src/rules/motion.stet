@@ -59,7 +59,8 @@ spec fn has_landed(food: Food, pan: Vector) -> Bool {
   }
 }
 
-// Food that's pushed is on the pan's floor and still rising. Nothing else about its flight changes.
+// Food that's pushed is on the pan's floor and still rising, at its own speed or at just 120.
+// Nothing else about its flight changes.
 spec fn is_pushed_up(food: Food, unhindered: Flight, pan: Vector) -> Bool {
   :in_air(flight) = food.place else return false
   position = Vector { x: unhindered.position.x, y: pan.y }
