@@ -1,6 +1,6 @@
 # Breakfast on the High Wire
 
-A game in a web page. You ride a unicycle along a tightrope at dawn, with a heavy frying pan as your only counterweight, and cook an order over the torches on the way. The guest at the far platform inspects both sides. There are five acts, from one pancake to a full breakfast in the wind.
+A game in a web page. You ride a unicycle along a tightrope at dawn, with a heavy frying pan as your only counterweight, and cook an order over the torches on the way. The guest at the far platform inspects both sides. There are five acts, from one pancake to a full breakfast in the wind, and a shift of ten guests, with one try at each.
 
 It's written in Stet, and drawn in HTML and SVG. Stet's pages are experimental, and this one has only been tried in Chromium.
 
@@ -27,6 +27,16 @@ The pan stays with the pointer, and no key moves it. So a keyboard alone can rea
 - **Serve.** Each side is nine strips, which are judged separately, and an item's worse side counts double. An uneven side is called patchy, unless it's burnt. A dropped item scores 0. Being late costs a point every two seconds, up to 15. Stars come at 35, 60 and 80.
 
 The browser keeps your best scores, and a count of what was ordered, served and dropped. Giving up or closing the page drops the order. If what's saved makes no sense, the page starts afresh.
+
+## Working a shift
+
+- **Its number,** from 1 to 9999, settles the ten guests, their orders and their wires, however you play. It's typed in digits, and spaces around it and zeros before it are ignored.
+- **The guests.** Guests 1 to 3 order one item, 4 to 7 two, and 8 to 10 three, which always fit in the pan. The torches sway from guest 4, there are knots from guest 6, and gusts from guest 7, none worse than the acts have. No guest comes twice in a shift. The sky moves on every second guest. A card comes before each crossing, and the order isn't taken until you press "Take the order".
+- **Wishes.** Each item is wanted light (75), golden (100) or well done (130). That takes the place of 100 in the score, the bar's green, the hints, the chime, the plate's words and the guest's remark. It doesn't change how food cooks or looks, or what's raw, patchy, burnt or a pale part, and an egg's top is still wanted runny. The acts want everything golden, so their tickets and plates name no wish.
+- **Tips and complaints.** A score under 35 is a complaint, and earns nothing. Any other earns a tip of the score, plus 20 if it and the one before it both had three stars. Each order that's taken ends in just one of those, with no second try, and the takings are the sum of the tips. The shift ends at the third complaint, or after the tenth guest, with a receipt.
+- **Leaving.** The browser keeps one shift, and it costs nothing to leave between guests. Closing the page during a crossing drops that order, and is a complaint. Starting another shift replaces the kept one, and asks first if that's unfinished, even if no order has been taken.
+- **Two tabs** share the shift. A crossing that's under way in one shows as a complaint in the other, until it ends. If the other takes the next order or starts a shift meanwhile, that crossing stays dropped, earns nothing, and says so.
+- **The menu** shows the highest takings so far, once there are any, and the first shift that reached them. A shift's items join the counts, and its scores never touch an act's best.
 
 ## The rules that it keeps
 
