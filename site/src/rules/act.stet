@@ -1,5 +1,6 @@
 // The five acts on the bill, from before dawn to the middle of the morning.
 import ./course { Course, Post }
+import ./dish { golden }
 
 pub table Act    | title: Str           | guest: Str          | pitch: Str {
   first_light    | "First Light"        | "The lamplighter"   | "One pancake, golden on both sides."
@@ -24,7 +25,7 @@ pub fn Act.course(self) -> Course {
 }
 
 const first_light = Course {
-  order: [:pancake],
+  order: golden([:pancake]),
   length: 1600.0,
   posts: [
     Post { x: 480.0, depth: 130.0 },
@@ -37,7 +38,7 @@ const first_light = Course {
 }
 
 const sunny_side = Course {
-  order: [:egg],
+  order: golden([:egg]),
   length: 1800.0,
   posts: [
     Post { x: 520.0, depth: 215.0, power: 80 },
@@ -50,7 +51,7 @@ const sunny_side = Course {
 }
 
 const short_stack = Course {
-  order: [:pancake, :pancake],
+  order: golden([:pancake, :pancake]),
   length: 1900.0,
   posts: [
     Post { x: 500.0, depth: 140.0, power: 120, sway: 45.0 },
@@ -63,7 +64,7 @@ const short_stack = Course {
 }
 
 const stiff_breeze = Course {
-  order: [:toast, :bacon],
+  order: golden([:toast, :bacon]),
   length: 2000.0,
   posts: [
     Post { x: 470.0, depth: 185.0, power: 110 },
@@ -78,7 +79,7 @@ const stiff_breeze = Course {
 }
 
 const full_breakfast = Course {
-  order: [:pancake, :bacon, :egg],
+  order: golden([:pancake, :bacon, :egg]),
   length: 2400.0,
   posts: [
     Post { x: 480.0, depth: 150.0, power: 120 },

@@ -20,7 +20,7 @@ fn play(take trip: Crossing, reaction_ticks: Int) -> Crossing {
 }
 
 test "every order fits in the pan" {
-  expect each(Act.all).course().order.sum(dish => dish.width) < 2.0 * pan_radius
+  expect each(Act.all).course().order.sum(item => item.dish.width) < 2.0 * pan_radius
 }
 
 test "every act can be won with three stars, with instant reactions or with a person's" {

@@ -1,5 +1,5 @@
 // A course: one wire, what stands along it, and the order to cook on the way.
-import ./dish { Dish }
+import ./dish { Item }
 import ./tick { tick_seconds }
 import ./torch { Power, Torch, coordinate }
 
@@ -11,7 +11,7 @@ pub data Post { x: F64, depth: F64, power: Power = 100, sway: F64 = 0.0 }
 // - `gusts` is the wind at its strongest.
 // - `patience` is how many seconds the guest will wait without minding.
 pub data Course {
-  order: List<Dish>,
+  order: List<Item>,
   length: F64,
   posts: List<Post> = [],
   knots: List<F64> = [],

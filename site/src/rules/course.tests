@@ -1,5 +1,7 @@
+import ./dish { golden }
+
 const course = Course {
-  order: [:egg],
+  order: golden([:egg]),
   length: 1000.0,
   posts: [Post { x: 0.0, depth: 120.0, power: 80, sway: 50.0 }, Post { x: 700.0, depth: 90.0 }],
   knots: [300.0],

@@ -1,6 +1,7 @@
 // One trip along the wire, from taking the order to serving it. This puts the other rules together.
 import ./arm { Arm }
 import ./course { Course }
+import ./dish { Item }
 import ./food { Food, grams_in_pan, is_cooked_by_rule }
 import ./motion { Pan, comes_down_on, has_flown_by_rule, has_only_moved }
 import ./rider { Forces, Pedal, Rider, top_speed }
@@ -33,9 +34,11 @@ pub type Crossing {
   pub readonly ticks_falling: Int = 0,
   pub readonly ending: Ending? = none,
 }
-  // There's one piece of food for each item ordered, at all times.
+  // There's one piece of food for each item ordered, at all times, and it keeps that item's wish.
   claim @foods.size == @course.order.size
-  claim every i in 0..@foods.size { @foods[i].dish == @course.order[i] }
+  claim every i in 0..@foods.size {
+    @foods[i].dish == @course.order[i].dish and @foods[i].wish == @course.order[i].wish
+  }
 
   // Nothing turns over an egg.
   claim every item in @foods { item.is_upright_if_egg() }
@@ -61,9 +64,9 @@ pub fn Crossing.new(course: Course) -> Crossing {
   }
 
   // The order is laid out side by side, in the middle of the pan.
-  var foods = List<Food>(), left = -course.order.sum(dish => dish.width) / 2.0
-  for dish in course.order {
-    foods.push(Food(dish, left + dish.width / 2.0))
+  var foods = List<Food>(), left = -course.order.sum(item => item.dish.width) / 2.0
+  for Item { dish, wish } in course.order {
+    foods.push(Food(dish, left + dish.width / 2.0, wish: wish))
     left += dish.width
   }
 

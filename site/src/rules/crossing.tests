@@ -1,9 +1,10 @@
 import ../camera { Camera }
+import ./dish { Wish, golden }
 import ./act { Act }
 import ./course { Post }
 import ./understudy
 
-const plain = Course { order: [:pancake], length: 1000.0 }
+const plain = Course { order: golden([:pancake]), length: 1000.0 }
 
 // Plays for this long, with the pan wherever it steadies the rider.
 fn steer(edit crossing: Crossing, seconds: F64, pedal: Pedal = :rest, height: F64 = -70.0) {
@@ -22,7 +23,8 @@ fn standing_on_wire(course: Course) -> Crossing {
 
 // An upright rider on the wire, with this food in a pan whose middle is at 705, -36.
 pub fn holding(foods: List<Food>, posts: List<Post> = []) -> Crossing {
-  course = Course { ..plain, order: foods.map(item => item.dish), posts }
+  order = foods.map(item => Item { dish: item.dish, wish: item.wish })
+  course = Course { ..plain, order, posts }
   Crossing { course, foods, rope: Rope(course.length), rider: Rider { x: 500.0 }, ticks: 600 }
 }
 
@@ -46,7 +48,7 @@ test "a rider on the near platform can't fall, bounce or back off it, and the cl
 }
 
 test "waving the pan about before setting off spills nothing" {
-  var crossing = Crossing(Course { ..plain, order: [:pancake, :bacon, :egg] })
+  var crossing = Crossing(Course { ..plain, order: golden([:pancake, :bacon, :egg]) })
   swing_ticks = each(10, 25, 60)
   for tick in 0..600 {
     crossing.step(Input {
@@ -58,7 +60,7 @@ test "waving the pan about before setting off spills nothing" {
 }
 
 test "a steady rider gets across and serves the whole order" {
-  var crossing = Crossing(Course { ..plain, order: [:pancake, :egg, :bacon] })
+  var crossing = Crossing(Course { ..plain, order: golden([:pancake, :egg, :bacon]) })
   steer(edit crossing, 10.0, pedal: :forward)
   expect crossing.ending == :arrived and crossing.seconds() == 6
   expect crossing.foods.map(item => item.place) == [:served, :served, :served]
@@ -330,7 +332,8 @@ type Move { pedal: Pedal, x: u8, y: i8, bounces: Bool }
 test "however it's played, food stays in the pan's rim, and the order is accounted for" (
   moves: List<Move>,
 ) {
-  var crossing = standing_on_wire(Course { ..plain, order: [:pancake, :egg, :bacon], gusts: 0.4 })
+  var crossing =
+    standing_on_wire(Course { ..plain, order: golden([:pancake, :egg, :bacon]), gusts: 0.4 })
   for Move { pedal, x, y, bounces } in moves {
     aim = Vector { x: 100.0 + F64(x), y: F64(y) }
     for _ in 0..30 { crossing.step(Input { pedal, aim, bounces }) }
@@ -385,4 +388,35 @@ test "however it has been played, riding on settles every item, without giving u
   // The longest wire takes 16 seconds.
   steer(edit crossing, 25.0, pedal: :forward)
   expect crossing.is_over()
+}
+
+test "a wish doesn't change how food cooks or moves" {
+  order: List<Item> = [Item { dish: :pancake, wish: each(Wish.all) }]
+  var usual = Crossing(Act.first_light.course())
+  var wished = Crossing(Course { ..usual.course, order })
+  while not usual.is_over() {
+    input = understudy.choose(usual)
+    usual.step(input)
+    wished.step(input)
+    (a, b) = (usual.foods[0], wished.foods[0])
+    expect (a.place, a.first, a.second) == (b.place, b.first, b.second)
+  }
+}
+
+test "two pancakes keep their own wishes when they change places" {
+  // The light one comes down to the right of the other, where it started on the left.
+  var light = Food(:pancake, -32.0, wish: :light)
+  light.move_to(:in_air(food.Flight {
+    position: Vector { x: 755.0, y: -60.0 },
+    velocity: Vector {},
+  }))
+
+  var crossing = holding([light, Food(:pancake, -20.0, wish: :well_done)])
+  steer(edit crossing, 0.5)
+  from_left = crossing.foods.sorted_by(item => match item.place {
+    :in_pan(slide) => slide.offset
+    else => panic("both are in the pan")
+  })
+
+  expect from_left.map(item => item.wanted_doneness(:first)) == [130, 75]
 }

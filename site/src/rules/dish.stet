@@ -3,7 +3,7 @@
 // - `grams` is what it adds to the pan.
 // - `grip` is the most that the pan can speed it up by friction, so a low one slides easily.
 // - `flip` is the weakest throw that turns it over, where 1 is a full bounce.
-// - `heat_needed` is the heat that cooks one strip of it just right.
+// - `heat_needed` is the heat that cooks one strip of it golden.
 pub table Dish | title: Str | width: F64 | grams: Int | grip: F64 | flip: F64? | heat_needed: Int {
   pancake      | "Pancake"  | 64.0       | 250        | 420.0     | 0.71       | 18_000
   egg          | "Egg"      | 46.0       | 150        | 300.0     | none       | 20_000
@@ -18,11 +18,18 @@ pub fn Side.other(self) -> Side {
   if self == :first { :second } else { :first }
 }
 
-// How done a side should be, where 0 is raw and 100 is just right. Eggs are sunny side up.
-pub table wanted_doneness(dish: Dish, side: Side) -> Int {
-  :egg | :second => 0
-  _    | _       => 100
+// How done a guest wants an item, where 0 is raw.
+pub table Wish | title: Str  | words: Str  | doneness: Int {
+  light        | "Light"     | "light"     | 75
+  golden       | "Golden"    | "golden"    | 100
+  well_done    | "Well done" | "well done" | 130
 }
+
+// One item of an order.
+pub data Item { dish: Dish, wish: Wish }
+
+// An order in which everything is wanted golden.
+pub fn golden(dishes: [Dish]) -> List<Item> { dishes.map(dish => Item { dish, wish: :golden }) }
 
 pub table side_name(dish: Dish, side: Side) -> Str {
   :egg | :first  => "Underside"

@@ -1,7 +1,7 @@
 // One item of an order: where it is, and how each part of it has browned. Only this file can change
 // either.
 import math { pi }
-import ./dish { Dish, Side }
+import ./dish { Dish, Side, Wish }
 import ./torch { Torch, heat_at }
 import ./vector { Vector }
 
@@ -39,13 +39,16 @@ pub type Place = in_pan(Slide) | in_air(Flight) | served | dropped
 
 pub type Food {
   pub readonly dish: Dish,
+  pub readonly wish: Wish,
   pub readonly place: Place,
   pub readonly side_down: Side = :first,
   pub readonly first: Browning = [0; strip_count],
   pub readonly second: Browning = [0; strip_count],
 }
 
-pub fn Food.new(dish: Dish, offset: F64) -> Food { Food { dish, place: :in_pan(Slide { offset }) } }
+pub fn Food.new(dish: Dish, offset: F64, wish: Wish = :golden) -> Food {
+  Food { dish, wish, place: :in_pan(Slide { offset }) }
+}
 
 pub fn Food.is_in_pan(self) -> Bool { @place is :in_pan(_) }
 pub fn Food.is_in_air(self) -> Bool { @place is :in_air(_) }
@@ -67,7 +70,7 @@ pub fn Food.browning(self, side: Side, strip: Strip) -> Int {
   if side == :first { @first[strip] } else { @second[strip] }
 }
 
-// How done a strip is, where 0 is raw, 100 is just right and 200 is charcoal.
+// How done a strip is, where 0 is raw, 100 is golden and 200 is charcoal.
 pub fn Food.doneness(self, side: Side, strip: Strip) -> Int {
   spec heat = if side == :first { @first[strip] } else { @second[strip] }
   claim if heat >= 0 {
@@ -75,6 +78,11 @@ pub fn Food.doneness(self, side: Side, strip: Strip) -> Int {
   }
 
   @browning(side, strip) * 100 / @dish.heat_needed
+}
+
+// How done a side should be. Eggs are sunny side up, whatever the wish.
+pub fn Food.wanted_doneness(self, side: Side) -> Int {
+  if @dish == :egg and side == :second { 0 } else { @wish.doneness }
 }
 
 // How far a strip is from the middle of the food. A flip swaps its left and right ends.

@@ -49,8 +49,14 @@ test "food that's turning over is upside down from halfway, and food that wobble
 }
 
 // Food in the middle of the pan, with the doneness of each strip from left to right as it lies.
-pub fn browned(dish: Dish, under: [Int], top: [Int] = raw, side_down: Side = :first) -> Food {
-  var food = Food { dish, place: :in_pan(Slide {}), side_down }
+pub fn browned(
+  dish: Dish,
+  under: [Int],
+  top: [Int] = raw,
+  side_down: Side = :first,
+  wish: Wish = :golden,
+) -> Food {
+  var food = Food { dish, wish, place: :in_pan(Slide {}), side_down }
   for strip in 0..strip_count {
     (first, second) = if side_down == :first {
       (under[strip], top[strip])

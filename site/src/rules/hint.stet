@@ -1,6 +1,6 @@
 // The one thing that the player most needs to hear right now.
 import ./crossing { Crossing }
-import ./dish { Dish, Side, wanted_doneness }
+import ./dish { Dish, Side }
 import ./food { Food, strip_count }
 import ./motion { pan_radius }
 import ./torch { heat_at }
@@ -145,6 +145,4 @@ fn palest_part(item: Food) -> Part {
   }
 }
 
-fn excess(item: Food, side: Side) -> Int {
-  mean_doneness(item, side) - wanted_doneness(item.dish, side)
-}
+fn excess(item: Food, side: Side) -> Int { mean_doneness(item, side) - item.wanted_doneness(side) }

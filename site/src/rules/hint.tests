@@ -1,4 +1,5 @@
 import ./act { Act }
+import ./dish { Wish, golden }
 import ./course { Course, Post }
 import ./crossing { Input, holding }
 import ./food { browned }
@@ -60,7 +61,7 @@ test "only the item that's over a torch sizzles" {
   // The pan starts at 155, -70, with a pancake 32 to each side of its middle. The torch is level
   // with it, and under the one on the right.
   posts = [Post { x: 187.0, depth: -70.0 }]
-  trip = Crossing(Course { order: [:pancake, :pancake], length: 1000.0, posts })
+  trip = Crossing(Course { order: golden([:pancake, :pancake]), length: 1000.0, posts })
   expect trip.foods.map(item => heat_under(trip, item)) == [0, 100]
   expect trip.foods.map(item => is_sizzling(trip, item)) == [false, true]
 }
@@ -132,4 +133,27 @@ test "a torch under one end has the other end named, before a flip and after it"
   }
 
   expect hint(holding([pancake])) == :pale(:pancake, part)
+}
+
+test "the hints go by each item's own wish" {
+  (wishes, expected): (List<Wish>, Str) = each(
+    ([:well_done], "Sizzling. Cook it until its bar is in the green."),
+    ([:golden], "That side's done. Bounce to flip it."),
+    ([:light, :well_done], "It's burning! Lift the pan, or move on."),
+    ([:well_done, :light], "It's burning! Lift the pan, or move on."),
+  )
+  pancakes = wishes.map(wish => browned(:pancake, [100; 9], wish: wish))
+  expect words(hint(holding(pancakes, posts: [Post { x: 705.0, depth: 100.0 }]))) == expected
+}
+
+test "a pancake is ready to serve once both sides are as wished" {
+  given = [Wish.light, :golden].map(wish => hint(holding([
+    browned(:pancake, [60; 9], top: [60; 9], wish: wish),
+  ])))
+  expect given == [:serve, :turn_back]
+}
+
+test "a pale part doesn't go by the wish" {
+  pancake = browned(:pancake, [49, 60, 70, 75, 75, 75, 80, 90, 110], wish: each(Wish.all))
+  expect hint(holding([pancake])) == :pale(:pancake, :left_end)
 }

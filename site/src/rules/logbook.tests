@@ -1,13 +1,13 @@
 import ./course { Course }
 import ./crossing { Input }
-import ./dish { Dish }
+import ./dish { Dish, golden }
 import ./rider { Pedal }
 import ./vector { Vector }
 
 // Carries an order across raw, which scores 33 for each egg and 0 for anything else. After a
 // bounce, the pan doesn't follow the toss, so it misses the last of three.
 fn carried(order: List<Dish>, bounces: Bool = false) -> Crossing {
-  var trip = Crossing(Course { order, length: 900.0 })
+  var trip = Crossing(Course { order: golden(order), length: 900.0 })
   while not trip.is_over() {
     is_flying = trip.foods.any(item => item.is_in_air())
     x = if is_flying { 210.0 } else { trip.rider.steadying_reach(trip.forces()) }

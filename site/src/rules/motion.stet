@@ -28,9 +28,10 @@ pub data Pan { from: Vector, to: Vector, acceleration: F64 = 0.0 }
 
 fn Pan.speed(self) -> F64 { (@to.x - @from.x) / tick_seconds }
 
-// What moving can't do to food: cook it, turn it into another dish, serve it or bring it back.
+// What moving can't do to food: cook it, change its dish or its wish, serve it or bring it back.
 pub spec fn has_only_moved(before: Food, after: Food) -> Bool {
   after.dish == before.dish
+    and after.wish == before.wish
     and after.first == before.first
     and after.second == before.second
     and after.is_served() == before.is_served()

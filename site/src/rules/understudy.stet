@@ -1,7 +1,6 @@
 // The understudy plays by the same controls as a person. It performs behind the menu, and shows
 // the tests that each act can be won.
 import ./crossing { Crossing, Input }
-import ./dish { wanted_doneness }
 import ./food { Food, strip_count }
 import ./rider { Pedal }
 import ./torch { Torch, coordinate, heat_at }
@@ -29,7 +28,7 @@ fn benefit(trip: Crossing, torch_x: Int) -> Int {
   for item in trip.foods {
     :in_pan(slide) = item.place else continue
     for strip in 0..strip_count {
-      need = wanted_doneness(item.dish, item.side_down) - item.doneness(item.side_down, strip)
+      need = item.wanted_doneness(item.side_down) - item.doneness(item.side_down, strip)
       total += (need - 8) * heat_at(flame, Vector { x: slide.offset + item.strip_offset(strip) })
     }
   }
@@ -39,7 +38,7 @@ fn benefit(trip: Crossing, torch_x: Int) -> Int {
 
 fn needs_a_flip(item: Food) -> Bool {
   up = item.side_down.other()
-  wanted_doneness(item.dish, up) - mean_doneness(item, up) > 40
+  item.wanted_doneness(up) - mean_doneness(item, up) > 40
 }
 
 pub fn choose(trip: Crossing) -> Input {

@@ -1,6 +1,6 @@
 // What the guest makes of breakfast.
 import ./crossing { Crossing }
-import ./dish { Side, wanted_doneness }
+import ./dish { Side }
 import ./food { Food, strip_count }
 
 pub type Score = Int where 0 <= it <= 100
@@ -16,15 +16,20 @@ pub const even_within = 60
 
 const worst_lateness = 15
 
-// One word for how a side looks. `runny` is the top of an egg, left as it should be.
-pub table Look | words: Str {
-  runny        | "Runny"
-  raw          | "Raw"
-  pale         | "Pale"
-  golden       | "Golden"
-  patchy       | "Patchy"
-  dark         | "Overdone"
-  burnt        | "Burnt"
+// How a side looks. `runny` is the top of an egg, left as it should be.
+pub type Look = runny | raw | pale | as_wished | patchy | dark | burnt
+
+// What the plate calls a side.
+pub fn look_words(food: Food, side: Side) -> Str {
+  match look(food, side) {
+    :runny => "Runny"
+    :raw => "Raw"
+    :pale => "Pale"
+    :as_wished => food.wish.title
+    :patchy => "Patchy"
+    :dark => "Overdone"
+    :burnt => "Burnt"
+  }
 }
 
 pub fn mean_doneness(food: Food, side: Side) -> Int { donenesses(food, side).sum() / strip_count }
@@ -49,28 +54,33 @@ pub fn look(food: Food, side: Side) -> Look {
 
   claim result == :burnt or (result == :patchy) == not is_even
 
-  // A side isn't called uncooked if any of it is done, or burnt if none of it is overdone.
+  // A side isn't called uncooked if any of it is golden, or burnt if none of it is overdone, even
+  // for a guest who wants it well done.
   claim if result is :raw | :runny {
     every strip in 0..strip_count { food.doneness(side, strip) < 100 - perfect_within }
   }
 
   claim if result == :burnt {
-    any strip in 0..strip_count { food.doneness(side, strip) > 100 + perfect_within }
+    any strip in 0..strip_count { food.doneness(side, strip) > 130 + perfect_within }
   }
+
+  // A side only gets its wish's name when its mean is within 15 of that wish.
+  claim if result == :as_wished { (mean_doneness(food, side) - food.wish.doneness).abs() <= 15 }
 
   (palest, darkest) = doneness_span(food, side)
   mean = mean_doneness(food, side)
   if mean >= 165 { return :burnt }
   if darkest - palest > even_within { return :patchy }
-  if wanted_doneness(food.dish, side) == 0 {
+  wanted = food.wanted_doneness(side)
+  if wanted == 0 {
     return if mean <= perfect_within { :runny } else { :dark }
   }
 
   if mean <= 25 { return :raw }
-  if mean < 100 - perfect_within {
+  if mean < wanted - perfect_within {
     :pale
-  } else if mean <= 100 + perfect_within {
-    :golden
+  } else if mean <= wanted + perfect_within {
+    :as_wished
   } else {
     :dark
   }
@@ -83,7 +93,7 @@ fn strip_score(doneness: Int, wanted: Int) -> Score {
 
 // Each strip is judged by itself, so a burnt half doesn't make up for a raw one.
 pub fn side_score(food: Food, side: Side) -> Score {
-  wanted = wanted_doneness(food.dish, side)
+  wanted = food.wanted_doneness(side)
   donenesses(food, side).sum(doneness => strip_score(doneness, wanted)) / strip_count
 }
 

@@ -1,7 +1,7 @@
 import ./course { Course }
 import ./crossing { Input }
-import ./dish { Dish }
-import ./food { Flight, Slide }
+import ./dish { Dish, Wish, golden }
+import ./food { Flight, Slide, browned }
 import ./rider
 import ./torch { Torch }
 import ./vector { Vector }
@@ -26,12 +26,12 @@ fn served(dish: Dish, first: Int, second: Int, torch_x: Int = 0) -> Food {
 test "a pancake that's golden on both sides is perfect" {
   pancake = served(:pancake, 200, 200)
   expect donenesses(pancake, :first) == [87, 97, 104, 108, 111, 108, 104, 97, 87]
-  expect food_score(pancake) == 100 and look(pancake, :second) == :golden
+  expect food_score(pancake) == 100 and look(pancake, :second) == :as_wished
 }
 
 test "a side's look follows its doneness" {
   looks = [0, 100, 200, 260, 400].map(ticks => look(served(:pancake, ticks, 0), :first))
-  expect looks == [:raw, :pale, :golden, :dark, :burnt]
+  expect looks == [:raw, :pale, :as_wished, :dark, :burnt]
 }
 
 test "a side that's right on average, but cooked from one end, is patchy" {
@@ -68,7 +68,7 @@ test "stars come at 35, 60 and 80" {
 
 // A raw egg, which is worth 33, carried across in a little over this many seconds.
 fn raw_egg_after(seconds: Int) -> Verdict {
-  var trip = Crossing(Course { order: [:egg], length: 100.0, patience: 10 })
+  var trip = Crossing(Course { order: golden([:egg]), length: 100.0, patience: 10 })
   while not trip.is_over() {
     pedal = if trip.rider.x < 20.0 or trip.seconds() >= seconds {
       rider.Pedal.forward
@@ -87,7 +87,7 @@ test "a late breakfast loses a point every two seconds, up to 15" {
 }
 
 test "a dropped item scores nothing, and still counts in the mean" {
-  var trip = Crossing(Course { order: [:egg, :egg, :egg], length: 900.0 })
+  var trip = Crossing(Course { order: golden([:egg, :egg, :egg]), length: 900.0 })
 
   // The pan doesn't follow the toss, so it misses the egg that's furthest out.
   while not trip.is_over() {
@@ -99,4 +99,49 @@ test "a dropped item scores nothing, and still counts in the mean" {
 
   expect trip.foods.map(item => item.place) == [:served, :served, :dropped]
   expect Verdict.of(trip).score() == 22
+}
+
+// Served food that's cooked evenly.
+fn plated(dish: Dish, wish: Wish, first: Int, second: Int) -> Food {
+  var item = browned(dish, [first; 9], top: [second; 9], wish: wish)
+  item.move_to(:served)
+  item
+}
+
+test "a pancake is scored and named by its wish" {
+  (doneness, wish, score, word) = each(
+    (130, Wish.well_done, 100, "Well done"),
+    (130, Wish.golden, 75, "Overdone"),
+    (130, Wish.light, 33, "Overdone"),
+    (75, Wish.light, 100, "Light"),
+    (75, Wish.golden, 83, "Pale"),
+    (75, Wish.well_done, 33, "Pale"),
+  )
+  pancake = plated(:pancake, wish, doneness, doneness)
+  expect food_score(pancake) == score
+  for side in Side.all {
+    expect look_words(pancake, side) == word and mean_doneness(pancake, side) == doneness
+  }
+}
+
+test "a wish's name reaches 15 to each side of it" {
+  (wish, low, high) = each((Wish.light, 60, 90), (Wish.golden, 85, 115), (Wish.well_done, 115, 145))
+  words = [low - 1, low, high, high + 1].map(
+    doneness => Text(look_words(plated(:toast, wish, doneness, 0), :first))
+  )
+  expect words == ["Pale", wish.title, wish.title, "Overdone"]
+}
+
+test "raw, burnt and patchy don't go by the wish" {
+  wish = each(Wish.all)
+  looks = [25, 26, 164, 165].map(doneness => look(plated(:bacon, wish, doneness, 0), :first))
+  expect looks == [:raw, :pale, :dark, :burnt]
+  expect look(browned(:bacon, [70, 70, 70, 70, 100, 131, 131, 131, 131], wish: wish), :first)
+    == :patchy
+}
+
+test "an egg that's wanted well done is still wanted with a runny top" {
+  egg = plated(:egg, :well_done, 130, 0)
+  expect food_score(egg) == 100
+  expect look_words(egg, :first) == "Well done" and look_words(egg, :second) == "Runny"
 }

@@ -1,11 +1,11 @@
 // A bar that shows how done one side is, against the band that's wanted. It's 100 wide, and its
 // right end is charcoal. The band below it runs from the side's palest strip to its darkest.
-import ../rules/dish { Side, wanted_doneness }
+import ../rules/dish { Side }
 import ../rules/food { Food }
 import ../rules/verdict { doneness_span, mean_doneness, perfect_within }
 
 pub view Meter(item: Food, side: Side) {
-  live wanted = wanted_doneness(item.dish, side)
+  live wanted = item.wanted_doneness(side)
   live low = across(@wanted - perfect_within)
   live done = across(mean_doneness(item, side))
   live span = doneness_span(item, side)

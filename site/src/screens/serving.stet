@@ -5,7 +5,7 @@ import ../game
 import ../rules/dish { Side, side_name }
 import ../rules/food { Food }
 import ../rules/remark { headline, remark }
-import ../rules/verdict { Verdict, food_score, look, mean_doneness, stars }
+import ../rules/verdict { Verdict, food_score, look_words, mean_doneness, stars }
 import ../scene/face { Face }
 import ./star_row { StarRow }
 
@@ -55,7 +55,7 @@ view PlatedSide(item: Food, side: Side) {
     </svg>
     <figcaption>
       <small>"{@name} "</small>
-      <b>"{look(item, side).words}, {mean_doneness(item, side)}%"</b>
+      <b>"{look_words(item, side)}, {mean_doneness(item, side)}%"</b>
     </figcaption>
   </figure>
 }
