@@ -18,7 +18,7 @@ view Page() {
     on.keyup={controls.release(event.code)}
   >
     <Stage
-      act={game.act}
+      outfit={game.act.guest.outfit}
       trip={game.trip}
       camera={game.camera}
       shows_guides={game.is_riding}

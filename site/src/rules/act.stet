@@ -1,13 +1,14 @@
 // The five acts on the bill, from before dawn to the middle of the morning.
 import ./course { Course, Post }
 import ./dish { golden }
+import ./guests { Guest }
 
-pub table Act    | title: Str           | guest: Str          | pitch: Str {
-  first_light    | "First Light"        | "The lamplighter"   | "One pancake, golden on both sides."
-  sunny_side     | "Sunny Side Up"      | "The night nurse"   | "One egg, with a runny top. Knots toss it if you hurry."
-  short_stack    | "Short Stack"        | "The chimney sweep" | "Two at once, and the torches sway."
-  stiff_breeze   | "A Stiff Breeze"     | "The sea captain"   | "Toast is done long before the bacon. Mind the gusts."
-  full_breakfast | "The Full Breakfast" | "The ringmaster"    | "A crowded pan, with knots, sway and wind."
+pub table Act    | title: Str           | guest: Guest          | pitch: Str {
+  first_light    | "First Light"        | :lamplighter   | "One pancake, golden on both sides."
+  sunny_side     | "Sunny Side Up"      | :night_nurse   | "One egg, with a runny top. Knots toss it if you hurry."
+  short_stack    | "Short Stack"        | :chimney_sweep | "Two at once, and the torches sway."
+  stiff_breeze   | "A Stiff Breeze"     | :sea_captain   | "Toast is done long before the bacon. Mind the gusts."
+  full_breakfast | "The Full Breakfast" | :ringmaster    | "A crowded pan, with knots, sway and wind."
 }
 
 pub fn Act.number(self) -> Int { Int(self) + 1 }

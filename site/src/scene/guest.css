@@ -1,10 +1,10 @@
 .guest { fill: none; stroke: var(--ink); stroke-width: 2.5; stroke-linejoin: round; stroke-linecap: round }
 
-.first_light { --coat: #4f8a6a; --skin: #e8ac84 }
-.sunny_side { --coat: #5b9bd5; --skin: #a8683f }
-.short_stack { --coat: #55505e; --skin: #d2a488 }
-.stiff_breeze { --coat: #27477e; --skin: #e9a07c }
-.full_breakfast { --coat: var(--red); --skin: #bf8054 }
+.flat_cap { --coat: #4f8a6a; --skin: #e8ac84 }
+.white_cap { --coat: #5b9bd5; --skin: #a8683f }
+.stovepipe { --coat: #55505e; --skin: #d2a488 }
+.peaked_cap { --coat: #27477e; --skin: #e9a07c }
+.top_hat { --coat: var(--red); --skin: #bf8054 }
 
 .coat { fill: var(--coat) }
 .skin { fill: var(--skin) }

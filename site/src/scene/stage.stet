@@ -1,7 +1,7 @@
 // The whole picture, from back to front.
 import ../camera { Camera }
-import ../rules/act { Act }
 import ../rules/crossing { Crossing }
+import ../rules/guests { Outfit }
 import ./backdrop { Backdrop }
 import ./chef { Chef }
 import ./fire { FireGradients, TorchOnPole }
@@ -13,7 +13,7 @@ import ./rigging { Tower, Wire }
 import ./svg { pair, translate }
 import ./wind { Wind }
 
-pub view Stage(act: Act, trip: Crossing, camera: Camera, shows_guides: Bool, ...svg) {
+pub view Stage(outfit: Outfit, trip: Crossing, camera: Camera, shows_guides: Bool, ...svg) {
   live has_guides = shows_guides and not trip.is_falling()
 
   <svg
@@ -37,7 +37,7 @@ pub view Stage(act: Act, trip: Crossing, camera: Camera, shows_guides: Bool, ...
       <Tower left={-200.0} width={200}/>
       <Tower left={trip.course.length} width={560}/>
       <g transform="translate({trip.course.length + 380.0})">
-        <BreakfastTable act={act} served={trip.foods.filter(item => item.is_served())}/>
+        <BreakfastTable outfit={outfit} served={trip.foods.filter(item => item.is_served())}/>
       </g>
       <g class="rider" transform={translate(trip.wheel())}>
         if @has_guides { <BalanceLine trip={trip}/> }

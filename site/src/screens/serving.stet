@@ -20,7 +20,7 @@ pub view Serving() {
     <h2 tabindex="-1" autofocus>{game.trip.ending.map(ending => headline(ending)) else ""}</h2>
     <blockquote>
       <p>"“{remark(game.trip)}”"</p>
-      <cite>{game.act.guest}</cite>
+      <cite>{game.act.guest.title}</cite>
     </blockquote>
     <ul>
       for i, item in game.trip.foods key i { <Plate item={item}/> }
