@@ -7,7 +7,7 @@ import ./verdict { Verdict, stars }
 
 // Plays to the end, or for three minutes. As with a person, each choice takes a while to reach the
 // hands.
-fn play(take trip: Crossing, reaction_ticks: Int) -> Crossing {
+pub fn play(take trip: Crossing, reaction_ticks: Int) -> Crossing {
   var pending = Deque<Input>()
   for _ in 0..reaction_ticks { pending.push_back(Input {}) }
   for _ in 0..180 * tick.ticks_per_second {
