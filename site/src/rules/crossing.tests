@@ -28,6 +28,21 @@ pub fn holding(foods: List<Food>, posts: List<Post> = []) -> Crossing {
   Crossing { course, foods, rope: Rope(course.length), rider: Rider { x: 500.0 }, ticks: 600 }
 }
 
+// A crossing that has arrived after this many seconds, with each side this far from its wish.
+pub fn arrived(course: Course, first_miss: Int, second_miss: Int, seconds: Int = 10) -> Crossing {
+  foods = course.order.map(item => {
+    raw = Food(item.dish, 0.0, wish: item.wish)
+    under = [raw.wanted_doneness(:first) + first_miss; 9]
+    top = [raw.wanted_doneness(:second) + second_miss; 9]
+    var cooked = food.browned(item.dish, under, top: top, wish: item.wish)
+    cooked.move_to(:served)
+    cooked
+  })
+
+  (rope, rider) = (Rope(course.length), Rider { x: course.length })
+  Crossing { course, foods, rope, rider, ticks: seconds * ticks_per_second, ending: :arrived }
+}
+
 fn press_bounce(edit crossing: Crossing) {
   crossing.step(Input { aim: crossing.arm.reach, bounces: true })
 }

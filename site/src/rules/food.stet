@@ -1,7 +1,7 @@
 // One item of an order: where it is, and how each part of it has browned. Only this file can change
 // either.
 import math { pi }
-import ./dish { Dish, Side, Wish }
+import ./dish { Dish, Item, Side, Wish }
 import ./torch { Torch, heat_at }
 import ./vector { Vector }
 
@@ -135,6 +135,33 @@ pub fn Food.turn_over(edit self) {
   proved require @is_in_air()
 
   @side_down = @side_down.other()
+}
+
+// What's kept of an item once its crossing is over. One that wasn't served has no sides to show.
+pub data Plate { item: Item, sides: Sides? = none }
+
+// No torch could give this much heat, but saved text may have been edited by hand.
+pub data Sides { first: Browning, second: Browning }
+  where first.all(is_possible_heat) and second.all(is_possible_heat)
+
+fn is_possible_heat(heat: Int) -> Bool { 0 <= heat <= 1 << 50 }
+
+pub fn Food.plate(self) -> Plate {
+  // A plate gives back a served item just as it cooked, and nothing of any other.
+  claim result.item == Item { dish: @dish, wish: @wish }
+  claim (result.served() is none) == not @is_served()
+  claim if result.served() is some(food) {
+    (food.dish, food.wish, food.first, food.second) == (@dish, @wish, @first, @second)
+  }
+
+  item = Item { dish: @dish, wish: @wish }
+  if not @is_served() { return Plate { item } }
+  Plate { item, sides: Sides { first: @first, second: @second } }
+}
+
+pub fn Plate.served(self) -> Food? {
+  Sides { first, second } = try @sides
+  Food { dish: @item.dish, wish: @item.wish, place: :served, first, second }
 }
 
 // The weight that the rider has to balance, besides the pan's own.
