@@ -1,11 +1,17 @@
-// What's remembered between visits: the best score for each act, and what became of each order.
+// What's remembered between visits: the best score for each act, what became of each order, the
+// latest shift and the highest takings.
 import json { Json }
 import ./act { Act }
 import ./crossing { Crossing }
+import ./roster { ShiftNumber, Turn }
+import ./shift { Docket, Outcome, Shift }
 import ./verdict { Score, Verdict }
 
 // Nobody could play this many orders, and there's room to count as many again.
 const most_ordered = Int.max_value() / 2
+
+// The highest takings so far, and the first shift that reached them.
+pub data Record { takings: Int, shift: ShiftNumber }
 
 // An item counts as dropped from when it's ordered until it's served. So the books still balance if
 // the page is closed halfway across.
@@ -13,8 +19,13 @@ pub type Logbook {
   pub readonly best: Map<Text, Score> = Map(),
   pub readonly ordered: Int = 0,
   pub readonly served: Int = 0,
+  pub readonly shift: Shift? = none,
+  pub readonly record: Record? = none,
 }
   claim 0 <= @served <= @ordered
+
+  // The highest takings keep up with a shift, finished or not.
+  claim if @shift is some(kept) { kept.takings() <= (@record?.takings else 0) }
 
 pub Logbook is Json
 
@@ -51,11 +62,76 @@ pub fn Logbook.note_serving(edit self, act: Act, trip: Crossing) {
   claim every name, best in old @best { (@best.get(name) else 0) >= best }
   claim every name, best in @best { name == act.name or (old @best).get(name) == best }
 
-  @best[act.name] = max(Verdict.of(trip).score(), @best_for(act))
+  // An act costs a shift nothing.
+  claim identical((@shift, @record), old (@shift, @record))
 
+  @best[act.name] = max(Verdict.of(trip).score(), @best_for(act))
+  @count_served(trip)
+}
+
+fn Logbook.count_served(edit self, trip: Crossing) {
   // The order itself is missing if the browser's storage was cleared during the crossing.
   @ordered = max(@ordered, @served + trip.foods.size)
   @served += trip.foods.count(item => item.is_served())
+}
+
+pub fn Logbook.has_unfinished_shift(self) -> Bool { @shift is some(kept) and not kept.is_over() }
+
+// Replaces any shift that's kept.
+pub fn Logbook.start_shift(edit self, number: ShiftNumber) {
+  claim identical(self, Logbook { ..old self, shift: @shift })
+  claim @shift is some(kept) and kept.number == number and kept.rows.is_empty()
+
+  @shift = Shift(number)
+}
+
+// Takes a guest's order. This is none if it isn't their turn, as when another tab has got ahead.
+pub fn Logbook.take_order(edit self, turn: Turn) -> Docket? {
+  claim (result is not none) == (old @shift?.next_turn() == turn)
+  claim if result is none { identical(self, old self) }
+  claim if result is some(docket) {
+    docket.turn == turn
+      and @ordered == old @ordered + turn.course().order.size
+      and @shift is some(kept)
+      and kept.is_open(docket)
+  }
+
+  claim identical((@best, @served, @record), old (@best, @served, @record))
+
+  // Each order adds to the count, so no two have the same serial.
+  docket = Docket { turn, serial: @ordered }
+  edit kept = @shift else return none
+  if not kept.take_order(docket) { return none }
+  @ordered += turn.course().order.size
+  docket
+}
+
+// Says how a shift's crossing went. This is none if the shift has gone on without it, or has been
+// replaced, and its items then stay dropped.
+pub fn Logbook.settle(edit self, docket: Docket, trip: Crossing) -> Outcome? {
+  require trip.is_over(), trip.course == docket.turn.course()
+  claim (result is not none) == (old @shift is some(kept) and kept.is_open(docket))
+  claim if result is none { identical(self, old self) }
+  claim if result is not none {
+    @served == old @served + trip.foods.count(item => item.place is :served)
+  }
+
+  claim if old @dropped() >= trip.course.order.size { @ordered == old @ordered }
+  claim identical(@best, old @best)
+
+  // The record only falls to higher takings, so a tie leaves it with the earlier shift.
+  claim if @shift is some(kept) and kept.takings() > (old @record?.takings else 0) {
+    @record == Record { takings: kept.takings(), shift: kept.number }
+  } else {
+    @record == old @record
+  }
+
+  edit kept = @shift else return none
+  outcome = try kept.settle(docket, trip)
+  takings = kept.takings()
+  if takings > (@record?.takings else 0) { @record = Record { takings, shift: docket.turn.shift } }
+  @count_served(trip)
+  outcome
 }
 
 // Once a crossing is over, the book has gained just what was ordered, served and dropped in it.

@@ -2,6 +2,7 @@ import ./course { Course }
 import ./crossing { Input }
 import ./dish { Dish, golden }
 import ./rider { Pedal }
+import ./shift { fallen, given_up, scoring }
 import ./vector { Vector }
 
 // Carries an order across raw, which scores 33 for each egg and 0 for anything else. After a
@@ -64,4 +65,146 @@ test "a saved book that makes sense is read, and any that's read can take an ord
   var book = found else return
   book.note_order(Crossing(Act.full_breakfast.course()))
   expect counts(book) == (ordered + 3, served, Int(unserved) + 3)
+}
+
+// Takes the next guest's order, and leaves it on the wire.
+pub fn take_next(edit book: Logbook) -> Docket {
+  book.take_order(book.shift?.next_turn() else panic("nobody is next")) else panic("it's refused")
+}
+
+// Takes the next guest's order, and settles the crossing that's made of its course.
+pub fn cross(edit book: Logbook, ride: fn(Course) -> Crossing) {
+  docket = take_next(edit book)
+  expect book.settle(docket, ride(docket.turn.course())) is not none
+}
+
+// The book once a shift has been started, and its first guests served for these scores.
+pub fn after_scores(
+  number: ShiftNumber,
+  scores: [Score],
+  take book: Logbook = Logbook(),
+) -> Logbook {
+  book.start_shift(number)
+  for score in scores { cross(edit book, course => scoring(course, score)) }
+  book
+}
+
+pub const ten_scores: List<Score> = [80, 92, 79, 85, 34, 35, 100, 100, 0, 60]
+
+// Shift 7, which ends at its fourth guest.
+pub fn after_bad_morning(take book: Logbook) -> Logbook {
+  book.start_shift(7)
+  cross(edit book, course => fallen(course))
+  cross(edit book, course => scoring(course, 70))
+  cross(edit book, course => given_up(course))
+  cross(edit book, course => scoring(course, 20))
+  book
+}
+
+// This was saved before there were shifts.
+pub fn old_book() -> Logbook {
+  Logbook.read(`{"best":{"first_light":94},"ordered":12,"served":9}`) else panic("it can't be read")
+}
+
+test "a fall, giving up and a poor score are three complaints, and every item is counted" {
+  book = after_bad_morning(Logbook())
+  kept = book.shift else panic("it's kept")
+  expect kept.is_over() and kept.takings() == 70 and kept.rows.size == 4
+  expect counts(book) == (5, 3, 2) and book.best.is_empty()
+}
+
+test "an old book keeps what it had, and gains the highest takings" {
+  expect counts(old_book()) == (12, 9, 3) and old_book().record is none
+  book = after_bad_morning(after_scores(42, ten_scores, book: old_book()))
+  expect book.record == Record { takings: 671, shift: 42 } and book.best_for(:first_light) == 94
+  expect counts(book) == (12 + 20 + 5, 9 + 20 + 3, 3 + 2)
+}
+
+test "an unfinished shift sets the highest takings, and a later one has to beat them" {
+  expect after_scores(5, [34]).record is none
+  book = after_scores(6, [35, 35], book: after_scores(5, [70]))
+  expect book.record == Record { takings: 70, shift: 5 }
+  expect after_scores(6, [71], book: book).record == Record { takings: 71, shift: 6 }
+}
+
+test "a crossing isn't credited to a shift that replaced its own, even with the same number" {
+  var book = after_scores(42, [])
+  stale = take_next(edit book)
+  book.start_shift(each(42, 43))
+  _ = take_next(edit book)
+  before = copy book
+  expect book.settle(stale, scoring(stale.turn.course(), 100)) is none and book == before
+}
+
+test "a saved shift that breaks a rule isn't read" {
+  saved = json.encode(after_scores(42, [70, 0, 0, 0]))
+  expect Logbook.read(saved) is not none
+  (from, to) = each(
+    (`"number":42`, `"number":0`),
+    (`"tip":70`, `"tip":69`),
+    (`"takings":70`, `"takings":69`),
+    (`"score":70,"outcome":{"tip":70}`, `"score":0,"outcome":"complaint"`),
+    (`"first":[19950,`, `"first":[9223372036854775807,`),
+  )
+  expect saved.contains(from) and Logbook.read(saved.replace(from, to)) is none
+}
+
+type Tab = left | right
+
+type Step = start(is_42: Bool) | take_order(Tab) | finish(Tab, Score) | close(Tab) | play_act
+
+// The rules as the ticket words them. A score is none while its crossing hasn't ended.
+fn model_tips(scores: [Score?]) -> List<Int> {
+  List.filled_by(scores.size, i => {
+    (score, before) = (scores[i] else 0, if i == 0 { 0 } else { scores[i - 1] else 0 })
+    if score < 35 { 0 } else if score >= 80 and before >= 80 { score + 20 } else { score }
+  })
+}
+
+test "whatever two tabs do, a shift agrees with a plain list of scores" (steps: List<Step>) {
+  var book = after_scores(42, []), dockets: List<Docket?> = [none, none]
+  var number = 42, scores = List<Score?>(), on_wire: Tab? = none
+  var ordered = 0, served = 0, highest = (0, 0)
+  for step in steps {
+    is_over = scores.size == 10 or model_tips(scores).count(tip => tip == 0) == 3
+    expect book.has_unfinished_shift() == not is_over
+    match step {
+      :start(is_42) => {
+        (number, scores, on_wire) = (if is_42 { 42 } else { 7 }, [], none)
+        book.start_shift(number)
+      }
+      :take_order(tab) => {
+        taken = book.take_order(Turn { shift: number, number: min(scores.size + 1, 10) })
+        expect (taken is none) == is_over
+        if is_over { continue }
+        (dockets[Int(tab)], on_wire) = (taken, tab)
+        ordered += [1, 1, 1, 2, 2, 2, 2, 3, 3, 3][scores.size]
+        scores.push(none)
+      }
+      :finish(tab, score) => {
+        docket = dockets[Int(tab)] else continue
+        outcome = book.settle(docket, scoring(docket.turn.course(), score))
+        expect (outcome is not none) == (on_wire == tab)
+        if on_wire != tab { continue }
+        (scores[scores.size - 1], on_wire) = (score, none)
+        served += [1, 1, 1, 2, 2, 2, 2, 3, 3, 3][scores.size - 1]
+      }
+      :close(tab) => dockets[Int(tab)] = none
+      :play_act => {
+        trip = scoring(Act.first_light.course(), 50)
+        book.note_order(trip)
+        book.note_serving(:first_light, trip)
+        (ordered, served) = (ordered + 1, served + 1)
+      }
+    }
+
+    expect Logbook.read(json.encode(book)) == book
+    tips = model_tips(scores)
+    if tips.sum() > highest.0 { highest = (tips.sum(), number) }
+    kept = book.shift else panic("it's kept")
+    expect kept.rows.map(row => row.earned()) == tips and kept.takings() == tips.sum()
+    expect kept.complaints() == tips.count(tip => tip == 0)
+    expect (book.ordered, book.served) == (ordered, served)
+    expect (book.record.map(it => (it.takings, it.shift)) else (0, 0)) == highest
+  }
 }

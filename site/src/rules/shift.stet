@@ -1,4 +1,5 @@
 // How a shift has gone: the tip or the complaint of each guest whose order was taken.
+import json { Json }
 import ./crossing { Crossing }
 import ./food { Plate }
 import ./roster { ShiftNumber, Turn, guest_count }
@@ -52,6 +53,8 @@ pub type Shift {
 
   // There's no second try: a row never goes, and never changes unless it's the one that's open.
   claim every method { has_kept_rows(old self, self) }
+
+pub Shift is Json
 
 pub spec fn has_kept_rows(before: Shift, after: Shift) -> Bool {
   after.number == before.number
