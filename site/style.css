@@ -27,7 +27,7 @@ main { position: fixed; inset: 0; overflow: hidden; color: var(--ink); outline: 
   user-select: none;
 }
 
-.paper {
+.paper, dialog.confirm {
   border: 3px solid var(--ink);
   border-radius: 14px;
   background: var(--cream);
@@ -35,6 +35,7 @@ main { position: fixed; inset: 0; overflow: hidden; color: var(--ink); outline: 
   box-shadow: 0 5px 0 var(--ink);
 }
 
+dialog.confirm h2 { margin-bottom: 1rem }
 dialog::backdrop { background: rgb(30 18 40 / 0.55) }
 
 h2, h3 { font-family: var(--font-heading); font-weight: 700 }
@@ -52,14 +53,14 @@ button {
 
 button:hover { background: #ffe9b8 }
 button:active { translate: 0 2px; box-shadow: 0 1px 0 var(--ink) }
-button.primary { background: var(--red); color: #fff }
-button.primary:hover { background: #ad2822 }
+button.primary, button.danger { background: var(--red); color: #fff }
+button.primary:hover, button.danger:hover { background: #ad2822 }
 
 kbd { border: 1.5px solid var(--ink); background: #fffaf0; color: var(--ink); font-weight: 700 }
 
 .choices { display: flex; flex-wrap: wrap; justify-content: center; gap: 0.7rem }
 
-/* The morning wears on from one act to the next. */
+/* The morning wears on from one act to the next, and through a shift. */
 .act-first_light {
   --sky-top: #1d2150; --sky-middle: #5d4687; --sky-low: #f09a78;
   --town: #2c2247; --night: 1; --sun-height: 75px;

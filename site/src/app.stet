@@ -1,8 +1,10 @@
 // Breakfast on the High Wire: ride a unicycle along a tightrope, and cook on the way.
+import widgets/dialog { ConfirmDialog }
 import ./controls
 import ./game
 import ./scene/stage { Stage }
 import ./screens/bill { Bill }
+import ./screens/card { Card }
 import ./screens/hud { Hud }
 import ./screens/interval { Countdown, PauseDialog }
 import ./screens/pads { Pads }
@@ -11,14 +13,14 @@ import ./screens/serving { Serving }
 view Page() {
   <main
     id="game"
-    class="light act-{game.act.name}"
+    class="light act-{game.sky.name}"
     tabindex="-1"
     on.keydown={press_key(event)}
     on.contextmenu={if game.is_riding { event.prevent_default() }}
     on.keyup={controls.release(event.code)}
   >
     <Stage
-      outfit={game.act.guest.outfit}
+      outfit={game.guest.outfit}
       trip={game.trip}
       camera={game.camera}
       shows_guides={game.is_riding}
@@ -30,6 +32,7 @@ view Page() {
     />
     match game.phase {
       :choosing => <Bill/>
+      :greeting => <Card/>
       :serving => <Serving/>
       else => {
         <Hud/>
@@ -38,6 +41,7 @@ view Page() {
         if game.phase == :paused { <PauseDialog/> }
       }
     }
+    <ConfirmDialog/>
   </main>
 }
 
@@ -50,6 +54,7 @@ task take_the_keys {
 }
 
 fn press_key(event: KeyEvent) {
+  if game.phase == :choosing { controls.ignore_repeat(event) }
   if not game.is_riding or event.ctrl or event.meta or event.alt { return }
   if controls.pedal_for(event.code) is some(pedal) {
     controls.hold(event.code, pedal)

@@ -25,7 +25,7 @@ test "each act has its own torches, knots and food" {
   expect place(tab, ".torch:first-child").x == 480.0 and place(tab, ".torch:first-child").y == 130.0
   expect [".torch", ".knot", ".morsel"].map(part => tab.count(css(part))) == [4, 0, 1]
   tab.click("Act 5: The Full Breakfast")
-  expect tab.texts(css("h2")) == ["The Full Breakfast"]
+  expect tab.texts(css(".pitch h2")) == ["The Full Breakfast"]
   expect [".torch", ".knot", ".morsel"].map(part => tab.count(css(part))) == [5, 2, 3]
 }
 

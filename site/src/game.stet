@@ -7,6 +7,8 @@ import ./rules/crossing { Crossing }
 import ./rules/cue { cues }
 import ./rules/hint { heat_under }
 import ./rules/logbook { Logbook }
+import ./rules/roster { ShiftNumber, Turn }
+import ./rules/shift { Docket, Outcome }
 import ./rules/tick { tick_seconds, ticks_per_second }
 import ./rules/understudy
 import ./rules/vector { Vector }
@@ -21,12 +23,21 @@ const beat_ticks = ticks_per_second / 2
 // The last moment of a crossing stays on the stage this long.
 const curtain_ticks = ticks_per_second * 3 / 4
 
-// `resuming` and `ending` hold the ticks that are left of them.
-pub type Phase = choosing | playing | paused | resuming(Int) | ending(Int) | serving
+// `greeting` is the card before a shift's crossing. `resuming` and `ending` hold the ticks that are
+// left of them.
+pub type Phase = choosing | greeting | playing | paused | resuming(Int) | ending(Int) | serving
 
 pub var phase = Phase.choosing
 pub var act = Act.first_light
 pub var trip = Crossing(Act.first_light.course())
+
+// These are none in an act. `outcome` is what the logbook made of a shift's latest crossing.
+pub var turn: Turn? = none
+pub var outcome: Outcome? = none
+var docket: Docket? = none
+
+pub live guest = @turn?.guest() else @act.guest
+pub live sky = @turn?.sky() else @act
 
 var window = window_size()
 var prefers_stillness = Window.matches_media("(prefers-reduced-motion: reduce)")
@@ -46,17 +57,44 @@ pub live countdown: Int? = if @phase is :resuming(left) { left.ceil_div(beat_tic
 
 pub fn choose(chosen: Act) {
   @act = chosen
+  (@turn, @docket, @outcome) = (none, none, none)
   @trip = Crossing(chosen.course())
   @phase = :choosing
 }
 
 pub fn start(chosen: Act) {
   choose(chosen)
+  mount()
+  started = copy @trip
+  @saved.change(it => it.note_order(started))
+}
+
+fn mount() {
   sound.wake()
   controls.let_go()
   @phase = :playing
-  started = copy @trip
-  @saved.change(it => it.note_order(started))
+}
+
+pub fn start_shift(number: ShiftNumber) {
+  @saved.change(it => it.start_shift(number))
+  go_on()
+}
+
+// Shows the card of the kept shift's next guest.
+pub fn go_on() {
+  next = @book.shift?.next_turn() else return choose(@act)
+  @turn = next
+  @trip = Crossing(next.course())
+  @phase = :greeting
+}
+
+pub fn take_order() {
+  if @phase != :greeting { return }
+  shown = copy @turn else panic("a card has a turn")
+  @docket = @saved.change(it => it.take_order(shown))
+
+  // The order is refused if another tab has got ahead.
+  if @docket is none { go_on() } else { mount() }
 }
 
 pub fn pause() {
@@ -72,6 +110,7 @@ pub fn resume() {
 pub fn give_up() {
   if @phase != :paused { return }
   @trip.give_up()
+  if @docket is some(taken) { settle(taken) }
   @phase = :serving
 }
 
@@ -103,7 +142,7 @@ task sizzle {
 }
 
 task play {
-  run while @phase is not (:paused | :serving)
+  run while @phase is not (:greeting | :paused | :serving)
 
   var last_frame = await Window.next_frame(), seconds_owed = 0.0
   loop {
@@ -128,7 +167,7 @@ fn tick() {
       @phase = if left > 1 { :resuming(left - 1) } else { :playing }
     }
     :ending(left) => @phase = if left > 1 { :ending(left - 1) } else { :serving }
-    :paused | :serving => return
+    :greeting | :paused | :serving => return
   }
 }
 
@@ -148,6 +187,12 @@ fn perform() {
 
 fn finish() {
   @phase = :ending(curtain_ticks)
+  if @docket is some(taken) { return settle(taken) }
   (played, ended) = (@act, copy @trip)
   @saved.change(it => it.note_serving(played, ended))
+}
+
+fn settle(taken: Docket) {
+  ended = copy @trip
+  @outcome = @saved.change(it => it.settle(taken, ended))
 }

@@ -7,6 +7,7 @@ import ./rules/crossing { Crossing, Input }
 import ./rules/dish { Side }
 import ./rules/food { Food, strip_count }
 import ./rules/rider { Pedal }
+import ./rules/roster { Turn }
 import ./rules/tick { ticks_per_second }
 import ./rules/vector { Vector }
 import ./scene/shade { Shade, shade }
@@ -15,6 +16,12 @@ pub type Twin { pub readonly tab: BrowserTab, pub readonly trip: Crossing, pedal
 
 pub fn Twin.new(act: Act) -> Twin {
   Twin { tab: start("Act {act.number()}: {act.title}"), trip: Crossing(act.course()) }
+}
+
+// Takes the order on the card that's showing, which has to be this turn's.
+pub fn Twin.taking(tab: BrowserTab, turn: Turn) -> Twin {
+  tab.click("Take the order")
+  Twin { tab, trip: Crossing(turn.course()) }
 }
 
 // Plays for half a second, with the pan held low on the dotted line.

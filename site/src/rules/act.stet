@@ -3,7 +3,7 @@ import ./course { Course, Post }
 import ./dish { golden }
 import ./guests { Guest }
 
-pub table Act    | title: Str           | guest: Guest          | pitch: Str {
+pub table Act    | title: Str           | guest: Guest   | pitch: Str {
   first_light    | "First Light"        | :lamplighter   | "One pancake, golden on both sides."
   sunny_side     | "Sunny Side Up"      | :night_nurse   | "One egg, with a runny top. Knots toss it if you hurry."
   short_stack    | "Short Stack"        | :chimney_sweep | "Two at once, and the torches sway."

@@ -21,6 +21,13 @@ pub view BreakfastTable(outfit: Outfit, served: List<Food>) {
   }
 }
 
+// A guest's head and shoulders.
+pub view Portrait(outfit: Outfit) {
+  <svg class="guest {outfit.name}" viewBox="-60 -206 116 116" aria-hidden="true">
+    <Guest outfit={outfit} is_served={false}/>
+  </svg>
+}
+
 // The guest faces left, and waves a fork once breakfast has come.
 view Guest(outfit: Outfit, is_served: Bool) {
   <path class="chair" d="M -16 0 v -44 M 30 0 v -120 M -18 -44 h 48"/>

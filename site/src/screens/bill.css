@@ -84,7 +84,7 @@ dd { margin: 0 }
 }
 
 @media (orientation: portrait) {
-  .bill { inset: 0; justify-content: space-between; align-items: center; width: auto; padding: 1.25rem 0.75rem 0.9rem }
+  .bill { inset: 0; justify-content: space-between; align-items: center; gap: 0.7rem; width: auto; padding: 0.75rem 0.75rem 0.9rem }
   h1 { font-size: clamp(2rem, min(12vw, 6vh), 4.4rem) }
   form { width: min(100%, 28rem); gap: 0.6rem; padding: 0.8rem }
 }

@@ -1,7 +1,8 @@
-// The playbill, where the player chooses an act.
+// The playbill, where the player chooses an act or a shift.
 import ../game
 import ../rules/act { Act }
 import ../rules/verdict { stars }
+import ./shift_panel { ShiftPanel }
 import ./star_row { StarRow }
 
 pub view Bill() {
@@ -10,6 +11,7 @@ pub view Bill() {
       <h1>"Breakfast " <small>"on the "</small> "High Wire"</h1>
       <p>"One wheel, one rope, and a frying pan for balance."</p>
     </header>
+    <ShiftPanel/>
     <form class="paper" on.submit={game.start(game.act)}>
       <fieldset aria-label="Acts">
         for act in Act.all { <ActChoice act={act}/> }

@@ -16,7 +16,9 @@ pub view PauseDialog() {
       <button class="primary" autofocus on.click={game.resume()}>"Go on"</button>
       <button on.click={game.give_up()}>"Give up"</button>
     </div>
-    <small>"Giving up drops the order."</small>
+    <small>
+      "Giving up drops the order" if game.turn is none { "." } else { ", and is a complaint." }
+    </small>
   </Dialog>
 }
 

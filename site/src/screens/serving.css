@@ -73,6 +73,10 @@ dt { color: #6b5560; font-size: 0.85rem }
 dd { margin: 0; font: 700 1.35rem var(--font-heading) }
 .total dd { color: var(--red) }
 
+.gratuity { margin: 0; color: #1e7355; font: 700 1.35rem / 1.2 var(--font-heading) }
+.gratuity.none { color: var(--red) }
+.gratuity small { display: block; font: 400 0.85rem var(--font-sans) }
+
 /* On a phone the plates may have to scroll, and the score and the buttons stay in sight. */
 @media (max-width: 600px), (max-height: 520px) {
   dialog { padding: 0.8rem 0.8rem 0 }
@@ -101,6 +105,8 @@ dd { margin: 0; font: 700 1.35rem var(--font-heading) }
   .rating { font-size: 1.5rem }
   dt { font-size: 0.75rem }
   dd { font-size: 1.05rem }
+  .gratuity { align-self: center; font-size: 1.05rem }
+  .gratuity small { font-size: 0.7rem }
   .choices { gap: 0.4rem }
   .choices button { padding-inline: 0.6rem; font-size: 0.95rem }
 }

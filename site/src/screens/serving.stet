@@ -20,14 +20,14 @@ pub view Serving() {
     <h2 tabindex="-1" autofocus>{game.trip.ending.map(ending => headline(ending)) else ""}</h2>
     <blockquote>
       <p>"“{remark(game.trip)}”"</p>
-      <cite>{game.act.guest.title}</cite>
+      <cite>{game.guest.title}</cite>
     </blockquote>
     <ul>
       for i, item in game.trip.foods key i { <Plate item={item}/> }
     </ul>
     <div class="outcome">
       if game.trip.ending == :arrived { <Reckoning/> }
-      <Choices/>
+      if game.turn is none { <Choices/> } else { <Gratuity/> }
     </div>
   </AlertDialog>
 }
@@ -87,5 +87,28 @@ view Choices() {
     }
     <button class.primary={@next is none} on.click={game.start(game.act)}>"Try again"</button>
     <button on.click={game.choose(game.act)}>"All acts"</button>
+  </div>
+}
+
+// What a shift's guest leaves. There's no trying again.
+view Gratuity() {
+  match game.outcome {
+    some(:tip(amount)) => {
+      bonus = amount - Verdict.of(game.trip).score()
+      <p class="gratuity">
+        "A tip of {amount}"
+        if bonus > 0 { <small>" with {bonus} for three stars twice running"</small> }
+      </p>
+    }
+    some(:complaint) => <p class="gratuity none">"A complaint, and no tip"</p>
+    none => <p class="gratuity none">
+      "No tip" <small>" since the shift went on without this order, which counts as dropped"</small>
+    </p>
+  }
+  <div class="choices">
+    if game.book.has_unfinished_shift() {
+      <button class="primary" on.click={game.go_on()}>"Next guest"</button>
+    }
+    <button on.click={game.choose(game.act)}>"Menu"</button>
   </div>
 }

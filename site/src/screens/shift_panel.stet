@@ -1,0 +1,60 @@
+// The menu's offer of a shift: to go on with the one that's kept, or to start another.
+import widgets/dialog
+import ../game
+import ../rules/roster { ShiftNumber, parse_shift_number }
+
+pub view ShiftPanel() {
+  var typed = "{1 + Random.below(9999)}"
+  var is_refused = false
+
+  fn submit() {
+    number = parse_shift_number(@typed)
+    @is_refused = number is none
+    if number is some(chosen) { start(chosen) }
+  }
+
+  <form class="shift paper" aria-label="Shift" on.submit={submit()}>
+    <h2>"A breakfast shift " <small>"Ten guests, one try at each"</small></h2>
+    if game.book.shift is some(kept) and not kept.is_over() {
+      <button type="button" class="primary" on.click={game.go_on()}>
+        "Go on with shift {kept.number}"
+      </button>
+    }
+    <div class="start">
+      <label>
+        "Number"
+        <input
+          inputmode="numeric"
+          autocomplete="off"
+          aria-invalid={@is_refused}
+          value={edit @typed}
+        />
+      </label>
+      <button>"Start the shift"</button>
+    </div>
+    if @is_refused {
+      <p class="refusal" role="alert">"A shift's number is from 1 to 9999."</p>
+    }
+    if game.book.record is some(best) {
+      <p class="record">"Highest takings: {best.takings}, on shift {best.shift}"</p>
+    }
+  </form>
+}
+
+action start(number: ShiftNumber) {
+  skip if running
+
+  if game.book.has_unfinished_shift() {
+    is_sure = await dialog.confirm(
+      "Start shift {number}?",
+      detail: "It replaces the shift that you haven't finished.",
+      accept: "Replace it",
+      decline: "Keep it",
+      is_destructive: true,
+    )
+
+    if not is_sure { return }
+  }
+
+  game.start_shift(number)
+}
