@@ -1,13 +1,23 @@
 // Helpers for page tests of a shift.
 import json
 import test_tabs { BrowserTab, css, open_blank_tab, wait }
-import ./rules/logbook { Logbook }
+import ./rules/logbook { Logbook, after_scores }
 import ./rules/roster { GuestNumber, ShiftNumber, Turn }
 import ./twin { Twin }
 
+pub const sizes = [(1280, 800), (390, 800), (844, 390)]
+
 // The menu, in a browser that has saved this book.
-pub fn with_book(book: Logbook) -> BrowserTab {
+pub fn with_book(book: Logbook) -> BrowserTab { load(open_blank_tab(), book) }
+
+pub fn with_book_on_touch_screen(book: Logbook, width: Int, height: Int) -> BrowserTab {
   tab = open_blank_tab()
+  tab.add_touch_screen()
+  tab.resize(width, height)
+  load(tab, book)
+}
+
+fn load(tab: BrowserTab, book: Logbook) -> BrowserTab {
   tab.store(:local, "logbook", json.encode(book))
   tab.visit("/")
   tab.set_frame_rate(10)
@@ -38,3 +48,11 @@ pub fn standing(tab: BrowserTab) -> List<Text> {
 }
 
 pub fn tally(tab: BrowserTab) -> List<Text> { tab.texts(css(".tally > *, .record")) }
+
+// The start of this turn's crossing, in a shift that has gone well.
+pub fn on_wire(shift: ShiftNumber, number: GuestNumber) -> BrowserTab {
+  tab = with_book(after_scores(shift, List.filled(number - 1, 70)))
+  tab.click("Go on with shift {shift}")
+  tab.click("Take the order")
+  tab
+}

@@ -1,22 +1,18 @@
-import test_tabs { BoundingBox, BrowserTab, css, open_blank_tab, role, wait }
+import test_tabs { BoundingBox, BrowserTab, css, role, wait }
 import ../camera { Camera }
 import ../playing { place }
 import ../rules/act { Act }
 import ../rules/arm
 import ../rules/crossing { Crossing }
+import ../rules/logbook { Logbook, after_scores }
 import ../rules/vector { Vector }
+import ../working { sizes, with_book_on_touch_screen }
 
 with test_tabs
 
-const sizes = [(1280, 800), (390, 800), (844, 390)]
-
 // The start of a crossing, in a window of this size that has the pads.
 pub fn on_touch_screen(act: Act, width: Int, height: Int) -> BrowserTab {
-  tab = open_blank_tab()
-  tab.add_touch_screen()
-  tab.resize(width, height)
-  tab.visit("/")
-  tab.set_frame_rate(10)
+  tab = with_book_on_touch_screen(Logbook(), width, height)
   tab.tap("Act {act.number()}: {act.title}")
   tab.tap("Take the order")
   tab
@@ -74,4 +70,15 @@ test "the lean gauge stays in the open under the longest hint, and through a bou
     expect_gauge_in_the_open(tab, width, height)
     wait(100ms)
   }
+}
+
+test "the lean gauge is in the open with three wishes on the ticket" {
+  set_time_limit(3m)
+  (width, height) = each(sizes)
+  tab = with_book_on_touch_screen(after_scores(42, List.filled(8, 70)), width, height)
+  tab.tap("Go on with shift 42")
+  tab.tap("Take the order")
+  expect tab.texts(css(".ticket .wish")) == ["Well done", "Well done", "Light"]
+  expect not tab.overflows_horizontally(css(".ticket, .ticket .wish"))
+  expect_gauge_in_the_open(tab, width, height)
 }

@@ -24,6 +24,7 @@
 
 li { display: grid; grid-template-columns: repeat(2, var(--face)); gap: 0.1rem 0.2rem; margin: 0 }
 li b { grid-column: span 2; font: 700 clamp(0.7rem, 2.2vmin, 1rem) / 1.4 var(--font-heading); text-align: center }
+.wish { grid-column: span 2; margin-top: -0.25rem; color: var(--red); font-size: clamp(0.7rem, 2vmin, 0.9rem); font-weight: 700; line-height: 1.2; text-align: center }
 li svg { width: 100%; border-radius: 7px }
 li .down { background: #46424f }
 .dropped b { color: var(--red) }

@@ -1,6 +1,7 @@
 import test_tabs { BrowserTab, css, role, wait }
 import ../playing { aim, balance, colors, number, numbers, place, ride, ride_to_the_end, start }
 import ../rules/dish { Side }
+import ../working { on_wire }
 
 with test_tabs
 
@@ -136,4 +137,22 @@ test "a pancake that's held 50 short of a torch has a pale left end, before a fl
   var shown = colors(tab, ".ticket", side.name)
   if tab.count(css(".ticket .down > [transform='scale(-1 1)'] .face")) == 1 { shown.reverse() }
   expect shown[0].blue == 217 and shown[8].blue == 18
+}
+
+// Where a bar's green begins and ends, as doneness.
+fn green(tab: BrowserTab, bar: Str) -> (F64, F64) {
+  from = number(tab, "{bar} .wanted", "x")
+  (2.0 * from, 2.0 * (from + number(tab, "{bar} .wanted", "width")))
+}
+
+test "in a shift, the ticket names each wish, and each bar has its own green" {
+  tab = on_wire(2225, 8)
+  expect tab.texts(css(".ticket li")) == ["Toast Light", "Toast Well done", "Egg Golden"]
+  tops = [(60.0, 90.0), (115.0, 145.0), (0.0, 15.0)]
+  for i, under in [(60.0, 90.0), (115.0, 145.0), (85.0, 115.0)] {
+    row = ".ticket li:nth-child({i + 1})"
+    expect green(tab, "{row} svg:first-of-type") == under
+    expect green(tab, "{row} svg:last-of-type") == tops[i]
+    expect green(tab, ".morsel:nth-last-child({3 - i})") == under
+  }
 }

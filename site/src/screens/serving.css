@@ -37,6 +37,8 @@ h3 {
 
 h3 small { color: var(--gold); font-size: 0.85rem }
 
+.wish { margin: -0.5rem 0 -0.4rem; padding: 0 0.7rem; border: 2px solid var(--ink); border-radius: 1rem; background: var(--gold); font-size: 0.85rem; font-weight: 700 }
+
 .china {
   display: flex;
   align-items: center;

@@ -43,6 +43,7 @@ view Plate(item: Food) {
       <h3>{item.dish.title}</h3>
       <div class="china bare"><p class="stamp">"Dropped"</p></div>
     }
+    if game.turn is not none { <p class="wish">"Wanted {item.wish.words}"</p> }
   </li>
 }
 

@@ -1,8 +1,10 @@
 import test_tabs { becomes_true, css, role, wait }
 import ../playing { colors, place, ride_to_the_end, start }
+import ../rules/logbook { after_scores }
 import ../scene/face { outline }
 import ../scene/shade { Shade }
 import ../twin { Twin, cooked_colors }
+import ../working { carry, with_book }
 
 with test_tabs
 
@@ -151,4 +153,19 @@ test "giving up drops every item" {
   expect tab.is_visible("The kitchen is closed")
   if each(true, false) { tab.click("All acts") } else { tab.press("escape") }
   expect tab.is_visible("Take the order") and tab.is_checked("Act 5: The Full Breakfast")
+}
+
+test "in a shift, each plate names its wish, and is judged by it" {
+  set_time_limit(2m)
+  tab = with_book(after_scores(42, [70, 70, 70, 70]))
+  tab.click("Go on with shift 42")
+  expect_plates_as_cooked(carry(tab, 42, 5))
+
+  // The toast misses its wish by about 57, and the egg by 54.
+  expect tab.texts(css(".plate")) == [
+    "Toast 9 of 100 First side Burnt, 187% Second side Raw, 0% Wanted well done",
+    "Egg 56 of 100 Underside Overdone, 129% Top Runny, 0% Wanted light",
+  ]
+
+  expect tab.texts(css(".total dd, .gratuity")) == ["32", "A complaint, and no tip"]
 }
