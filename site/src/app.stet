@@ -8,6 +8,7 @@ import ./screens/card { Card }
 import ./screens/hud { Hud }
 import ./screens/interval { Countdown, PauseDialog }
 import ./screens/pads { Pads }
+import ./screens/receipt { Receipt }
 import ./screens/serving { Serving }
 
 view Page() {
@@ -34,6 +35,7 @@ view Page() {
       :choosing => <Bill/>
       :greeting => <Card/>
       :serving => <Serving/>
+      :receipt => <Receipt/>
       else => {
         <Hud/>
         <Pads/>

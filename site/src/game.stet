@@ -25,7 +25,7 @@ const curtain_ticks = ticks_per_second * 3 / 4
 
 // `greeting` is the card before a shift's crossing. `resuming` and `ending` hold the ticks that are
 // left of them.
-pub type Phase = choosing | greeting | playing | paused | resuming(Int) | ending(Int) | serving
+pub type Phase = choosing | greeting | playing | paused | resuming(Int) | ending(Int) | serving | receipt
 
 pub var phase = Phase.choosing
 pub var act = Act.first_light
@@ -80,9 +80,14 @@ pub fn start_shift(number: ShiftNumber) {
   go_on()
 }
 
-// Shows the card of the kept shift's next guest.
+// Shows the card of the kept shift's next guest, or its receipt if it's over.
 pub fn go_on() {
-  next = @book.shift?.next_turn() else return choose(@act)
+  kept = @book.shift else return choose(@act)
+  next = kept.next_turn() else {
+    @phase = :receipt
+    return
+  }
+
   @turn = next
   @trip = Crossing(next.course())
   @phase = :greeting
@@ -142,7 +147,7 @@ task sizzle {
 }
 
 task play {
-  run while @phase is not (:greeting | :paused | :serving)
+  run while @phase is not (:greeting | :paused | :serving | :receipt)
 
   var last_frame = await Window.next_frame(), seconds_owed = 0.0
   loop {
@@ -167,7 +172,7 @@ fn tick() {
       @phase = if left > 1 { :resuming(left - 1) } else { :playing }
     }
     :ending(left) => @phase = if left > 1 { :ending(left - 1) } else { :serving }
-    :greeting | :paused | :serving => return
+    :greeting | :paused | :serving | :receipt => return
   }
 }
 

@@ -24,11 +24,11 @@ pub fn Twin.taking(tab: BrowserTab, turn: Turn) -> Twin {
   Twin { tab, trip: Crossing(turn.course()) }
 }
 
-// Plays for half a second, with the pan held low on the dotted line.
-pub fn Twin.play(edit self, pedal: Pedal, bounces: Bool = false) {
+// Plays for half a second, with the pan on the dotted line, and low unless a height is given.
+pub fn Twin.play(edit self, pedal: Pedal, bounces: Bool = false, height: F64 = 32.0) {
   // The pointer lands on a whole pixel, which is 7/8 of the picture's unit.
   pixel = ((360.0 + @trip.rider.steadying_reach(@trip.forces())) / 0.875).round()
-  target = Vector { x: pixel * 0.875 - 360.0, y: 32.0 }
+  target = Vector { x: pixel * 0.875 - 360.0, y: height }
   aim(@tab, target.x, target.y)
   if pedal != @pedal {
     if @pedal != :rest { @tab.key_up(key_for(@pedal)) }

@@ -30,9 +30,9 @@ pub fn start_shift(tab: BrowserTab, typed: Str) {
 }
 
 // Takes the order on the card, and carries it straight across to the verdict.
-pub fn carry(tab: BrowserTab, shift: ShiftNumber, number: GuestNumber) -> Twin {
+pub fn carry(tab: BrowserTab, shift: ShiftNumber, number: GuestNumber, height: F64 = 32.0) -> Twin {
   var twin = Twin.taking(tab, Turn { shift, number })
-  while not twin.trip.is_over() { twin.play(:forward) }
+  while not twin.trip.is_over() { twin.play(:forward, height: height) }
   tab.key_up("d")
   wait(1s)
   twin

@@ -47,7 +47,7 @@ view Plate(item: Food) {
   </li>
 }
 
-view PlatedSide(item: Food, side: Side) {
+pub view PlatedSide(item: Food, side: Side) {
   live name = side_name(item.dish, side)
 
   <figure>
@@ -107,8 +107,10 @@ view Gratuity() {
     </p>
   }
   <div class="choices">
-    if game.book.has_unfinished_shift() {
-      <button class="primary" on.click={game.go_on()}>"Next guest"</button>
+    if game.book.shift is some(kept) {
+      <button class="primary" on.click={game.go_on()}>
+        if kept.is_over() { "See the receipt" } else { "Next guest" }
+      </button>
     }
     <button on.click={game.choose(game.act)}>"Menu"</button>
   </div>

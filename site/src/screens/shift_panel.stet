@@ -1,4 +1,4 @@
-// The menu's offer of a shift: to go on with the one that's kept, or to start another.
+// The menu's offer of a shift: to go back to the one that's kept, or to start another.
 import widgets/dialog
 import ../game
 import ../rules/roster { ShiftNumber, parse_shift_number }
@@ -15,9 +15,9 @@ pub view ShiftPanel() {
 
   <form class="shift paper" aria-label="Shift" on.submit={submit()}>
     <h2>"A breakfast shift " <small>"Ten guests, one try at each"</small></h2>
-    if game.book.shift is some(kept) and not kept.is_over() {
+    if game.book.shift is some(kept) {
       <button type="button" class="primary" on.click={game.go_on()}>
-        "Go on with shift {kept.number}"
+        if kept.is_over() { "See the receipt" } else { "Go on with shift {kept.number}" }
       </button>
     }
     <div class="start">
