@@ -75,6 +75,12 @@ fn mount() {
   @phase = :playing
 }
 
+// A tab that has been asleep may not have heard of another's shift, so this looks again.
+pub fn has_unfinished_shift() -> Bool {
+  @saved.read_again()
+  @book.has_unfinished_shift()
+}
+
 pub fn start_shift(number: ShiftNumber) {
   @saved.change(it => it.start_shift(number))
   go_on()
@@ -91,6 +97,13 @@ pub fn go_on() {
   @turn = next
   @trip = Crossing(next.course())
   @phase = :greeting
+}
+
+// Another tab may take an order, or start a shift.
+task follow_shift {
+  restart on @book.shift
+
+  if @phase is :greeting | :receipt { go_on() }
 }
 
 pub fn take_order() {

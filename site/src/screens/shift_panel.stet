@@ -44,7 +44,7 @@ pub view ShiftPanel() {
 action start(number: ShiftNumber) {
   skip if running
 
-  if game.book.has_unfinished_shift() {
+  if game.has_unfinished_shift() {
     is_sure = await dialog.confirm(
       "Start shift {number}?",
       detail: "It replaces the shift that you haven't finished.",
