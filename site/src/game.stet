@@ -25,7 +25,15 @@ const curtain_ticks = ticks_per_second * 3 / 4
 
 // `greeting` is the card before a shift's crossing. `resuming` and `ending` hold the ticks that are
 // left of them.
-pub type Phase = choosing | greeting | playing | paused | resuming(Int) | ending(Int) | serving | receipt
+pub type Phase =
+  | choosing
+  | greeting
+  | playing
+  | paused
+  | resuming(Int)
+  | ending(Int)
+  | serving
+  | receipt
 
 pub var phase = Phase.choosing
 pub var act = Act.first_light

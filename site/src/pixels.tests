@@ -4,10 +4,13 @@
 import test_tabs { BoundingBox, BrowserTab, browser_only, css }
 import ./rules/act { Act }
 import ./rules/dish { Side }
+import ./rules/logbook { after_scores }
 import ./scene/guides { on_touch_screen }
 import ./scene/shade { Shade }
+import ./screens/receipt { side_in_receipt }
 import ./screens/serving { full_breakfast }
 import ./twin { cooked_colors }
+import ./working { carry, with_book }
 
 port Pixels {
   open(screenshot: Str)
@@ -58,6 +61,36 @@ test "each strip on the plates is painted its own color, in its own place" {
 
   // Otherwise a face that was mirrored wouldn't show.
   expect has_uneven_side
+}
+
+test "each strip on the receipt is painted its own color, in its own place" {
+  browser_only()
+  set_time_limit(3m)
+
+  // Guest 5's complaint is the third.
+  tab = with_book(after_scores(42, [0, 0, 70, 70]))
+  tab.click("Go on with shift 42")
+  trip = carry(tab, 42, 5).trip
+  tab.click("See the receipt")
+  tab.resize(1280, 1000, pixel_ratio: 3.0)
+  photograph(tab, "receipt")
+  for i, item in trip.foods {
+    for side in Side.all {
+      BoundingBox { x, y, width, height } =
+        tab.bounding_box(css("{side_in_receipt(5, i + 1, side)} svg"))
+      box = BoundingBox { x: 3.0 * x, y: 3.0 * y, width: 3.0 * width, height: 3.0 * height }
+      for strip, color in cooked_colors(item, side) {
+        // The toast's crust covers its outer strips.
+        if item.dish == :toast and strip is 0 | 8 { continue }
+        painted = column(box, 0.5 + 100.0 / 112.0 * (F64(strip) - 4.0) / 9.0)
+        expect painted.count(pixel => are_alike(pixel, color)) >= 15
+      }
+    }
+  }
+
+  // Otherwise a face that was mirrored wouldn't show.
+  ends = cooked_colors(trip.foods[1], :first)
+  expect not are_alike(ends[0], ends[8])
 }
 
 test "the lean gauge is solid, with a dark edge, against every act's sky and town" {

@@ -25,3 +25,7 @@ li small { font-size: 0.75rem; font-weight: 400 }
 footer { display: flex; flex-flow: row nowrap; align-items: center; justify-content: space-between; gap: 1rem }
 footer p { margin: 0; line-height: 1.2 }
 footer b { display: block; font: 700 1.35rem var(--font-heading) }
+
+@media (max-width: 600px) {
+  li { width: calc(50% - 0.25rem) }
+}

@@ -15,14 +15,14 @@ fn column(tab: BrowserTab, number: Int) -> List<Text> {
 }
 
 // Where an item's side is in the receipt. Rows and items count from 1.
-pub fn figure(row: Int, item: Int, side: Side) -> Text {
+pub fn side_in_receipt(row: Int, item: Int, side: Side) -> Text {
   "tbody tr:nth-child({row}) li:nth-child({item}) figure:nth-child({Int(side) + 1})"
 }
 
 fn expect_row_as_cooked(tab: BrowserTab, row: Int, trip: Crossing) {
   for i, item in trip.foods {
     for side in Side.all {
-      expect colors(tab, figure(row, i + 1, side), side.name) == cooked_colors(item, side)
+      expect colors(tab, side_in_receipt(row, i + 1, side), side.name) == cooked_colors(item, side)
     }
   }
 }
@@ -97,6 +97,7 @@ test "a pancake at 130 has the same colors and percentage whatever was wished, a
   tab.click("See the receipt")
   expect tab.texts(css("figcaption")) == ["{word}, 130%"; 2]
   for side in Side.all {
-    expect colors(tab, figure(1, 1, side), side.name) == List.filled(9, shade(:pancake, 130))
+    expect colors(tab, side_in_receipt(1, 1, side), side.name)
+      == List.filled(9, shade(:pancake, 130))
   }
 }
