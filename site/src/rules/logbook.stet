@@ -4,14 +4,14 @@ import json { Json }
 import ./act { Act }
 import ./crossing { Crossing }
 import ./roster { ShiftNumber, Turn }
-import ./shift { Docket, Outcome, Shift }
+import ./shift { Docket, Outcome, Shift, has_kept_rows }
 import ./verdict { Score, Verdict }
 
 // Nobody could play this many orders, and there's room to count as many again.
 const most_ordered = Int.max_value() / 2
 
 // The highest takings so far, and the first shift that reached them.
-pub data Record { takings: Int, shift: ShiftNumber }
+pub data Record { takings: Int, shift: ShiftNumber } where takings > 0
 
 // An item counts as dropped from when it's ordered until it's served. So the books still balance if
 // the page is closed halfway across.
@@ -97,6 +97,7 @@ pub fn Logbook.take_order(edit self, turn: Turn) -> Docket? {
   }
 
   claim identical((@best, @served, @record), old (@best, @served, @record))
+  claim if old @shift is some(was) { @shift is some(kept) and has_kept_rows(was, kept) }
 
   // Each order adds to the count, so no two have the same serial.
   docket = Docket { turn, serial: @ordered }
@@ -118,8 +119,15 @@ pub fn Logbook.settle(edit self, docket: Docket, trip: Crossing) -> Outcome? {
 
   claim if old @dropped() >= trip.course.order.size { @ordered == old @ordered }
   claim identical(@best, old @best)
+  claim if old @shift is some(was) { @shift is some(kept) and has_kept_rows(was, kept) }
+  claim if result is some(outcome) {
+    @shift is some(kept)
+      and kept.rows.last() is some(row)
+      and row.outcome == outcome
+      and row.score == Verdict.of(trip).score()
+  }
 
-  // The record only falls to higher takings, so a tie leaves it with the earlier shift.
+  // Only higher takings change the record, so a tie leaves it with the earlier shift.
   claim if @shift is some(kept) and kept.takings() > (old @record?.takings else 0) {
     @record == Record { takings: kept.takings(), shift: kept.number }
   } else {

@@ -136,6 +136,10 @@ test "a crossing isn't credited to a shift that replaced its own, even with the 
   expect book.settle(stale, scoring(stale.turn.course(), 100)) is none and book == before
 }
 
+test "highest takings that are below nothing aren't read" {
+  expect Logbook.read(`{"record":{"takings":-1,"shift":1}}`) is none
+}
+
 test "a saved shift that breaks a rule isn't read" {
   saved = json.encode(after_scores(42, [70, 0, 0, 0]))
   expect Logbook.read(saved) is not none

@@ -67,7 +67,7 @@ pub fn Turn.course(self) -> Course {
 }
 
 fn draw_order(edit rng: Rng, size: Int) -> List<Item> {
-  loop {
+  for _ in 0..100 {
     order = List.filled_by(size, _ => {
       dish = Dish.all[rng.below(Dish.all.size)]
       Item { dish, wish: Wish.all[rng.below(Wish.all.size)] }
@@ -75,6 +75,8 @@ fn draw_order(edit rng: Rng, size: Int) -> List<Item> {
 
     if order.sum(item => item.dish.width) < 2.0 * pan_radius { return order }
   }
+
+  panic("five draws in six fit, and a test tries every shift")
 }
 
 fn draw_posts(edit rng: Rng, length: Int, most_sway: Int) -> List<Post> {

@@ -99,6 +99,10 @@ pub fn Shift.take_order(edit self, docket: Docket) -> Bool {
   }
 
   claim if result { @is_open(docket) and @complaints() == old @complaints() + 1 }
+  claim if result {
+    every plate in @rows[@rows.size - 1].plates { plate.served() is none }
+  }
+
   claim @takings() == old @takings()
 
   if @next_turn() != docket.turn { return false }
