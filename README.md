@@ -50,7 +50,10 @@ These are proved, for any course and any play:
 - **The throw alone says which side lands.** That goes by the dish and the throw's strength, and nothing that happens in the air changes it. A throw of at least 0.85 turns over a pancake, bacon or toast that's then caught. No egg ever turns over. That a full bounce throws the food that hard is only tested.
 - **An item that isn't served scores nothing,** and still counts in the mean. The score is that mean, less any points for time, down to 0. Only a late breakfast loses those, and at most 15. The clock never gains more than a tick in a tick, and doesn't stop on the wire. What a served item scores, and how many points each late second costs, are only tested. Recording a crossing never lowers a best score, and only raises that of the act it's recorded for.
 - **A side with a pale part is never called done.** The chime isn't for such a side. "That side's done" isn't shown while an underside in the pan has a pale part, nor "Done!" while either side of anything in the pan has. That they do come once a side is done, and which item and part the hint names, are only tested.
-- **The word for a side fits its strips.** A side is never called raw or runny if any strip is done, or burnt unless one is overdone. Unless it's burnt, it's called patchy just when two of its strips differ by more than 60 points of doneness. Where pale, golden and overdone begin is only tested.
+- **The word for a side fits its strips.** A side is never called raw or runny if any strip has reached 85, or burnt unless one is over 145. Unless it's burnt, it's called patchy just when two of its strips differ by more than 60 points of doneness. It's only judged to be as wished when its mean is within 15 of the wish. The words themselves, and where pale and overdone begin, are only tested.
+- **An item keeps the wish that it was ordered with,** wherever it slides or flies, and neither its browning nor its doneness goes by that wish. How the wish moves the score, the green, the hints, the chime and the remark is only tested.
+- **Each guest whose order is taken has one tip or one complaint,** as the scores call for, and the takings are the sum of the tips. An order can be taken just when it's that guest's turn, which is never after the tenth guest or the third complaint. It stands as dropped, and as a complaint, until its crossing is settled. That can happen once, and only before the next order is taken. Nothing else changes a row or removes one, short of starting another shift. The row then has that crossing's score, and both sides of each served item as they cooked. That the crossing is over, and was on that guest's wire, is checked on every call. That the page takes and settles each order when it should is only tested.
+- **A shift and the acts don't disturb each other.** Recording an act leaves the shift and the highest takings alone, and a shift leaves the best scores alone. Taking a guest's order adds its items to those ordered, and settling it adds just the served ones to those served. The highest takings are never less than the kept shift's, and settling a crossing changes them only for more, so a tie stays with the earlier shift.
 
 The proofs are about calls that return, so they don't rule out a panic. They stop at the rules, and none says what the page draws.
 
@@ -61,15 +64,18 @@ These are only tested:
 - That the lean gauge is all in the window and uncovered, in every act, at 1280 by 800, 390 by 800 and 844 by 390. Screenshots at the last of those check that it's solid.
 - How the rider, the rope and the food move. One test draws lifts and drops of the pan after a full bounce, in every act, and checks each tick of the flight and the side that lands. Another draws gentle knots, and checks that a bounce after one is just as it would be on a still rope.
 - The rest of the scoring and the hints, and some of the guest's remarks.
+- A shift's guests. They're worked out from its number and nothing else. One test goes through all 9,999 shifts, for the size and fit of each order and the limits of each wire. Another pins shift 42's names and one of its wires, so that a change to the draws shows.
+- That every order can be served with two stars. The understudy does that on 30 shifts.
+- A shift in the page: its number, the card, the wishes, the verdict and the receipt, reloading at each stage, two tabs, and storage that's full or cleared. The receipt's colors are compared with the rules' after a reload, and one row's are read from a screenshot. The menu, the card, the receipt and the gauge are checked at the three sizes. Drawn steps from two tabs are compared with a plain list of scores.
 - That every act can be won with three stars. The understudy, who performs behind the menu, does it with a fifth of a second's delay.
 
 When each sound is due is tested, but not how it sounds.
 
 ## The code
 
-- site/src/rules/ is the game, with no vars or views. Begin with crossing.stet, which has the main claims.
+- site/src/rules/ is the game, with no vars or views. Begin with crossing.stet, which has the main claims. roster.stet draws a shift's guests, shift.stet keeps its tips, and logbook.stet is what's saved.
 - site/src/game.stet has the state and the frame loop, and controls.stet has the input.
-- site/src/scene/ draws the picture, and site/src/screens/ has the menu, the ticket and the dialogs.
-- site/src/playing.tests and twin.tests have the helpers for page tests. pixels.tests reads screenshots through pixels.mjs, and is run by test/pixels.sh.
+- site/src/scene/ draws the picture, and site/src/screens/ has the menu, the ticket, the receipt and the other dialogs.
+- site/src/playing.tests, working.tests and twin.tests have the helpers for page tests. pixels.tests reads screenshots through pixels.mjs, and is run by test/pixels.sh.
 
-It uses Stet's look, dialogs and icons. It leaves out widgets/shortcuts, which runs a command for each press, because the pedals have to know how long a key is held. It leaves out extra/data_table, because the plates are pictures, with nothing to sort or filter.
+It uses Stet's look, dialogs and icons, and extra/data_table for the receipt. It leaves out widgets/shortcuts, which runs a command for each press, because the pedals have to know how long a key is held. The verdict's plates aren't a data table, because they're pictures, with no columns.
