@@ -50,7 +50,7 @@ These are proved, for any course and any play:
 - **The throw alone says which side lands.** That goes by the dish and the throw's strength, and nothing that happens in the air changes it. A throw of at least 0.85 turns over a pancake, bacon or toast that's then caught. No egg ever turns over. That a full bounce throws the food that hard is only tested.
 - **An item that isn't served scores nothing,** and still counts in the mean. The score is that mean, less any points for time, down to 0. Only a late breakfast loses those, and at most 15. The clock never gains more than a tick in a tick, and doesn't stop on the wire. What a served item scores, and how many points each late second costs, are only tested. Recording a crossing never lowers a best score, and only raises that of the act it's recorded for.
 - **A side with a pale part is never called done.** The chime isn't for such a side. "That side's done" isn't shown while an underside in the pan has a pale part, nor "Done!" while either side of anything in the pan has. That they do come once a side is done, and which item and part the hint names, are only tested.
-- **The word for a side fits its strips.** A side is never called raw or runny if any strip has reached 85, or burnt unless one is over 145. Unless it's burnt, it's called patchy just when two of its strips differ by more than 60 points of doneness. It's only judged to be as wished when its mean is within 15 of the wish. The words themselves, and where pale and overdone begin, are only tested.
+- **The word for a side fits its strips.** A side is never called raw or runny if any strip has reached 85, or burnt unless one is over 145. Unless it's burnt, it's called patchy just when two of its strips differ by more than 60 points of doneness. It's only judged to be as wished when its mean is within 15 of the wish. Working out that mean, the words themselves, and where pale and overdone begin are only tested.
 - **An item keeps the wish that it was ordered with,** wherever it slides or flies, and neither its browning nor its doneness goes by that wish. How the wish moves the score, the green, the hints, the chime and the remark is only tested.
 - **Each guest whose order is taken has one tip or one complaint,** as the scores call for, and the takings are the sum of the tips. An order can be taken just when it's that guest's turn, which is never after the tenth guest or the third complaint. It stands as dropped, and as a complaint, until its crossing is settled. That can happen once, and only before the next order is taken. Nothing else changes a row or removes one, short of starting another shift. The row then has that crossing's score, and both sides of each served item as they cooked. That the crossing is over, and was on that guest's wire, is checked on every call. That the page takes and settles each order when it should is only tested.
 - **A shift and the acts don't disturb each other.** Recording an act leaves the shift and the highest takings alone, and a shift leaves the best scores alone. Taking a guest's order adds its items to those ordered, and settling it adds just the served ones to those served. The highest takings are never less than the kept shift's, and settling a crossing changes them only for more, so a tie stays with the earlier shift.
