@@ -18,6 +18,7 @@ It's written in Stet, and drawn in HTML and SVG. Stet's pages are experimental, 
 | Pedal back and forward | A and D, or ← and → | The arrow pads |
 | Bounce the rope | Space, or a click | The Bounce pad |
 | Pause | Escape | The Pause button |
+| Start an act again | R | Pause, then "Start again" |
 
 The pan stays with the pointer, and no key moves it. So a keyboard alone can reach every screen, but can't balance. If several fingers are on the picture, the latest holds the pan, and hands it back when it lifts.
 
@@ -25,8 +26,11 @@ The pan stays with the pointer, and no key moves it. So a keyboard alone can rea
 - **Cook.** Stop with the food over a torch. The lower you hold the pan, the hotter it is. The bar under each item shows how done its underside is, and green is just right. The blue band below a bar runs from that side's palest strip to its darkest. A side has a pale part when its palest strip is under 50, and its darkest is more than 60 above that. It doesn't count as done then, whatever its mean, and while it's down, the hint names its palest third, as it lies in the pan. A tie goes to the left, and then to the right. The ticket shows the underside the same way round as the pan does.
 - **Flip.** A bounce throws the food up and a little ahead, so go after it. A full bounce turns over a pancake, bacon or toast, however you raise or lower the pan, and a throw of less than about 0.7 of that doesn't. Eggs are wanted sunny side up, and a bounce only wobbles them. A pan that overtakes rising food pushes it on up, and it stays in the air until it comes down. Riding fast over a knot bounces the rope too. The rope takes 0.9 seconds to settle after either, but a knot that's too slow to throw anything leaves it ready. The rope throws more weakly near a platform, and not at all close to one.
 - **Serve.** Each side is nine strips, which are judged separately, and an item's worse side counts double. An uneven side is called patchy, unless it's burnt. A dropped item scores 0. Being late costs a point every two seconds, up to 15. Stars come at 35, 60 and 80.
+- **Start again.** In an act, R puts you straight back on the near platform, just as if you'd taken the order from the menu. It works at any time from taking the order to leaving the verdict, pauses included. A pedal that you're still holding does nothing until you press it again, here or after "Try again". R goes by its place on the keyboard, acts once however long it's held, and is left to the browser with Ctrl, Alt or Meta. A crossing that you leave unfinished never changes a best score.
 
-The browser keeps your best scores, and a count of what was ordered, served and dropped. Giving up or closing the page drops the order. If what's saved makes no sense, the page starts afresh.
+The browser keeps your best scores, and a count of what was ordered, served and dropped. Giving up or closing the page drops the order. So does starting again before the end, and the fresh order is counted too. If what's saved makes no sense, the page starts afresh.
+
+On an upright or a low screen, such as a phone's, the menu opens with the shift's panel folded behind a button, so that the understudy's face and pan show.
 
 ## Working a shift
 
@@ -34,6 +38,7 @@ The browser keeps your best scores, and a count of what was ordered, served and 
 - **The guests.** Guests 1 to 3 order one item, 4 to 7 two, and 8 to 10 three, which always fit in the pan. The torches sway from guest 4, there are knots from guest 6, and gusts from guest 7, none worse than the acts have. No guest comes twice in a shift. The sky moves on every second guest. A card comes before each crossing, and the order isn't taken until you press "Take the order".
 - **Wishes.** Each item is wanted light (75), golden (100) or well done (130). That takes the place of 100 in the score, the bar's green, the hints, the chime, the plate's words and the guest's remark. It doesn't change how food cooks or looks, or what's raw, patchy, burnt or a pale part, and an egg's top is still wanted runny. The acts want everything golden, so their tickets and plates name no wish.
 - **Tips and complaints.** A score under 35 is a complaint, and earns nothing. Any other earns a tip of the score, plus 20 if it and the one before it both had three stars. Each order that's taken ends in just one of those, with no second try, and the takings are the sum of the tips. The shift ends at the third complaint, or after the tenth guest, with a receipt.
+- **There's no starting again,** since that would be a second try. R does nothing in a shift, and its pause dialog has no "Start again".
 - **Leaving.** The browser keeps one shift, and it costs nothing to leave between guests. Closing the page during a crossing drops that order, and is a complaint. Starting another shift replaces the kept one, and asks first if that's unfinished, even if no order has been taken.
 - **Two tabs** share the shift. A crossing that's under way in one shows as a complaint in the other, until it ends. If the other takes the next order or starts a shift meanwhile, that crossing stays dropped, earns nothing, and says so.
 - **The menu** shows the highest takings so far, once there are any, and the first shift that reached them. A shift's items join the counts, and its scores never touch an act's best.
