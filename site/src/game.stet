@@ -61,6 +61,9 @@ pub live camera = Camera.following(@trip, @window, @focus)
 // Whether the keys and the pointer belong to the rider.
 pub live is_riding = @phase is :playing | :resuming(_)
 
+// Only an act can be started again, since a shift's guest gets no second try.
+pub live can_start_again = @turn is none and @phase is not (:choosing | :greeting | :receipt)
+
 pub live countdown: Int? = if @phase is :resuming(left) { left.ceil_div(beat_ticks) } else { none }
 
 pub fn choose(chosen: Act) {
@@ -75,6 +78,11 @@ pub fn start(chosen: Act) {
   mount()
   started = copy @trip
   @saved.change(it => it.note_order(started))
+}
+
+// An order that's left unfinished stays dropped in the logbook, as it does after giving up.
+pub fn start_again() {
+  if @can_start_again { start(@act) }
 }
 
 fn mount() {

@@ -1,4 +1,4 @@
-// The screens of a shift, at the three sizes.
+// The menu and the dialogs, at the three sizes.
 import test_tabs { BrowserTab, css }
 import ./rules/logbook { after_scores, old_book, ten_scores }
 import ./working { sizes, start_shift, with_book_on_touch_screen }
@@ -30,6 +30,16 @@ test "the menu at its fullest, and a card of three items, are all in the window"
   expect_in_the_open(tab, ".greeting :is(h2, li, dl, button)", width, height)
   tab.tap("Take the order")
   expect tab.is_visible("Pause")
+}
+
+test "the pause dialog is all in the window" {
+  set_time_limit(2m)
+  (width, height) = each(sizes)
+  tab = with_book_on_touch_screen(old_book(), width, height)
+  tab.tap("Take the order")
+  tab.tap("Pause")
+  expect tab.count(css("dialog button")) == 3
+  expect_in_the_open(tab, "dialog :is(h2, p, button, small)", width, height)
 }
 
 test "each row of a receipt of ten can be scrolled to, with the takings still in sight" {

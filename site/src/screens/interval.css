@@ -1,4 +1,4 @@
-dialog { width: min(24rem, 92vw); text-align: center }
+dialog { width: min(28rem, 92vw); text-align: center }
 
 h2 { margin-bottom: 0.9rem }
 
@@ -11,4 +11,9 @@ h2 { margin-bottom: 0.9rem }
   text-align: center;
   text-shadow: 0 4px 0 var(--ink);
   pointer-events: none;
+}
+
+@media (max-width: 480px) {
+  .choices { flex-direction: column }
+  button { width: 100% }
 }

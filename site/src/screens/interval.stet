@@ -14,6 +14,7 @@ pub view PauseDialog() {
     <p>"Nothing cooks, and nobody falls. When you go on, put the pointer back on the pan."</p>
     <div class="choices">
       <button class="primary" autofocus on.click={game.resume()}>"Go on"</button>
+      if game.can_start_again { <button on.click={game.start_again()}>"Start again"</button> }
       <button on.click={game.give_up()}>"Give up"</button>
     </div>
     <small>

@@ -86,7 +86,7 @@ view Choices() {
     if @next is some(act) {
       <button class="primary" on.click={game.choose(act)}>"Next act"</button>
     }
-    <button class.primary={@next is none} on.click={game.start(game.act)}>"Try again"</button>
+    <button class.primary={@next is none} on.click={game.start_again()}>"Try again"</button>
     <button on.click={game.choose(game.act)}>"All acts"</button>
   </div>
 }
