@@ -1,7 +1,10 @@
 // Starting a crossing again.
 import test_tabs { BrowserTab, css, role, wait }
-import ./playing { place, ride }
+import ./playing { balance, place, ride, start }
+import ./rules/dish { Side }
 import ./rules/logbook { Logbook, after_scores }
+import ./rules/verdict { look_words, mean_doneness }
+import ./twin { Twin }
 import ./working { tally, with_book, with_book_on_touch_screen }
 
 with test_tabs
@@ -29,8 +32,140 @@ test "a touch on Start again drops the order, and takes a fresh one with no coun
   expect tally(tab) == ["4 ordered, 0 served, 4 dropped"]
 }
 
-test "a shift's pause dialog has no Start again" {
-  tab = with_book(after_scores(42, []))
-  for button in ["Go on with shift 42", "Take the order", "Pause"] { tab.click(button) }
-  expect tab.texts(css("dialog button")) == ["Go on", "Give up"]
+test "R swaps a burnt pancake for a raw one, and the clock waits" {
+  set_time_limit(2m)
+  var twin = Twin(:first_light)
+  for time in 0..14 {
+    twin.play(if time < 4 { :forward } else { :rest })
+  }
+
+  expect mean_doneness(twin.trip.foods[0], :first) > 150
+
+  tab = twin.tab
+  expect tab.texts(css(".clock")) == ["Due in 54 s"]
+  tab.press("r")
+  expect_at_the_start(tab)
+  expect ["first", "last"].map(which => tab.name_of(css(".ticket svg:{which}-of-type")))
+    == ["First side: 0% done", "Second side: 0% done"]
+  wait(5s)
+  expect tab.texts(css(".clock")) == ["Due in 60 s"]
+}
+
+test "after R in a fall, or just after one, no verdict comes" {
+  set_time_limit(2m)
+  tab = start("Act 3: Short Stack")
+  tab.key_down("d")
+
+  // The dotted line goes when the rider tips. The fall lasts 1.5 seconds, and the curtain 0.75.
+  while tab.count(css(".balance-line")) == 1 { wait(200ms) }
+  wait(each(300ms, 1700ms))
+  tab.press("r")
+  expect_at_the_start(tab)
+  wait(5s)
+  expect_at_the_start(tab)
+  tab.reload()
+  expect tally(tab) == ["4 ordered, 0 served, 4 dropped"]
+}
+
+test "R works in the pause dialog, in the count and at a verdict, and once if it's held" {
+  set_time_limit(2m)
+  tab = start("Act 3: Short Stack")
+  ride(tab, 1500ms)
+  tab.press("escape")
+  for button in each([], ["Go on"], ["Give up"]) { tab.click(button) }
+  wait(200ms)
+  expect tab.count(css("dialog, .countdown")) == 1
+  tab.key_down("r")
+  expect_at_the_start(tab)
+
+  tab.key_down("d")
+  for _ in 0..4 {
+    balance(tab, 500ms)
+    tab.key_repeat("r")
+  }
+
+  expect place(tab, ".rider").x > 190.0
+  tab.reload()
+  expect tally(tab) == ["4 ordered, 0 served, 4 dropped"]
+}
+
+test "R works as a capital, and not with Ctrl, Alt or Meta" {
+  set_time_limit(2m)
+  tab = start()
+  ride(tab, 1s)
+  if each(true, false) { tab.press("escape") }
+  for chord in ["ctrl+r", "alt+r", "meta+r"] { tab.press(chord) }
+  expect place(tab, ".rider").x > 0.0
+  tab.press(each("R", "shift+r"))
+  expect_at_the_start(tab)
+}
+
+test "R short of the far platform leaves the best score alone" {
+  set_time_limit(3m)
+  saved = `{"best": {"first_light": 60}, "ordered": 1, "served": 1}`
+  tab = with_book(Logbook.read(saved) else panic("it can't be read"))
+  tab.click("Take the order")
+  var twin = Twin.joining(tab, :first_light)
+  for time in 0..26 {
+    twin.play(if time % 2 == 0 { :forward } else { :rest }, bounces: time == 18, height: 46.0)
+  }
+
+  expect Side.all.map(side => look_words(twin.trip.foods[0], side)) == ["Golden", "Golden"]
+  tab.press("r")
+  expect_at_the_start(tab)
+  tab.reload()
+  expect tally(tab) == ["3 ordered, 1 served, 2 dropped", "Best here: 60"]
+}
+
+test "R at a verdict of three stars starts the same act, and the score stands" {
+  set_time_limit(3m)
+  var twin = Twin(:sunny_side), time = 0
+
+  // Resting now and then keeps the rider too slow for the knots.
+  while not twin.trip.is_over() {
+    time += 1
+    twin.play(if time % 3 == 0 { :rest } else { :forward }, height: -24.0)
+  }
+
+  wait(1s)
+  tab = twin.tab
+  expect tab.is_visible(role(:img, "3 of 3 stars")) and tab.is_visible("Next act")
+  tab.press("r")
+  expect_at_the_start(tab)
+  expect tab.texts(css(".ticket li, .clock")) == ["Egg", "Due in 40 s"]
+  tab.reload()
+  tab.click("Act 2: Sunny Side Up")
+  expect tally(tab) == ["2 ordered, 1 served, 1 dropped", "Best here: 100"]
+}
+
+test "the menu lists R, where it starts nothing, and is a letter in the number's field" {
+  tab = with_book(Logbook())
+  expect tab.texts(css(".for-keys div")).has("R Start the act again")
+  tab.press("r")
+  tab.type("Number", "4")
+  tab.press("r")
+  expect tab.value("Number") == "4r" and tally(tab).is_empty()
+}
+
+fn all_there_is(tab: BrowserTab) -> (Text, F64, Text?) {
+  (tab.screen(), place(tab, ".rider").x, tab.stored(:local, "logbook"))
+}
+
+test "nothing gives a shift's guest a second try, or leaves the shift for an act" {
+  set_time_limit(2m)
+  tab = with_book(after_scores(42, [0, 0]))
+  for button in [
+    "Go on with shift 42", "Take the order", "Pause", "Go on", "Pause", "Give up",
+    "See the receipt", "Menu", "See the receipt",
+  ] {
+    tab.click(button)
+    if button == "Take the order" { ride(tab, 1s) }
+    if button == "Pause" {
+      expect tab.texts(css("dialog button")) == ["Go on", "Give up"]
+    }
+
+    before = all_there_is(tab)
+    tab.press("r")
+    expect all_there_is(tab) == before
+  }
 }

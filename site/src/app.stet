@@ -57,7 +57,8 @@ task take_the_keys {
 
 fn press_key(event: KeyEvent) {
   if game.phase == :choosing { controls.ignore_repeat(event) }
-  if not game.is_riding or event.ctrl or event.meta or event.alt { return }
+  game.start_again_on_r(event)
+  if not game.is_riding or controls.is_for_browser(event) { return }
   if controls.pedal_for(event.code) is some(pedal) {
     controls.hold(event.code, pedal)
   } else if event.code == "Space" {

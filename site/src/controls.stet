@@ -29,6 +29,13 @@ pub table pedal_for(code: Str) -> Pedal? {
   else                   => none
 }
 
+// Ctrl, Alt and Meta are for the browser's own shortcuts.
+pub fn is_for_browser(event: KeyEvent) -> Bool { event.ctrl or event.meta or event.alt }
+
+pub fn is_start_again(event: KeyEvent) -> Bool {
+  event.code == "KeyR" and not is_for_browser(event)
+}
+
 pub fn hold(name: Str, pedal: Pedal) { @held[name] = pedal }
 
 pub fn release(name: Str) { _ = @held.swap_remove(name) }

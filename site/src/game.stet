@@ -85,6 +85,13 @@ pub fn start_again() {
   if @can_start_again { start(@act) }
 }
 
+// Keys don't leave a dialog, so the page and each of an act's dialogs call this.
+pub fn start_again_on_r(event: KeyEvent) {
+  if not @can_start_again or not controls.is_start_again(event) { return }
+  event.prevent_default()
+  if not event.repeat { start_again() }
+}
+
 fn mount() {
   sound.wake()
   controls.let_go()

@@ -18,6 +18,11 @@ pub fn Twin.new(act: Act) -> Twin {
   Twin { tab: start("Act {act.number()}: {act.title}"), trip: Crossing(act.course()) }
 }
 
+// Joins a page that should be at the very start of this act.
+pub fn Twin.joining(tab: BrowserTab, act: Act) -> Twin {
+  Twin { tab, trip: Crossing(act.course()) }
+}
+
 // Takes the order on the card that's showing, which has to be this turn's.
 pub fn Twin.taking(tab: BrowserTab, turn: Turn) -> Twin {
   tab.click("Take the order")

@@ -57,6 +57,7 @@ view Instructions() {
     <div><dt>"Pointer"</dt><dd>"Move the pan in or out to balance"</dd></div>
     <div><dt><kbd>"A"</kbd><kbd>"D"</kbd></dt><dd>"Pedal back and forward, or use ← →"</dd></div>
     <div><dt><kbd>"Space"</kbd></dt><dd>"Bounce the rope to flip, or click"</dd></div>
+    <div><dt><kbd>"R"</kbd></dt><dd>"Start the act again"</dd></div>
   </dl>
   <dl class="for-touch">
     <div><dt>"Finger"</dt><dd>"Move the pan in or out to balance"</dd></div>

@@ -8,13 +8,18 @@ pub view PauseDialog() {
     class="paper"
     aria-label="Paused"
     on.close={game.resume()}
-    on.keydown={controls.ignore_repeat(event)}
+    on.keydown={
+      controls.ignore_repeat(event)
+      game.start_again_on_r(event)
+    }
   >
     <h2>"Interval"</h2>
     <p>"Nothing cooks, and nobody falls. When you go on, put the pointer back on the pan."</p>
     <div class="choices">
       <button class="primary" autofocus on.click={game.resume()}>"Go on"</button>
-      if game.can_start_again { <button on.click={game.start_again()}>"Start again"</button> }
+      if game.can_start_again {
+        <button on.click={game.start_again()}>"Start again"</button>
+      }
       <button on.click={game.give_up()}>"Give up"</button>
     </div>
     <small>

@@ -14,7 +14,10 @@ pub view Serving() {
     class="paper"
     aria-label="The verdict"
     on.close={game.choose(game.act)}
-    on.keydown={controls.ignore_repeat(event)}
+    on.keydown={
+      controls.ignore_repeat(event)
+      game.start_again_on_r(event)
+    }
   >
     // The focus starts here, so that a late press of Space doesn't choose a button.
     <h2 tabindex="-1" autofocus>{game.trip.ending.map(ending => headline(ending)) else ""}</h2>
