@@ -4,6 +4,7 @@ import ./playing { balance, place, ride, start }
 import ./rules/dish { Side }
 import ./rules/logbook { Logbook, after_scores }
 import ./rules/verdict { look_words, mean_doneness }
+import ./screens/serving { carry_full_breakfast, expect_plates_as_cooked }
 import ./twin { Twin }
 import ./working { tally, with_book, with_book_on_touch_screen }
 
@@ -87,6 +88,104 @@ test "R works in the pause dialog, in the count and at a verdict, and once if it
   expect place(tab, ".rider").x > 190.0
   tab.reload()
   expect tally(tab) == ["4 ordered, 0 served, 4 dropped"]
+}
+
+test "a pedal that's still held does nothing until it's pressed again, though its key repeats" {
+  set_time_limit(2m)
+  tab = start()
+  tab.key_down("d")
+  balance(tab, 1s)
+  buttons: List<Str> = each([], ["Pause", "Start again"], ["Pause", "Give up", "Try again"])
+  if buttons.is_empty() { tab.press("r") }
+  for button in buttons { tab.click(button) }
+
+  // A pause doesn't count as letting go.
+  for pauses in [false, true] {
+    if pauses {
+      tab.click("Pause")
+      tab.click("Go on")
+    }
+
+    tab.key_repeat("d")
+    wait(2s)
+    expect_at_the_start(tab)
+  }
+
+  tab.key_up("d")
+  ride(tab, 1s)
+  expect place(tab, ".rider").x > 0.0
+}
+
+test "a pedal that's pressed in the pause dialog or on a card still works once it repeats" {
+  set_time_limit(2m)
+  tab = with_book(after_scores(42, []))
+  tab.click("Take the order")
+  tab.press("r")
+  tab.click("Pause")
+  is_on_card = each(true, false)
+  if is_on_card {
+    for button in ["Give up", "All acts", "Go on with shift 42"] { tab.click(button) }
+  }
+
+  tab.key_down("d")
+  tab.click(if is_on_card { "Take the order" } else { "Go on" })
+  tab.key_repeat("d")
+  wait(2s)
+  expect place(tab, ".rider").x > -50.0
+}
+
+test "a thumb that's still on a pad does nothing after Start again" {
+  set_time_limit(2m)
+  tab = with_book_on_touch_screen(Logbook(), 1280, 800)
+  tab.tap("Take the order")
+  tab.finger_down("Pedal forward", 20.0, 20.0, finger: 2)
+  wait(1s)
+  expect place(tab, ".rider").x > 0.0
+  tab.press("escape")
+  tab.click("Start again")
+  wait(1s)
+  expect_at_the_start(tab)
+}
+
+// Where the things that move are drawn.
+fn scene(tab: BrowserTab) -> List<Text?> {
+  var seen: List<Text?> = [tab.attribute(css(".wire"), "d"), tab.attribute(css(".wind"), "opacity")]
+  for part in [".pan", ".body", ".torch:nth-child(2)", ".wind path:first-child"] {
+    seen.push(tab.attribute(css(part), "transform"))
+  }
+
+  for dish in ["pancake", "bacon", "egg"] {
+    seen.push(tab.attribute(css(".in-pan:has(.{dish})"), "transform"))
+  }
+
+  seen
+}
+
+test "after starting again with food in the air, the same play serves the same breakfast" {
+  set_time_limit(4m)
+  tab = start("Act 5: The Full Breakfast")
+  at_first = scene(tab)
+  ride(tab, 4s)
+  tab.press("space")
+  wait(600ms)
+  expect tab.count(css(".in-air")) == 3
+
+  // This bounce is asked for too late to happen.
+  tab.press("space")
+  is_paused = each(true, false)
+  if is_paused { tab.press("escape") }
+  tab.press("r")
+  expect scene(tab) == at_first
+
+  // Only one run waits here, so that the other would show a frame that a pause had cost.
+  if not is_paused {
+    wait(1s)
+    expect scene(tab) == at_first
+  }
+
+  // serving.tests gets these from the menu.
+  expect_plates_as_cooked(carry_full_breakfast(Twin.joining(tab, :full_breakfast), 3, 5))
+  expect tab.texts(css("dl div")) == ["Cooking 60", "Took 18 s On time", "Score 60"]
 }
 
 test "R works as a capital, and not with Ctrl, Alt or Meta" {

@@ -56,11 +56,12 @@ task take_the_keys {
 }
 
 fn press_key(event: KeyEvent) {
+  controls.note_press(event)
   if game.phase == :choosing { controls.ignore_repeat(event) }
   game.start_again_on_r(event)
   if not game.is_riding or controls.is_for_browser(event) { return }
   if controls.pedal_for(event.code) is some(pedal) {
-    controls.hold(event.code, pedal)
+    controls.hold_key(event.code, pedal)
   } else if event.code == "Space" {
     if not event.repeat { controls.bounce() }
   } else if event.code == "Escape" {

@@ -10,6 +10,10 @@ const finger_clearance = Vector { y: -90.0 }
 // Each key that's down, and each finger on a pad, with the way that it pedals.
 var held = Map<Text, Pedal>()
 
+// The keys that have gone down since a crossing was last started again. Any other key that repeats
+// has been held from before that.
+var pressed = Set<Text>()
+
 // `share` is a place, as shares of the window's width and height. The pan is held `clearance` from
 // it.
 data Pointer { share: Vector, clearance: Vector = Vector {} }
@@ -34,6 +38,16 @@ pub fn is_for_browser(event: KeyEvent) -> Bool { event.ctrl or event.meta or eve
 
 pub fn is_start_again(event: KeyEvent) -> Bool {
   event.code == "KeyR" and not is_for_browser(event)
+}
+
+pub fn note_press(event: KeyEvent) {
+  if not event.repeat { @pressed.add(event.code) }
+}
+
+pub fn forget_presses() { @pressed = Set() }
+
+pub fn hold_key(code: Str, pedal: Pedal) {
+  if @pressed.has(code) { hold(code, pedal) }
 }
 
 pub fn hold(name: Str, pedal: Pedal) { @held[name] = pedal }

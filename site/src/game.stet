@@ -82,7 +82,9 @@ pub fn start(chosen: Act) {
 
 // An order that's left unfinished stays dropped in the logbook, as it does after giving up.
 pub fn start_again() {
-  if @can_start_again { start(@act) }
+  if not @can_start_again { return }
+  controls.forget_presses()
+  start(@act)
 }
 
 // Keys don't leave a dialog, so the page and each of an act's dialogs call this.

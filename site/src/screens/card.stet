@@ -15,7 +15,10 @@ pub view Card() {
     class="greeting paper"
     aria-label="The next guest"
     on.close={game.choose(game.act)}
-    on.keydown={controls.ignore_repeat(event)}
+    on.keydown={
+      controls.note_press(event)
+      controls.ignore_repeat(event)
+    }
   >
     <header>
       <div class="portrait"><Portrait outfit={game.guest.outfit}/></div>

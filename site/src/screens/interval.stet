@@ -9,6 +9,7 @@ pub view PauseDialog() {
     aria-label="Paused"
     on.close={game.resume()}
     on.keydown={
+      controls.note_press(event)
       controls.ignore_repeat(event)
       game.start_again_on_r(event)
     }

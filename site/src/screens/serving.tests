@@ -27,10 +27,14 @@ test "a pancake that's never flipped is served with one side brown and the other
   expect tab.is_visible(role(:img, "0 of 3 stars")) and not tab.is_visible("Next act")
 }
 
+pub fn full_breakfast(stop_at: Int, bounce_at: Int) -> Twin {
+  carry_full_breakfast(Twin(:full_breakfast), stop_at, bounce_at)
+}
+
 // Carries the full breakfast across, with one stop of two seconds and one bounce. Their times are
 // in half seconds.
-pub fn full_breakfast(stop_at: Int, bounce_at: Int) -> Twin {
-  var twin = Twin(:full_breakfast), time = 0
+pub fn carry_full_breakfast(take twin: Twin, stop_at: Int, bounce_at: Int) -> Twin {
+  var time = 0
   while not twin.trip.is_over() {
     twin.play(
       if stop_at <= time < stop_at + 4 { :rest } else { :forward },
@@ -44,7 +48,7 @@ pub fn full_breakfast(stop_at: Int, bounce_at: Int) -> Twin {
 }
 
 // Each served item has to be on its own plate, with its own outline and each strip's own color.
-fn expect_plates_as_cooked(twin: Twin) {
+pub fn expect_plates_as_cooked(twin: Twin) {
   for i, item in twin.trip.foods {
     plate = ".plate:nth-child({i + 1})"
     expect twin.tab.count(css("{plate} .face")) == if item.is_served() { 2 } else { 0 }
