@@ -11,9 +11,11 @@ const least_height = 700.0
 pub data Camera { size: Vector, anchor: Vector, origin: Vector }
 
 // Follows the rider, and keeps the pan near `focus`, which is a share of the picture's width.
-pub fn Camera.following(trip: Crossing, window: Vector, focus: F64) -> Camera {
+// The wheel is a little below the middle, but never further down than `lowest`.
+pub fn Camera.following(trip: Crossing, window: Vector, focus: F64, lowest: F64? = none) -> Camera {
   size = window * max(least_width / window.x, least_height / window.y)
-  anchor = Vector { x: max(size.x * focus - 200.0, 135.0), y: size.y / 2.0 + 80.0 }
+  level = size.y / 2.0 + 80.0
+  anchor = Vector { x: max(size.x * focus - 200.0, 135.0), y: min(level, lowest else level) }
   wheel = Vector { x: trip.rider.x, y: trip.rope.sag(trip.rider.x) }
   Camera { size, anchor, origin: wheel - anchor }
 }

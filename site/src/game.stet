@@ -56,7 +56,10 @@ pub live book = @saved.value
 // The menu covers the left of a wide window, so the understudy performs further right.
 live focus = if @phase == :choosing and @window.x > @window.y { 0.7 } else { 0.5 }
 
-pub live camera = Camera.following(@trip, @window, @focus)
+// It covers the bottom of a tall one, so there he performs just under the title.
+live lowest: F64? = if @phase == :choosing { 545.0 } else { none }
+
+pub live camera = Camera.following(@trip, @window, @focus, lowest: @lowest)
 
 // Whether the keys and the pointer belong to the rider.
 pub live is_riding = @phase is :playing | :resuming(_)

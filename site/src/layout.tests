@@ -1,7 +1,8 @@
 // The menu and the dialogs, at the three sizes.
-import test_tabs { BrowserTab, css }
+import test_tabs { BrowserTab, css, wait }
+import ./rules/act { Act }
 import ./rules/logbook { after_scores, old_book, ten_scores }
-import ./working { sizes, start_shift, with_book_on_touch_screen }
+import ./working { sizes, start_shift, unfold_shift, with_book, with_book_on_touch_screen }
 
 with test_tabs
 
@@ -22,6 +23,7 @@ test "the menu at its fullest, and a card of three items, are all in the window"
   (width, height) = each(sizes)
   book = after_scores(42, ten_scores[..8], book: old_book())
   tab = with_book_on_touch_screen(book, width, height)
+  unfold_shift(tab, width)
   start_shift(tab, "abc")
   expect_in_the_open(tab, ".bill > *", width, height)
 
@@ -30,6 +32,64 @@ test "the menu at its fullest, and a card of three items, are all in the window"
   expect_in_the_open(tab, ".greeting :is(h2, li, dl, button)", width, height)
   tab.tap("Take the order")
   expect tab.is_visible("Pause")
+}
+
+// With a kept shift, highest takings and counts, and the list of keys or of touches.
+fn full_menu(width: Int, height: Int, is_touched: Bool) -> BrowserTab {
+  book = after_scores(42, ten_scores[..8], book: old_book())
+  if is_touched { return with_book_on_touch_screen(book, width, height) }
+  tab = with_book(book)
+  tab.resize(width, height)
+  tab
+}
+
+fn expect_understudy_in_the_open(tab: BrowserTab, width: Int, height: Int) {
+  expect_in_the_open(tab, ".bill > *, .pan", width, height)
+  face = tab.bounding_boxes(css(".body :is(.skin, .nose, .hair)"))
+  menu = tab.bounding_boxes(css(".bill > *"))
+  expect face.size >= 5 and not face.any(part => menu.any(box => box.overlaps(part)))
+}
+
+test "on a phone, the menu opens with the understudy's face and pan uncovered, in every act" {
+  set_time_limit(3m)
+  (width, height) = each(sizes[1..])
+  tab = full_menu(width, height, each(true, false))
+  expect_understudy_in_the_open(tab, width, height)
+  for act in reverse Act.all {
+    tab.click("Act {act.number()}: {act.title}")
+    expect_understudy_in_the_open(tab, width, height)
+  }
+
+  // He lifts the pan as he rides, and dips it to cook.
+  for _ in 0..12 {
+    wait(700ms)
+    expect_understudy_in_the_open(tab, width, height)
+  }
+}
+
+test "a phone's shift panel unfolds and folds, and is folded whenever the menu opens" {
+  set_time_limit(2m)
+  (width, height) = each(sizes[1..])
+  tab = full_menu(width, height, true)
+  for is_open in [true, false, true] {
+    tab.tap("Work a shift")
+    expect tab.attribute("Work a shift", "aria-expanded") == "{is_open}"
+    expect tab.is_visible("Highest takings: 611, on shift 42") == is_open
+  }
+
+  tab.tap("Go on with shift 42")
+  tab.tap("Menu")
+  expect_understudy_in_the_open(tab, width, height)
+}
+
+test "the whole menu is in the window with its list of keys too" {
+  set_time_limit(2m)
+  (width, height) = each(sizes)
+  tab = full_menu(width, height, false)
+  expect tab.is_visible("Work a shift") == (width < 1280)
+  unfold_shift(tab, width)
+  expect tab.is_visible("Start the act again") and tab.is_visible("Start the shift")
+  expect_in_the_open(tab, ".bill > *", width, height)
 }
 
 test "the pause dialog is all in the window" {
@@ -46,6 +106,7 @@ test "each row of a receipt of ten can be scrolled to, with the takings still in
   set_time_limit(2m)
   (width, height) = each(sizes)
   tab = with_book_on_touch_screen(after_scores(42, ten_scores), width, height)
+  unfold_shift(tab, width)
   tab.tap("See the receipt")
   for row in [1, 5, 9, 10] {
     last_item = "tbody tr:nth-child({row}) li:last-child"
@@ -55,5 +116,6 @@ test "each row of a receipt of ten can be scrolled to, with the takings still in
 
   expect not tab.overflows_horizontally(css("dialog, .rows, tbody li, figure"))
   tab.tap("Menu")
+  unfold_shift(tab, width)
   expect tab.is_visible("Start the shift")
 }

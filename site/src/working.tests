@@ -24,6 +24,11 @@ fn load(tab: BrowserTab, book: Logbook) -> BrowserTab {
   tab
 }
 
+// On a phone, the shift's part of the menu takes one more press to reach.
+pub fn unfold_shift(tab: BrowserTab, width: Int) {
+  if width < 1280 { tab.click("Work a shift") }
+}
+
 pub fn start_shift(tab: BrowserTab, typed: Str) {
   tab.type("Number", typed)
   tab.click("Start the shift")

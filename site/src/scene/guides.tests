@@ -6,7 +6,7 @@ import ../rules/arm
 import ../rules/crossing { Crossing }
 import ../rules/logbook { Logbook, after_scores }
 import ../rules/vector { Vector }
-import ../working { sizes, with_book_on_touch_screen }
+import ../working { sizes, unfold_shift, with_book_on_touch_screen }
 
 with test_tabs
 
@@ -76,6 +76,7 @@ test "the lean gauge is in the open with three wishes on the ticket" {
   set_time_limit(3m)
   (width, height) = each(sizes)
   tab = with_book_on_touch_screen(after_scores(42, List.filled(8, 70)), width, height)
+  unfold_shift(tab, width)
   tab.tap("Go on with shift 42")
   tab.tap("Take the order")
   expect tab.texts(css(".ticket .wish")) == ["Well done", "Well done", "Light"]

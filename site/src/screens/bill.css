@@ -85,7 +85,8 @@ dd { margin: 0 }
 
 @media (orientation: portrait) {
   .bill { inset: 0; justify-content: space-between; align-items: center; gap: 0.7rem; width: auto; padding: 0.75rem 0.75rem 0.9rem }
-  h1 { font-size: clamp(2rem, min(12vw, 6vh), 4.4rem) }
+  h1 { font-size: clamp(2rem, min(9.5vw, 6vh), 4.4rem) }
+  header p { font-size: min(3.4vw, 1rem) }
   form { width: min(100%, 28rem); gap: 0.6rem; padding: 0.8rem }
 }
 
@@ -96,4 +97,5 @@ dd { margin: 0 }
   header p { display: none }
   form { gap: 0.5rem; padding: 0.7rem }
   .pitch { min-height: 0 }
+  dl { gap: 0.1rem }
 }
