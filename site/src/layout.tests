@@ -114,6 +114,8 @@ test "each row of a receipt of ten can be scrolled to, with the takings still in
     expect_in_the_open(tab, "h2, {last_item}, footer > *", width, height)
   }
 
+  plates = tab.bounding_boxes(css("tbody tr:last-child li"))
+  expect (plates[2].y == plates[0].y) == (width > height)
   expect not tab.overflows_horizontally(css("dialog, .rows, tbody li, figure"))
   tab.tap("Menu")
   unfold_shift(tab, width)

@@ -13,10 +13,10 @@ dialog :global(.rows th) { background: var(--cream) }
 dialog :global(.rows td:last-child) { flex-basis: 100%; grid-column: 1 / -1 }
 
 ul { --face: clamp(2.6rem, 6.5vmin, 3.4rem); display: flex; flex-wrap: wrap; gap: 0.25rem; margin: 0; padding: 0; list-style: none }
-li { display: grid; align-content: start; gap: 0.2rem; width: clamp(7.8rem, 12vw, 9.6rem); margin: 0; padding: 0.25rem 0.1rem; border: 2px solid #5b8fc4; border-radius: 12px; background: #eef4f8; text-align: center }
+li { display: grid; align-content: start; gap: 0.2rem; width: clamp(8.4rem, 12vw, 9.6rem); min-width: min-content; margin: 0; padding: 0.25rem 0.1rem; border: 2px solid #5b8fc4; border-radius: 12px; background: #eef4f8; text-align: center }
 li > b { display: grid; font-size: 0.85rem; line-height: 1.2 }
 li small { font-size: 0.75rem; font-weight: 400 }
-.sides { display: grid; grid-template-columns: 1fr 1fr }
+.sides { display: grid; grid-template-columns: 1fr 1fr; gap: 0.75rem }
 .sides :global(figcaption small) { display: none }
 .sides :global(figcaption b) { font-size: 0.7rem }
 .dropped { margin: 0; color: var(--red); font: 700 1.1rem var(--font-heading) }
@@ -28,4 +28,9 @@ footer b { display: block; font: 700 1.35rem var(--font-heading) }
 
 @media (max-width: 600px) {
   li { width: calc(50% - 0.25rem) }
+}
+
+/* This keeps three plates on one line, on a phone that's on its side. */
+@media (min-width: 700px) and (max-height: 520px) {
+  dialog :global(.rows tr > :last-child) { padding-inline-start: 0.5rem }
 }

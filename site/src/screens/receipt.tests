@@ -4,9 +4,13 @@ import ../rules/crossing { Crossing, arrived }
 import ../rules/dish { Item, Wish }
 import ../rules/logbook { Logbook, after_scores, cross, ten_scores }
 import ../rules/shift { given_up }
+import ../rules/verdict { look_words, mean_doneness }
 import ../scene/shade { shade }
 import ../twin { cooked_colors }
-import ../working { carry, start_shift, take_and_give_up, tally, with_book }
+import ../working {
+  carry, sizes, start_shift, take_and_give_up, tally, unfold_shift, with_book,
+  with_book_on_touch_screen,
+}
 
 with test_tabs
 
@@ -39,6 +43,53 @@ test "a full shift's receipt has ten rows, with each score and each tip or compl
   expect tab.count(css("tbody .face")) == 40
   if each(true, false) { tab.click("Menu") } else { tab.press("escape") }
   expect tab.is_visible("See the receipt")
+}
+
+// How far each side of each breakfast is from its wish. Guest 1 wants toast golden, and guest 4
+// wants two pancakes well done.
+const misses = [
+  (12, 10), (-20, 5), (30, 14), (0, 0), (25, 28), (-9, 33), (7, 2), (15, 19), (-31, 11), (18, 40),
+]
+
+// A whole shift with a different breakfast for each guest, and the crossings that served them.
+fn ten_breakfasts() -> (Logbook, List<Crossing>) {
+  var book = after_scores(42, []), trips = List<Crossing>()
+  for i, (first, second) in misses {
+    trip = arrived(Turn { shift: 42, number: i + 1 }.course(), first, second)
+    cross(edit book, _ => copy trip)
+    trips.push(trip)
+  }
+
+  (book, trips)
+}
+
+test "every row down to the tenth shows its own plates" {
+  set_time_limit(4m)
+  (book, trips) = ten_breakfasts()
+  tab = with_book(book)
+  tab.click("See the receipt")
+  for i, trip in trips {
+    expect tab.texts(css("tbody tr:nth-child({i + 1}) figcaption")) == trip.foods.flat_map(
+      item => Side.all.map(side => "{look_words(item, side)}, {mean_doneness(item, side)}%")
+    )
+    expect_row_as_cooked(tab, i + 1, trip)
+  }
+}
+
+test "at least 8 pixels lie between the words of an item's two sides, at each size" {
+  set_time_limit(2m)
+  (width, height) = each(sizes)
+  tab = with_book_on_touch_screen(ten_breakfasts().0, width, height)
+  unfold_shift(tab, width)
+  tab.tap("See the receipt")
+  words = tab.texts(css("figcaption b"))
+  expect words[..2] == ["Golden, 112%", "Golden, 110%"] and words[6..8] == ["Well done, 130%"; 2]
+
+  // Nothing spills out of its box, so the words are at least as far apart as their boxes.
+  expect not tab.overflows_horizontally(css("tbody li, .sides, figure, figcaption, figcaption b"))
+  boxes = tab.bounding_boxes(css("figcaption b"))
+  expect boxes.size == 40
+  for pair in boxes.chunks(2) { expect pair[1].x - (pair[0].x + pair[0].width) >= 8.0 }
 }
 
 test "the tenth guest's verdict leads to the receipt" {
