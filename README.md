@@ -30,7 +30,7 @@ The pan stays with the pointer, and no key moves it. So a keyboard alone can rea
 
 The browser keeps your best scores, and a count of what was ordered, served and dropped. Giving up or closing the page drops the order. So does starting again before the end, and the fresh order is counted too. If what's saved makes no sense, the page starts afresh.
 
-On an upright or a low screen, such as a phone's, the menu opens with the shift's panel folded behind a button, so that the understudy's face and pan show.
+On an upright or a low screen, such as a phone's, the menu opens with the shift's panel folded behind "Work a shift", so that the understudy's face and pan show.
 
 ## Working a shift
 
@@ -53,7 +53,7 @@ These are proved, for any course and any play:
 - **The logbook counts every item once.** Recording a crossing's order and then its end adds just what was ordered, served and dropped in it. If the book is emptied in between, it ends up with just that crossing's counts. That the page records each of those once is only tested, and that the crossing is over by then is checked on every call.
 - **Food is caught just when it comes down on the rider's pan.** It meets the pan when it would pass from above the pan's floor to below it during one tick, and end that tick inside the rim. If it's rising then, it's pushed up to the floor and stays in the air, and otherwise it's caught. Food that doesn't meet the pan flies on in the course's wind, until it has fallen too far. The exception to all this is that the end of a fall, or giving up, drops everything at once. How gravity and wind move it, that it stays in the picture, and where it lies once it's caught are only tested. So is how the pan follows the pointer and the rope.
 - **The throw alone says which side lands.** That goes by the dish and the throw's strength, and nothing that happens in the air changes it. A throw of at least 0.85 turns over a pancake, bacon or toast that's then caught. No egg ever turns over. That a full bounce throws the food that hard is only tested.
-- **An item that isn't served scores nothing,** and still counts in the mean. The score is that mean, less any points for time, down to 0. Only a late breakfast loses those, and at most 15. The clock never gains more than a tick in a tick, and doesn't stop on the wire. What a served item scores, and how many points each late second costs, are only tested. Recording a crossing never lowers a best score, and only raises that of the act it's recorded for.
+- **An item that isn't served scores nothing,** and still counts in the mean. The score is that mean, less any points for time, down to 0. Only a late breakfast loses those, and at most 15. The clock never gains more than a tick in a tick, and doesn't stop on the wire. What a served item scores, and how many points each late second costs, are only tested. Recording a crossing never lowers a best score, and only raises that of the act it's recorded for. Recording an order, as starting again does, changes none. That a scored crossing is over is checked on every call.
 - **A side with a pale part is never called done.** The chime isn't for such a side. "That side's done" isn't shown while an underside in the pan has a pale part, nor "Done!" while either side of anything in the pan has. That they do come once a side is done, and which item and part the hint names, are only tested.
 - **The word for a side fits its strips.** A side is never called raw or runny if any strip has reached 85, or burnt unless one is over 145. Unless it's burnt, it's called patchy just when two of its strips differ by more than 60 points of doneness. It's only judged to be as wished when its mean is within 15 of the wish. Working out that mean, the words themselves, and where pale and overdone begin are only tested.
 - **An item keeps the wish that it was ordered with,** wherever it slides or flies, and neither its browning nor its doneness goes by that wish. How the wish moves the score, the green, the hints, the chime and the remark is only tested.
@@ -68,10 +68,12 @@ These are only tested:
 - The rest of what's drawn. Page tests play by the keys, the pointer and touch. They check that the pan, the food and the torches are where the rules have them, and read back the ticket, the bars and the clock.
 - That the lean gauge is all in the window and uncovered, in every act, at 1280 by 800, 390 by 800 and 844 by 390. Screenshots at the last of those check that it's solid.
 - How the rider, the rope and the food move. One test draws lifts and drops of the pan after a full bounce, in every act, and checks each tick of the flight and the side that lands. Another draws gentle knots, and checks that a bounce after one is just as it would be on a still rope.
+- Starting again, from the wire, a fall, the pause, the count and the verdict, with keys held, and that a shift refuses it at each screen. One test starts again with food in the air, and compares the breakfast that follows with the same play's from the menu. Another leaves a golden pancake unfinished, and reads the best score. Caps Lock and other layouts are tested by the letters that they'd send. With Ctrl, Alt or Meta, it's tested that R starts nothing, but not what the browser then does.
+- That the understudy's face and pan are clear of the menu at 390 by 800 and 844 by 390, as each act opens and through the first eight seconds of act 1. The whole menu and the pause dialog are in the window at the three sizes.
 - The rest of the scoring and the hints, and some of the guest's remarks.
 - A shift's guests. They're worked out from its number and nothing else. One test goes through all 9,999 shifts, for the size and fit of each order and the limits of each wire. Another pins shift 42's names and one of its wires, so that a change to the draws shows.
 - That every order can be served with two stars. The understudy does that on 30 shifts.
-- A shift in the page: its number, the card, the wishes, the verdict and the receipt, reloading at each stage, two tabs, and storage that's full or cleared. The receipt's colors are compared with the rules' after a reload, and one row's are read from a screenshot. The menu, the card, the receipt and the gauge are checked at the three sizes. Drawn steps from two tabs are compared with a plain list of scores.
+- A shift in the page: its number, the card, the wishes, the verdict and the receipt, reloading at each stage, two tabs, and storage that's full or cleared. The receipt's colors are compared with the rules' after a reload, and one row's are read from a screenshot. Ten different breakfasts are each found in their own row, with at least 8 pixels between the words of an item's two sides. The menu, the card, the receipt and the gauge are checked at the three sizes. Drawn steps from two tabs are compared with a plain list of scores.
 - That every act can be won with three stars. The understudy, who performs behind the menu, does it with a fifth of a second's delay.
 
 When each sound is due is tested, but not how it sounds.
@@ -83,4 +85,4 @@ When each sound is due is tested, but not how it sounds.
 - site/src/scene/ draws the picture, and site/src/screens/ has the menu, the ticket, the receipt and the other dialogs.
 - site/src/playing.tests, working.tests and twin.tests have the helpers for page tests. pixels.tests reads screenshots through pixels.mjs, and is run by test/pixels.sh.
 
-It uses Stet's look, dialogs and icons, and extra/data_table for the receipt. It leaves out widgets/shortcuts, which runs a command for each press, because the pedals have to know how long a key is held. The verdict's plates aren't a data table, because they're pictures, with no columns.
+It uses Stet's look, dialogs and icons, and extra/data_table for the receipt. It leaves out widgets/shortcuts, which runs a command for each press, because the pedals have to know how long a key is held, and they and R go by their place on the keyboard. The shift's panel folds behind a plain button, and not widgets/tabs, because the acts stay in sight beside it. The verdict's plates aren't a data table, because they're pictures, with no columns.
