@@ -45,22 +45,31 @@ On an upright or a low screen, such as a phone's, the menu opens with the shift'
 
 ## The rules that it keeps
 
-These are proved, for any course and any play:
+The rules below are proved, for any wire and any play. The proofs cover the game's rules and not the page around them. So what the page draws, when it records an order or a score, and saving are only tested, and what's said here of scores and shifts holds across a reload only if the browser keeps its storage. The proofs don't rule out a panic.
 
-- **Only the side touching the pan browns.** Food starts raw. In each tick, each strip of that side gains exactly the heat of all the torches at its own position, and no other strip changes. The torches count where they are on that tick of the clock. The nine strips are of one width, cover the food, and swap ends when it's flipped. Food in the air doesn't cook. A torch gives no heat outside the column above it, and inside it the heat never grows with distance. How fast the heat fades, and the path that a torch sways along, are only tested.
-- **Food in the air doesn't count toward balance.** On the wire, the weight that's used for the rider's balance is that of just the items in the pan, at the reach where it's held. How that weight then tips the rider is only tested.
-- **Every item ordered ends up served or dropped.** A crossing always has one piece of food for each item, and once it's over, each is one or the other. Nothing is served before the far platform, and nothing that's dropped comes back. Food in the pan is only dropped when the rider has tipped over or the player gives up, though it can be thrown out first. A crossing is over once a rider who's still upright has lost all the food, or has stopped at the far platform with none in the air. There's no time limit, and it's only tested that riding on, or falling, always comes to an end.
-- **The logbook counts every item once.** Recording a crossing's order and then its end adds just what was ordered, served and dropped in it. If the book is emptied in between, it ends up with just that crossing's counts. That the page records each of those once is only tested, and that the crossing is over by then is checked on every call.
-- **Food is caught just when it comes down on the rider's pan.** It meets the pan when it would pass from above the pan's floor to below it during one tick, and end that tick inside the rim. If it's rising then, it's pushed up to the floor and stays in the air, and otherwise it's caught. Food that doesn't meet the pan flies on in the course's wind, until it has fallen too far. The exception to all this is that the end of a fall, or giving up, drops everything at once. How gravity and wind move it, that it stays in the picture, and where it lies once it's caught are only tested. So is how the pan follows the pointer and the rope.
-- **The throw alone says which side lands.** That goes by the dish and the throw's strength, and nothing that happens in the air changes it. A throw of at least 0.85 turns over a pancake, bacon or toast that's then caught. No egg ever turns over. That a full bounce throws the food that hard is only tested.
-- **An item that isn't served scores nothing,** and still counts in the mean. The score is that mean, less any points for time, down to 0. Only a late breakfast loses those, and at most 15. The clock never gains more than a tick in a tick, and doesn't stop on the wire. What a served item scores, and how many points each late second costs, are only tested. Recording a crossing never lowers a best score, and only raises that of the act it's recorded for. Recording an order, as starting again does, changes none. That a scored crossing is over is checked on every call.
-- **A side with a pale part is never called done.** The chime isn't for such a side. "That side's done" isn't shown while an underside in the pan has a pale part, nor "Done!" while either side of anything in the pan has. That they do come once a side is done, and which item and part the hint names, are only tested.
-- **The word for a side fits its strips.** A side is never called raw or runny if any strip has reached 85, or burnt unless one is over 145. Unless it's burnt, it's called patchy just when two of its strips differ by more than 60 points of doneness. It's only judged to be as wished when its mean is within 15 of the wish. Working out that mean, the words themselves, and where pale and overdone begin are only tested.
-- **An item keeps the wish that it was ordered with,** wherever it slides or flies, and neither its browning nor its doneness goes by that wish. How the wish moves the score, the green, the hints, the chime and the remark is only tested.
-- **Each guest whose order is taken has one tip or one complaint,** as the scores call for, and the takings are the sum of the tips. An order can be taken just when it's that guest's turn, which is never after the tenth guest or the third complaint. It stands as dropped, and as a complaint, until its crossing is settled. That can happen once, and only before the next order is taken. Nothing else changes a row or removes one, short of starting another shift. The row then has that crossing's score, and both sides of each served item as they cooked. That the crossing is over, and was on that guest's wire, is checked on every call. That the page takes and settles each order when it should is only tested.
-- **A shift and the acts don't disturb each other.** Recording an act leaves the shift and the highest takings alone, and a shift leaves the best scores alone. Taking a guest's order adds its items to those ordered, and settling it adds just the served ones to those served. The highest takings are never less than the kept shift's, and settling a crossing changes them only for more, so a tie stays with the earlier shift.
+In a crossing, which moves in ticks of 1/120 of a second:
 
-The proofs are about calls that return, so they don't rule out a panic. They stop at the rules, and none says what the page draws.
+- **Only the side touching the pan browns.** Food starts raw, and doesn't cook in the air. A side is nine equal strips, which swap ends in a flip, and each gains exactly the heat that's under it at that moment. A torch heats only the column above it, and is never hotter further away. How fast the heat fades, and how a torch sways, are only tested.
+- **Food in the air doesn't count toward balance.** Just the food in the pan is weighed, at the place where the pan is held. How that weight tips the rider is only tested.
+- **Every item ordered ends up served or dropped,** once the crossing is over. Nothing is served before the far platform, and nothing that's dropped comes back. Food can be thrown out of the pan, but while it lies there only a fall or giving up drops it. A crossing ends when an upright rider has lost all the food, or has stopped at the far platform with none in the air. That riding on, or falling, always comes to an end is only tested.
+- **Food is caught just when it comes down on the pan,** with its middle inside the rim. A pan that meets rising food pushes it on up. Other food flies on until it has fallen too far, or until a fall or giving up drops everything. The path that it flies, where it lies once it's caught, and how the pan follows the pointer are only tested.
+- **The throw alone says which side lands.** Nothing that happens in the air changes it. A throw of at least 0.85 of a full bounce turns over a pancake, bacon or toast, and no egg ever turns over. That bouncing the rope does throw that hard is only tested.
+- **An item keeps the wish that it was ordered with,** and the wish doesn't change how it cooks. How the wish moves the score, the green, the hints, the chime and the remark is only tested.
+- **The hints and the chime never call a side with a pale part done.** That's so of "That side's done" for every underside in the pan, and of "Done!" for both sides. That they do come once a side is done, and which part the hint names, are only tested.
+
+In the verdict:
+
+- **The word for a side fits its strips.** It's never raw or runny if a strip has reached 85, and never burnt unless one is over 145. Unless it's burnt, it's patchy just when two strips differ by more than 60. It's only as wished if its mean is within 15 of the wish. Working out that mean, the words that are printed, and where pale and overdone begin are only tested.
+- **An item that isn't served scores nothing.** The score is the mean of all that was ordered, less any points for time, and never below 0. Only a late breakfast loses those, and at most 15. The clock never runs ahead of the game, and doesn't stop on the wire. What a served item scores, and what each late second costs, are only tested.
+
+In what's kept:
+
+- **A best score never goes down,** and only rises by a crossing that's recorded for that act. Taking an order, as starting again does, changes none. That a scored crossing is over, in an act or a shift, is checked on every call.
+- **Every item is counted once,** as ordered, and then as served or dropped. If the counts are cleared during an act's crossing, they start again with that crossing. A shift's crossing isn't counted as served if its shift has been cleared, replaced or taken further by another tab.
+- **Each guest whose order is taken leaves one tip or one complaint,** as the scores call for, and the takings are the sum of the tips. Guests come in turn, and none comes after the tenth or after the third complaint.
+- **A guest gets no second try.** An order stands as dropped, and as a complaint, until its crossing is scored. That can happen once, and only before the next order is taken. The guest's row then keeps the score, and both sides of each served item as they cooked, until another shift is started. That the crossing was on that guest's wire is checked on every call.
+- **A shift and the acts don't disturb each other.** An act leaves the shift and the highest takings alone, and a shift leaves the best scores alone.
+- **The highest takings only go up,** and are never less than the kept shift's. A tie stays with the earlier shift.
 
 These are only tested:
 
