@@ -24,3 +24,30 @@ I saw each of these. They're deliberate, or in a gap that README.md names, but c
 - **Full storage gives a second try.** I gave up on guest 8 and reloaded, and had guest 8 again, with no complaint. The page does say that it couldn't save.
 - **A raw egg can earn a good tip.** On shift 29, I rode guest 1's light egg straight across with the pan high. The plate said "Raw, 23%" and the guest that it had "never met a flame", yet it scored 58, for a tip of 58. The runny top always scores 100. A golden egg at 22% scores 33 by the rules, which is a complaint.
 - **Three earned stars look like none on the chosen act's button,** since they're gold on gold. A best of 94 shows it.
+
+## 2027-01-09, of commit 16689ea
+
+The code is as it was for the review above, so I looked elsewhere. In the built page in Chromium, I tried short upright windows and half-screen ones, a sliding thumb, a pen, dark mode, forced colors, Tab, clicks outside the dialogs, the Back button, and 5 to 240 frames a second. I measured the sizzle, which stops on a pause, Mute, R and giving up. In 3,500 random actions there was no error, no best score or count went down, and no guest's row changed once it was settled. By the rules alone, a bounce in mid-wire always threw with at least 0.96 of full strength, however soon after the rope had settled. I found nothing that breaks SPEC.md's three rules. I didn't try a real phone or another browser, or listen to the sound.
+
+### Bugs, worst first
+
+1. **In a short upright window, the hint and the ticket hide the food while it's in the air.**
+   - Input: on a touch screen of 390 by 664, which is about what a phone's browser leaves between its bars, start act 1. Ride out, stop, lift the pan all the way, and bounce.
+   - Right answer: the pancake stays in sight, as it does at 390 by 800. The player has to get the pan back underneath it, and the hints tell them to lift the pan.
+   - What it did: the middle of the pancake was behind "Get the pan underneath!" or the ticket for 0.8 seconds of its 1.2 in the air. It was 0.7 seconds at 960 by 970, which is half of a desktop screen. At 375 by 553 and 640 by 720, it went out of sight even from the pan's starting height, and a fully lifted pan was itself behind the hint. At 375 by 553, the Bounce pad also covers both ends of the lean gauge.
+2. **A thumb that slides from the forward pad to the back pad goes on pedaling forward.**
+   - Input: at 390 by 800 or 844 by 390, start act 1 and hold the pan with a finger. Hold the forward pad for a second, and slide that thumb to the middle of the back pad without lifting it.
+   - Right answer: the rider pedals back, or at least stops. The thumb is on the back pad alone, and the two lie side by side under one thumb.
+   - What it did: the rider went on forward at full speed, by 300 in two seconds, and stopped only when the thumb was lifted.
+3. **In a nearly square window, an order of three pushes Pause off the edge.**
+   - Input: at 640 by 600 or 683 by 650, which are about half of a small laptop's screen, start act 5.
+   - Right answer: the whole button shows, as it does at 800 by 600.
+   - What it did: 9 of its 44 pixels showed at 640 by 600, with no icon, and 21 at 683 by 650.
+
+### For the owner to decide
+
+- **Some orders may not allow two stars.** README.md says that every order does, as tested on 30 shifts. I ran the understudy on shifts 1 to 2,000. He scored under 60 on 32 of the 20,000 orders, and on 18 of those even with no delay. Guest 8 of shift 103 gave 53, or 54 with no delay. None was a complaint, and a person might do better.
+- **A guest can call a burnt breakfast "Magnificent".** By the rules, the understudy serves guest 10 of shift 2 a well-done toast with a side that's "Burnt, 172%", for 82 and three stars. That happened in 33 of his first 3,000 crossings. Should a burnt side get its remark, whatever the score?
+- **A pen bounces the rope when it touches the picture,** since it counts as a click. One that can't hover would throw the food each time that it takes hold of the pan.
+- **The notice of full storage covers both pedal pads** at 390 by 800, until it's dismissed. On a phone that's on its side, it covers the hint and most of the lean gauge.
+- **With forced colors on a dark theme, unearned stars are solid and pale,** so an act that has never been played looks won. The chosen act's button also looks like the rest.
