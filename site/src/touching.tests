@@ -1,0 +1,37 @@
+// Helpers for page tests that play with several fingers. Finger 1 holds the pan, and finger 2 is the
+// thumb on the pads.
+import test_tabs { BrowserTab, role, wait }
+import ./playing { place }
+import ./rules/vector { Vector }
+
+// Where the wheel is in the picture while the rope is still. The gauge hangs from there.
+pub fn anchor(tab: BrowserTab) -> Vector { place(tab, "g:has(> .lean-gauge)") }
+
+// How far the pan is from the wheel.
+pub fn reach(tab: BrowserTab) -> Vector { place(tab, ".pan") - place(tab, ".rider") }
+
+// Puts a finger on the picture, 90 below where it's to hold the pan.
+pub fn take_pan(tab: BrowserTab, x: F64, y: F64, finger: Int = 1) {
+  wheel = anchor(tab)
+  tab.finger_down(role(:img, "The high wire"), wheel.x + x, wheel.y + y + 90.0, finger: finger)
+}
+
+// Follows the dotted line with finger 1, which is already down.
+pub fn balance_by_finger(tab: BrowserTab, time: Duration, height: F64 = -70.0) {
+  wheel = anchor(tab)
+  for _ in 0..time.ms() / 500 {
+    x = place(tab, ".balance-line").x
+    tab.finger_move(role(:img, "The high wire"), wheel.x + x, wheel.y + height + 90.0)
+    wait(500ms)
+  }
+}
+
+pub fn hold_pad(tab: BrowserTab, pad: Str, finger: Int = 2) {
+  tab.finger_down(pad, 30.0, 30.0, finger: finger)
+}
+
+// Taps with a finger that no test keeps down, whichever others are.
+pub fn tap_with_spare_finger(tab: BrowserTab, button: Str) {
+  tab.finger_down(button, 20.0, 20.0, finger: 9)
+  tab.finger_up(finger: 9)
+}
