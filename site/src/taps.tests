@@ -1,7 +1,7 @@
 // Tapping a button while other fingers are down.
-import test_tabs { BrowserTab, css, role, wait }
+import test_tabs { BrowserTab, css, open_blank_tab, role, wait }
 import ./playing { place }
-import ./rules/logbook { Logbook }
+import ./rules/logbook { Logbook, after_scores }
 import ./scene/guides { on_touch_screen }
 import ./touching { balance_by_finger, hold_pad, reach, take_pan, tap_with_spare_finger }
 import ./working { standing, start_shift, tally, unfold_shift, with_book_on_touch_screen }
@@ -66,4 +66,82 @@ test "with a finger on the picture, Pause and Start again count one fresh order"
   tab.finger_up()
   tab.reload()
   expect tally(tab) == ["2 ordered, 0 served, 2 dropped"]
+}
+
+// What a player can see of the game, and what it has saved.
+fn state(tab: BrowserTab) -> (Text, Text?) { (tab.screen(), tab.stored(:local, "logbook")) }
+
+// Act 1 on an upright phone. Each browser has its own storage.
+fn phone(browser: Str) -> BrowserTab {
+  tab = open_blank_tab(browser: browser)
+  tab.add_touch_screen()
+  tab.resize(390, 800)
+  tab.visit("/")
+  tab.set_frame_rate(10)
+  tab.click("Take the order")
+  tab
+}
+
+// Where other fingers land, in pixels: the picture, the back pad, the gap between the pads, Bounce,
+// Mute, and the pause dialog's words. All but the last are outside that dialog once it's open.
+const spots: List<(F64, F64)> = [
+  (300.0, 620.0), (40.0, 750.0), (83.0, 750.0), (80.0, 685.0), (305.0, 30.0), (195.0, 300.0),
+]
+
+test "a tap on each button of a crossing does what a click does, whatever other fingers do" {
+  set_time_limit(5m)
+  others = each(spots.chunks(1).map(one => one.list()) + [[], spots[..3].list()])
+  (clicked, tapped) = (phone("mouse"), phone("fingers"))
+  for button in ["Mute", "Pause", "Go on", "Pause", "Start again", "Pause", "Give up"] {
+    for i, (x, y) in others {
+      tapped.finger_down(css("main"), x, y, finger: i + 1)
+      tapped.finger_move(css("main"), x, y + 40.0, finger: i + 1)
+    }
+
+    clicked.click(button)
+    tap_with_spare_finger(tapped, button)
+    for i in 0..others.size { tapped.finger_up(finger: i + 1) }
+    expect state(tapped) == state(clicked)
+  }
+}
+
+test "the buttons between crossings work with a finger still down from the last one" {
+  set_time_limit(3m)
+  tab = with_book_on_touch_screen(after_scores(42, [70]), 390, 800)
+  tab.tap("Take the order")
+  if each(true, false) { take_pan(tab, 215.0, -70.0) } else { hold_pad(tab, "Pedal back") }
+  act: List<Str> = ["Pause", "Give up", "Try again", "Pause", "Give up", "All acts"]
+  guest: List<Str> = ["Take the order", "Pause", "Give up"]
+  shift = ["Work a shift", "Go on with shift 42"] + guest + ["Next guest"] + guest + ["Menu"]
+  for button in act + shift { tap_with_spare_finger(tab, button) }
+  expect tally(tab)[0] == "5 ordered, 1 served, 4 dropped"
+}
+
+test "a finger that slides off a button, onto one, or is interrupted, presses nothing" {
+  set_time_limit(2m)
+  tab = phone("fingers")
+  if each(true, false) { take_pan(tab, 215.0, -70.0) }
+  before = state(tab)
+  tab.finger_down("Mute", 20.0, 20.0, finger: 2)
+  tab.finger_move("Pause", 20.0, 20.0, finger: 2)
+  tab.finger_up(finger: 2)
+  take_pan(tab, 215.0, -70.0, finger: 2)
+  tab.finger_move("Pause", 20.0, 20.0, finger: 2)
+  tab.finger_up(finger: 2)
+  tab.finger_down("Pause", 20.0, 20.0, finger: 2)
+  tab.cancel_touch()
+  expect state(tab) == before
+}
+
+test "a touch never presses what appears under it" {
+  set_time_limit(2m)
+  tab = phone("fingers")
+
+  // The pause dialog closes at a click outside it, and its buttons are in the middle.
+  (x, y) = each(spots + [(195.0, 400.0), (195.0, 460.0)])
+  tab.finger_down(css("main"), x, y)
+  tab.press("escape")
+  paused = state(tab)
+  tab.finger_up()
+  expect state(tab) == paused and tab.is_visible("Interval")
 }
