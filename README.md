@@ -20,7 +20,7 @@ It's written in Stet, and drawn in HTML and SVG. Stet's pages are experimental, 
 | Pause | Escape | The Pause button |
 | Start an act again | R | Pause, then "Start again" |
 
-The pan stays with the pointer, and no key moves it. So a keyboard alone can reach every screen, but can't balance. If several fingers are on the picture, the latest holds the pan, and hands it back when it lifts.
+The pan stays with the pointer, and no key moves it. So a keyboard alone can reach every screen, but can't balance. If several fingers are on the picture, the latest holds the pan, and hands it back when it lifts. Every button takes a tap whatever other fingers are down. It acts once, as the finger lifts, if that finger came down on it and is still on it.
 
 - **Balance.** Holding the pan out tips you forward, and pulling it in tips you back. The dotted line shows where it would steady you, and you fall when the bead on the gauge under the wheel reaches either end. A jerk slides the food, and a wild one throws it over the rim. Food is weighed at the middle of the pan, wherever it has slid.
 - **Cook.** Stop with the food over a torch. The lower you hold the pan, the hotter it is. The bar under each item shows how done its underside is, and green is just right. The blue band below a bar runs from that side's palest strip to its darkest. A side has a pale part when its palest strip is under 50, and its darkest is more than 60 above that. It doesn't count as done then, whatever its mean, and while it's down, the hint names its palest third, as it lies in the pan. A tie goes to the left, and then to the right. The ticket shows the underside the same way round as the pan does.
@@ -75,6 +75,7 @@ These are only tested:
 
 - **Both sides are shown as they cooked, each item on its own plate.** Page tests play a full breakfast both in the page and by the rules, once with all of it served and once with an item dropped. They compare the color that each strip is painted, and read every plate's words and score, and the tally. Those follow the SVG's fills and gradients. Another test finds each strip's color in its own place in a screenshot of the plates, so it fails if a style sheet repaints or mirrors the food. It has no toast, and doesn't read the pixels of the ticket or the pan.
 - The rest of what's drawn. Page tests play by the keys, the pointer and touch. They check that the pan, the food and the torches are where the rules have them, and read back the ticket, the bars and the clock.
+- Taps. One page is played by clicks and another by taps, with other fingers sliding on the picture, the pads and the pause dialog, and the two are compared after each button of a crossing. Other tests cover the buttons between crossings, and touches that must press nothing. The fingers are Chromium's emulated ones.
 - That the lean gauge is all in the window and uncovered, in every act, at 1280 by 800, 390 by 800 and 844 by 390. Screenshots at the last of those check that it's solid.
 - How the rider, the rope and the food move. One test draws lifts and drops of the pan after a full bounce, in every act, and checks each tick of the flight and the side that lands. Another draws gentle knots, and checks that a bounce after one is just as it would be on a still rope.
 - Starting again, from the wire, a fall, the pause, the count and the verdict, with keys held, and that a shift refuses it at each screen. One test starts again with food in the air, and compares the breakfast that follows with the same play's from the menu. Another leaves a golden pancake unfinished, and reads the best score. Caps Lock and other layouts are tested by the letters that they'd send. With Ctrl, Alt or Meta, it's tested that R starts nothing, but not what the browser then does.
@@ -90,8 +91,8 @@ When each sound is due is tested, but not how it sounds.
 ## The code
 
 - site/src/rules/ is the game, with no vars or views. Begin with crossing.stet, which has the main claims. roster.stet draws a shift's guests, shift.stet keeps its tips, and logbook.stet is what's saved.
-- site/src/game.stet has the state and the frame loop, and controls.stet has the input.
+- site/src/game.stet has the state and the frame loop, and controls.stet has the input. taps.stet turns taps into clicks.
 - site/src/scene/ draws the picture, and site/src/screens/ has the menu, the ticket, the receipt and the other dialogs.
-- site/src/playing.tests, working.tests and twin.tests have the helpers for page tests. pixels.tests reads screenshots through pixels.mjs, and is run by test/pixels.sh.
+- site/src/playing.tests, touching.tests, working.tests and twin.tests have the helpers for page tests. pixels.tests reads screenshots through pixels.mjs, and is run by test/pixels.sh.
 
 It uses Stet's look, dialogs and icons, and extra/data_table for the receipt. It leaves out widgets/shortcuts, which runs a command for each press, because the pedals have to know how long a key is held, and they and R go by their place on the keyboard. The shift's panel folds behind a plain button, and not widgets/tabs, because the acts stay in sight beside it. The verdict's plates aren't a data table, because they're pictures, with no columns.

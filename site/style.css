@@ -23,9 +23,11 @@ main { position: fixed; inset: 0; overflow: hidden; color: var(--ink); outline: 
   max-width: none;
   height: 100%;
   cursor: crosshair;
-  touch-action: none;
   user-select: none;
 }
+
+/* Once the browser takes one finger to scroll or zoom, it keeps the others from the game too. */
+.stage, .hud, .pads, dialog.interval, dialog::backdrop { touch-action: none }
 
 .paper, dialog.confirm {
   border: 3px solid var(--ink);

@@ -10,12 +10,14 @@ import ./screens/interval { Countdown, PauseDialog }
 import ./screens/pads { Pads }
 import ./screens/receipt { Receipt }
 import ./screens/serving { Serving }
+import ./taps
 
 view Page() {
   <main
     id="game"
     class="light act-{game.sky.name}"
     tabindex="-1"
+    on.mount={taps.listen()}
     on.keydown={press_key(event)}
     on.contextmenu={if game.is_riding { event.prevent_default() }}
     on.keyup={controls.release(event.code)}
@@ -30,6 +32,8 @@ view Page() {
       on.pointerup={controls.lift(event)}
       on.pointercancel={controls.lift(event)}
       on.pointerleave={controls.lift(event)}
+      // A touch that holds the pan mustn't end in a click, on a dialog that has opened under it.
+      on.touchstart={if game.phase != :choosing { event.prevent_default() }}
     />
     match game.phase {
       :choosing => <Bill/>

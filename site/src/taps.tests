@@ -88,15 +88,20 @@ const spots: List<(F64, F64)> = [
   (300.0, 620.0), (40.0, 750.0), (83.0, 750.0), (80.0, 685.0), (305.0, 30.0), (195.0, 300.0),
 ]
 
+// An open dialog has the whole window, through its backdrop.
+fn slide_down_from(tab: BrowserTab, x: F64, y: F64, finger: Int) {
+  surface = css(if tab.count(css("dialog")) == 0 { "main" } else { "dialog" })
+  box = tab.bounding_box(surface)
+  tab.finger_down(surface, x - box.x, y - box.y, finger: finger)
+  tab.finger_move(surface, x - box.x, y - box.y + 40.0, finger: finger)
+}
+
 test "a tap on each button of a crossing does what a click does, whatever other fingers do" {
   set_time_limit(5m)
   others = each(spots.chunks(1).map(one => one.list()) + [[], spots[..3].list()])
   (clicked, tapped) = (phone("mouse"), phone("fingers"))
   for button in ["Mute", "Pause", "Go on", "Pause", "Start again", "Pause", "Give up"] {
-    for i, (x, y) in others {
-      tapped.finger_down(css("main"), x, y, finger: i + 1)
-      tapped.finger_move(css("main"), x, y + 40.0, finger: i + 1)
-    }
+    for i, (x, y) in others { slide_down_from(tapped, x, y, i + 1) }
 
     clicked.click(button)
     tap_with_spare_finger(tapped, button)
@@ -144,4 +149,15 @@ test "a touch never presses what appears under it" {
   paused = state(tab)
   tab.finger_up()
   expect state(tab) == paused and tab.is_visible("Interval")
+}
+
+test "a finger that scrolls the menu doesn't press the button that it came down on" {
+  tab = with_book_on_touch_screen(after_scores(42, [70]), 568, 320)
+  top = tab.bounding_box("Take the order").y
+  tab.finger_down("Take the order", 50.0, 35.0)
+  tab.finger_move("Take the order", 50.0, 0.0)
+  tab.finger_up()
+  expect tab.bounding_box("Take the order").y < top
+  tab.tap("Take the order")
+  expect tab.is_visible("Pause")
 }

@@ -5,7 +5,7 @@ import ../game
 
 pub view PauseDialog() {
   <Dialog
-    class="paper"
+    class="interval paper"
     aria-label="Paused"
     on.close={game.resume()}
     on.keydown={

@@ -10,6 +10,6 @@
   }
 }
 
-button { height: 4rem; padding: 0; font-size: 1.8rem; opacity: 0.92; touch-action: none; user-select: none; -webkit-user-select: none }
+button { height: 4rem; padding: 0; font-size: 1.8rem; opacity: 0.92; user-select: none; -webkit-user-select: none }
 button :global(svg) { width: 1em; height: 1em; pointer-events: none }
 .bounce { grid-area: 1 / 1 / auto / span 2; height: 3.2rem; background: var(--gold); font-size: 1.05rem }

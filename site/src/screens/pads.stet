@@ -4,7 +4,8 @@ import ../controls
 import ../rules/rider { Pedal }
 
 pub view Pads() {
-  <div class="pads" on.contextmenu.prevent={}>
+  // A touch here mustn't open a menu, or end in a click on a dialog that has opened under it.
+  <div class="pads" on.contextmenu.prevent={} on.touchstart.prevent={}>
     <PedalPad pedal={:back}/>
     <PedalPad pedal={:forward}/>
     <button class="bounce" tabindex="-1" on.pointerdown={controls.bounce()}>"Bounce"</button>
