@@ -1,8 +1,11 @@
-// The menu and the dialogs, at the three sizes.
+// Whether the menu, the dialogs and the controls fit the window.
 import test_tabs { BrowserTab, css, wait }
 import ./rules/act { Act }
-import ./rules/logbook { after_scores, old_book, ten_scores }
-import ./working { sizes, start_shift, unfold_shift, with_book, with_book_on_touch_screen }
+import ./rules/logbook { Logbook, after_scores, old_book, ten_scores }
+import ./scene/guides { on_touch_screen }
+import ./working {
+  sizes, start_shift, unfold_shift, with_book, with_book_on_touch_screen, with_largest_ticket,
+}
 
 with test_tabs
 
@@ -120,4 +123,30 @@ test "each row of a receipt of ten can be scrolled to, with the takings still in
   tab.tap("Menu")
   unfold_shift(tab, width)
   expect tab.is_visible("Start the shift")
+}
+
+const corner = ".ticket, .clock, [aria-label=Mute], [aria-label=Pause]"
+
+test "in a small window, Pause, Mute and the clock show whole beside an order of three" {
+  set_time_limit(2m)
+  tab = if each(true, false) {
+    on_touch_screen(:full_breakfast, 1280, 800)
+  } else {
+    with_largest_ticket()
+  }
+
+  for (width, height) in [(640, 600), (683, 650), (568, 320), (360, 550)] {
+    tab.resize(width, height)
+    expect_in_the_open(tab, corner, width, height)
+  }
+}
+
+test "on a small phone on its side, a shift's number shows all four digits" {
+  set_time_limit(2m)
+  (width, height) = each((640, 360), (568, 320))
+  tab = with_book_on_touch_screen(Logbook(), width, height)
+  tab.tap("Work a shift")
+  tab.type("Number", "8888")
+  expect tab.bounding_box("Number").width > 60.0
+  expect_in_the_open(tab, ".start :is(input, button)", width, height)
 }

@@ -61,3 +61,11 @@ pub fn on_wire(shift: ShiftNumber, number: GuestNumber) -> BrowserTab {
   tab.click("Take the order")
   tab
 }
+
+// The start of a crossing with three wishes on its ticket, on a touch screen.
+pub fn with_largest_ticket() -> BrowserTab {
+  tab = with_book_on_touch_screen(after_scores(42, List.filled(8, 70)), 1280, 800)
+  tab.tap("Go on with shift 42")
+  tab.tap("Take the order")
+  tab
+}
