@@ -4,7 +4,8 @@ import ./rules/act { Act }
 import ./rules/logbook { Logbook, after_scores, old_book, ten_scores }
 import ./scene/guides { on_touch_screen }
 import ./working {
-  sizes, start_shift, unfold_shift, with_book, with_book_on_touch_screen, with_largest_ticket,
+  sizes, start_shift, supported_windows, unfold_shift, with_book, with_book_on_touch_screen,
+  with_largest_ticket,
 }
 
 with test_tabs
@@ -149,4 +150,35 @@ test "on a small phone on its side, a shift's number shows all four digits" {
   tab.type("Number", "8888")
   expect tab.bounding_box("Number").width > 60.0
   expect_in_the_open(tab, ".start :is(input, button)", width, height)
+}
+
+test "in every supported window, each control of a crossing shows whole, at a finger's size" {
+  set_time_limit(5m)
+  tab = with_largest_ticket()
+  is_paused = each(false, true)
+  if is_paused { tab.tap("Pause") }
+  buttons = if is_paused { "dialog button" } else { ".hud button, .pads button" }
+  others = if is_paused { "dialog :is(h2, p, small)" } else { ".ticket, .clock, .hint" }
+  for (width, height) in supported_windows() {
+    tab.resize(width, height)
+    expect_in_the_open(tab, "{buttons}, {others}", width, height)
+    expect tab.bounding_boxes(css(buttons)).all(box => min(box.width, box.height) >= 44.0)
+  }
+}
+
+test "in every supported window, each control of the fullest menu can be scrolled to, and shows whole" {
+  set_time_limit(5m)
+  tab = full_menu(568, 320, true)
+  tab.tap("Work a shift")
+  start_shift(tab, "abc")
+  tab.type("Number", "8888")
+  for (width, height) in supported_windows() {
+    tab.resize(width, height)
+    expect tab.bounding_box("Number").width > 60.0
+    expect not tab.overflows_horizontally(css(".bill, .bill :is(form, button, input, label)"))
+    for last in [".record", ".tally"] {
+      tab.scroll_by(css(last), 0.0, 500.0)
+      expect_in_the_open(tab, last, width, height)
+    }
+  }
 }
