@@ -2,7 +2,7 @@
 
 A game in a web page. You ride a unicycle along a tightrope at dawn, with a heavy frying pan as your only counterweight, and cook an order over the torches on the way. The guest at the far platform inspects both sides. There are five acts, from one pancake to a full breakfast in the wind, and a shift of ten guests, with one try at each.
 
-It's written in Stet, and drawn in HTML and SVG. Stet's pages are experimental, and this one has only been tried in Chromium.
+It's written in Stet, and drawn in HTML and SVG. Stet's pages are experimental, and this one has only been tried in Chromium. It supports any window from 360 by 550 pixels upright, or 568 by 320 on its side, up to 1920 by 1080. Pause, Mute and the clock show whole in all of those, and the menu may scroll.
 
     stet run --watch       # serves it at http://127.0.0.1:8080
     stet test              # runs the tests, which need Node 22.15 or later and Chromium
@@ -76,6 +76,7 @@ These are only tested:
 - **Both sides are shown as they cooked, each item on its own plate.** Page tests play a full breakfast both in the page and by the rules, once with all of it served and once with an item dropped. They compare the color that each strip is painted, and read every plate's words and score, and the tally. Those follow the SVG's fills and gradients. Another test finds each strip's color in its own place in a screenshot of the plates, so it fails if a style sheet repaints or mirrors the food. It has no toast, and doesn't read the pixels of the ticket or the pan.
 - The rest of what's drawn. Page tests play by the keys, the pointer and touch. They check that the pan, the food and the torches are where the rules have them, and read back the ticket, the bars and the clock.
 - Taps. One page is played by clicks and another by taps, with other fingers sliding on the picture, the pads and the pause dialog, and the two are compared after each button of a crossing. Other tests cover the buttons between crossings, and touches that must press nothing. The fingers are Chromium's emulated ones.
+- That the controls fit. At 114 supported sizes, Pause, Mute, the clock, the pads and the pause dialog show whole with the largest ticket, and the fullest menu can be scrolled to its end and has room for four digits in "Number". That's with the fallback fonts, at their usual size.
 - That the lean gauge is all in the window and uncovered, in every act, at 1280 by 800, 390 by 800 and 844 by 390. Screenshots at the last of those check that it's solid.
 - How the rider, the rope and the food move. One test draws lifts and drops of the pan after a full bounce, in every act, and checks each tick of the flight and the side that lands. Another draws gentle knots, and checks that a bounce after one is just as it would be on a still rope.
 - Starting again, from the wire, a fall, the pause, the count and the verdict, with keys held, and that a shift refuses it at each screen. One test starts again with food in the air, and compares the breakfast that follows with the same play's from the menu. Another leaves a golden pancake unfinished, and reads the best score. Caps Lock and other layouts are tested by the letters that they'd send. With Ctrl, Alt or Meta, it's tested that R starts nothing, but not what the browser then does.

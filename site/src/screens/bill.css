@@ -32,13 +32,13 @@ h1 small {
 
 form { display: grid; gap: 0.9rem; padding: 1.1rem 1.25rem }
 
-fieldset { display: flex; flex-direction: row; gap: 0.4rem; margin: 0; padding: 0; border: 0 }
+fieldset { display: flex; flex-direction: row; gap: min(0.4rem, 0.7vmax); min-width: 0; margin: 0; padding: 0; border: 0 }
 
 label {
   position: relative;
   display: grid;
   flex: 1;
-  grid-template-columns: 1fr;
+  grid-template-columns: minmax(0, 1fr);
   gap: 0;
   justify-items: center;
   margin: 0;

@@ -3,8 +3,7 @@
   position: absolute;
   inset: 0;
   display: grid;
-  grid-template: auto 1fr / auto auto;
-  justify-content: space-between;
+  grid-template: auto 1fr / auto minmax(0, 1fr);
   align-items: start;
   gap: 0.6rem;
   padding: clamp(0.5rem, 2vmin, 1rem);
@@ -13,7 +12,7 @@
 }
 
 .ticket {
-  --face: clamp(1.8rem, 7.6vmin, 4.4rem);
+  --face: clamp(1.8rem, min(7.6vh, 5.2vw), 4.4rem);
   display: flex;
   justify-self: start;
   gap: clamp(0.4rem, 2vmin, 1rem);
@@ -30,16 +29,17 @@ li .down { background: #46424f }
 .dropped b { color: var(--red) }
 .dropped svg { opacity: 0.3 }
 
-.corner { display: flex; align-items: start; justify-content: end; gap: 0.5rem }
-button { width: 2.75rem; padding: 0; pointer-events: auto }
+/* Where there's too little room, only the map gives way. */
+.corner { display: flex; align-items: start; justify-self: end; gap: 0.5rem; max-width: 100% }
+button { flex: none; width: 2.75rem; padding: 0; pointer-events: auto }
 
-.progress { display: flex; align-items: center; gap: 0.7rem; height: 2.75rem; padding: 0 0.8rem; border-width: 2px; box-shadow: 0 3px 0 var(--ink) }
-.progress svg { width: clamp(5rem, 14vw, 10rem) }
+.progress { display: flex; align-items: center; gap: 0.7rem; min-width: 0; height: 2.75rem; padding: 0 0.8rem; border-width: 2px; box-shadow: 0 3px 0 var(--ink) }
+.progress svg { width: clamp(5rem, 14vw, 10rem); min-width: 0 }
 .progress path { fill: none; stroke: var(--ink); stroke-width: 1.3 }
 .flame { fill: #f2702d }
 .wheel { fill: var(--gold); stroke: var(--ink); stroke-width: 1.5 }
 
-.clock { min-width: 5.4rem; font-weight: 700; font-variant-numeric: tabular-nums; text-align: right; white-space: nowrap }
+.clock { flex: none; min-width: 5.4rem; font-weight: 700; font-variant-numeric: tabular-nums; text-align: right; white-space: nowrap }
 .late { color: var(--red) }
 
 .hint {
@@ -65,8 +65,8 @@ button { width: 2.75rem; padding: 0; pointer-events: auto }
 }
 
 @media (orientation: portrait) {
-  .hud { grid-template: auto auto 1fr / 1fr; justify-content: stretch }
-  .corner { order: -1 }
+  .hud { grid-template: auto auto 1fr / minmax(0, 1fr) }
+  .corner { order: -1; justify-self: stretch }
   .progress { flex: 1; justify-content: space-between }
   .progress svg { flex: 1; width: 0; max-width: 9rem }
   .ticket { --face: clamp(2.3rem, 12vw, 4.4rem); justify-self: center }
