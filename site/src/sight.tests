@@ -1,0 +1,81 @@
+// What has to stay in sight during a crossing.
+import test_tabs { BoundingBox, BrowserTab, css, wait }
+import ./rules/act { Act }
+import ./rules/arm
+import ./scene/guides { on_touch_screen }
+import ./touching { balance_by_finger, take_pan, tap_with_spare_finger }
+
+with test_tabs
+
+fn middle(box: BoundingBox) -> BoundingBox {
+  BoundingBox { x: box.x + box.width / 2.0, y: box.y + box.height / 2.0, width: 0.0, height: 0.0 }
+}
+
+fn grown(box: BoundingBox, by: F64) -> BoundingBox {
+  BoundingBox { x, y, width, height } = box
+  BoundingBox { x: x - by, y: y - by, width: width + 2.0 * by, height: height + 2.0 * by }
+}
+
+pub fn is_in_window(box: BoundingBox, window: (Int, Int)) -> Bool {
+  0.0 <= box.x
+    and box.x + box.width <= F64(window.0)
+    and 0.0 <= box.y
+    and box.y + box.height <= F64(window.1)
+}
+
+// Everything that's drawn over the picture.
+const covers = "main > :not(.stage, .hud, .pads), .hud > :not(.corner), .corner > *, .pads > *"
+
+// The pan's middle, the whole gauge and each item's middle have to be in the window and uncovered,
+// with 4 pixels to spare. Food that has fallen past the pan may leave the window.
+fn expect_in_sight(tab: BrowserTab, window: (Int, Int)) {
+  boxes = tab.bounding_boxes(css(".pan .floor, .morsel > g:nth-child(2), .lean-gauge"))
+  (pan, gauge) = (middle(boxes[0]), boxes[boxes.size - 1])
+  foods = boxes[1..boxes.size - 1].map(middle)
+  over = tab.bounding_boxes(css(covers))
+  for box in [pan, gauge][..] + foods.filter(food => food.y <= pan.y) {
+    expect is_in_window(grown(box, 4.0), window)
+  }
+
+  for box in [pan, gauge][..] + foods {
+    expect over.filter(cover => cover.overlaps(grown(box, 4.0))) == []
+  }
+}
+
+fn expect_notes_readable(tab: BrowserTab, window: (Int, Int)) {
+  boxes = tab.bounding_boxes(css(covers))
+  for note in [".ticket", ".hint"] {
+    box = tab.bounding_box(css(note))
+    expect is_in_window(box, window) and boxes.filter(other => other.overlaps(box)) == [box]
+  }
+}
+
+test "in a small window, the pan, the gauge and the food show all through a bounce" {
+  set_time_limit(5m)
+  window = each((375, 553), (390, 664), (568, 320), (640, 600), (960, 970))
+  tab = on_touch_screen(each(Act.first_light, Act.full_breakfast), window.0, window.1)
+  for height in [arm.resting.y, arm.nearest.y] {
+    take_pan(tab, 205.0, height)
+    tab.key_down("d")
+    balance_by_finger(tab, 1500ms, height: height)
+    tab.key_up("d")
+    balance_by_finger(tab, 1500ms, height: height)
+    expect_notes_readable(tab, window)
+
+    tap_with_spare_finger(tab, "Bounce")
+    var frames_in_air = 0
+    for _ in 0..23 {
+      wait(100ms)
+      expect_in_sight(tab, window)
+      if tab.count(css(".in-air")) > 0 {
+        frames_in_air += 1
+      } else {
+        expect_notes_readable(tab, window)
+      }
+    }
+
+    expect frames_in_air >= 11 and tab.count(css(".in-air")) == 0
+    tab.finger_up()
+    tab.press("r")
+  }
+}
