@@ -16,12 +16,15 @@ pub fn take_pan(tab: BrowserTab, x: F64, y: F64, finger: Int = 1) {
   tab.finger_down(role(:img, "The high wire"), wheel.x + x, wheel.y + y + 90.0, finger: finger)
 }
 
+pub fn move_pan(tab: BrowserTab, x: F64, y: F64) {
+  wheel = anchor(tab)
+  tab.finger_move(role(:img, "The high wire"), wheel.x + x, wheel.y + y + 90.0)
+}
+
 // Follows the dotted line with finger 1, which is already down.
 pub fn balance_by_finger(tab: BrowserTab, time: Duration, height: F64 = -70.0) {
-  wheel = anchor(tab)
   for _ in 0..time.ms() / 500 {
-    x = place(tab, ".balance-line").x
-    tab.finger_move(role(:img, "The high wire"), wheel.x + x, wheel.y + height + 90.0)
+    move_pan(tab, place(tab, ".balance-line").x, height)
     wait(500ms)
   }
 }
