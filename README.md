@@ -28,6 +28,8 @@ The pan stays with the pointer, and no key moves it. So a keyboard alone can rea
 - **Serve.** Each side is nine strips, which are judged separately, and an item's worse side counts double. An uneven side is called patchy, unless it's burnt. A dropped item scores 0. Being late costs a point every two seconds, up to 15. Stars come at 35, 60 and 80.
 - **Start again.** In an act, R puts you straight back on the near platform, just as if you'd taken the order from the menu. It works at any time from taking the order to leaving the verdict, pauses included. A pedal that you're still holding does nothing until you press it again, here or after "Try again". R goes by its place on the keyboard, acts once however long it's held, and is left to the browser with Ctrl, Alt or Meta. A crossing that you leave unfinished never changes a best score.
 
+In a supported window, nothing covers the middle of the pan, the lean gauge, or the middle of food that's bounced from a still pan. The picture shrinks and moves over where that takes it. The ticket, the hint and the map each step aside when food in the air comes near them, until none is in the air. Food that has missed the pan, and fallen past it, may leave the window or go behind a pad. The count after a pause stands behind the rider.
+
 The browser keeps your best scores, and a count of what was ordered, served and dropped. Giving up or closing the page drops the order. So does starting again before the end, and the fresh order is counted too. If what's saved makes no sense, the page starts afresh.
 
 On an upright or a low screen, such as a phone's, the menu opens with the shift's panel folded behind "Work a shift", so that the understudy's face and pan show.
@@ -77,6 +79,7 @@ These are only tested:
 - The rest of what's drawn. Page tests play by the keys, the pointer and touch. They check that the pan, the food and the torches are where the rules have them, and read back the ticket, the bars and the clock.
 - Taps. One page is played by clicks and another by taps, with other fingers sliding on the picture, the pads and the pause dialog, and the two are compared after each button of a crossing. Other tests cover the buttons between crossings, and touches that must press nothing. The fingers are Chromium's emulated ones.
 - That the controls fit. At 114 supported sizes, Pause, Mute, the clock, the pads and the pause dialog show whole with the largest ticket, and the fullest menu can be scrolled to its end and has room for four digits in "Number". That's with the fallback fonts, at their usual size.
+- What stays in sight. At those sizes, the pan, the gauge, the ticket and the hint are clear with the pan high or low, and during a count. Bounces are followed frame by frame in twelve windows, and in seven of them from each corner of the pan's reach. In drawn windows, the hardest throw in the worst gust stays in the picture and clear of the clock.
 - That the lean gauge is all in the window and uncovered, in every act, at 1280 by 800, 390 by 800 and 844 by 390. Screenshots at the last of those check that it's solid.
 - How the rider, the rope and the food move. One test draws lifts and drops of the pan after a full bounce, in every act, and checks each tick of the flight and the side that lands. Another draws gentle knots, and checks that a bounce after one is just as it would be on a still rope.
 - Starting again, from the wire, a fall, the pause, the count and the verdict, with keys held, and that a shift refuses it at each screen. One test starts again with food in the air, and compares the breakfast that follows with the same play's from the menu. Another leaves a golden pancake unfinished, and reads the best score. Caps Lock and other layouts are tested by the letters that they'd send. With Ctrl, Alt or Meta, it's tested that R starts nothing, but not what the browser then does.
@@ -92,7 +95,7 @@ When each sound is due is tested, but not how it sounds.
 ## The code
 
 - site/src/rules/ is the game, with no vars or views. Begin with crossing.stet, which has the main claims. roster.stet draws a shift's guests, shift.stet keeps its tips, and logbook.stet is what's saved.
-- site/src/game.stet has the state and the frame loop, and controls.stet has the input. taps.stet turns taps into clicks.
+- site/src/game.stet has the state and the frame loop, and controls.stet has the input. taps.stet turns taps into clicks, and camera.stet fits the picture between what's drawn over it.
 - site/src/scene/ draws the picture, and site/src/screens/ has the menu, the ticket, the receipt and the other dialogs.
 - site/src/playing.tests, touching.tests, working.tests and twin.tests have the helpers for page tests. pixels.tests reads screenshots through pixels.mjs, and is run by test/pixels.sh.
 

@@ -9,7 +9,7 @@ type Pixels = Int where 200 <= it <= 5000
 
 test "the pan's whole reach is in the picture, in any window" (width: Pixels, height: Pixels) {
   window = Vector { x: F64(width), y: F64(height) }
-  camera = Camera.following(Crossing(Act.first_light.course()), window, 0.5)
+  camera = Camera.for_crossing(Crossing(Act.first_light.course()), window)
   top_left = camera.from_wheel(Vector {})
   bottom_right = camera.from_wheel(Vector { x: 1.0, y: 1.0 })
   expect top_left.x < -100.0 and top_left.y < arm.nearest.y - 150.0
@@ -67,9 +67,13 @@ test "a bounce from a still pan stays in the picture, in any supported window" (
 ) {
   if width < 568 and height < 550 { return }
   window = Vector { x: F64(width), y: F64(height) }
-  camera = Camera.following(Crossing(Act.first_light.course()), window, 0.5)
+  camera = Camera.for_crossing(Crossing(Act.first_light.course()), window)
   for place in flights {
     Vector { x, y } = camera.anchor + place
     expect 10.0 < x < camera.size.x - 10.0 and 20.0 < y < camera.size.y
+
+    // The clock and the buttons take up 215 by 47 pixels, and never make way.
+    padding = (0.02 * min(window.x, window.y)).clamp(8.0, 16.0)
+    expect y * camera.scale > padding + 47.0 or x * camera.scale < window.x - padding - 215.0
   }
 }

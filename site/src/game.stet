@@ -1,6 +1,6 @@
 // The game's state, and the loop that moves it.
 import storage
-import ./camera { Camera }
+import ./camera { Camera, Shape }
 import ./controls
 import ./rules/act { Act }
 import ./rules/crossing { Crossing }
@@ -53,13 +53,13 @@ var prefers_stillness = Window.matches_media("(prefers-reduced-motion: reduce)")
 live saved = storage.slot("logbook", Logbook(), from_text: Logbook.read)
 pub live book = @saved.value
 
-// The menu covers the left of a wide window, so the understudy performs further right.
-live focus = if @phase == :choosing and @window.x > @window.y { 0.7 } else { 0.5 }
+pub live shape = Shape.of(@window)
 
-// It covers the bottom of a tall one, so there he performs just under the title.
-live lowest: F64? = if @phase == :choosing { 545.0 } else { none }
-
-pub live camera = Camera.following(@trip, @window, @focus, lowest: @lowest)
+pub live camera = if @phase == :choosing {
+  Camera.behind_menu(@trip, @window)
+} else {
+  Camera.for_crossing(@trip, @window)
+}
 
 // Whether the keys and the pointer belong to the rider.
 pub live is_riding = @phase is :playing | :resuming(_)

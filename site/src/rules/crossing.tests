@@ -181,7 +181,7 @@ fn expect_fair_flight(before: Crossing, after: Crossing, index: Int) {
   }
 
   // No window shows less above the rider than a wide one, and food is drawn up to 24 high.
-  top = Camera.following(after, Vector { x: 1280.0, y: 800.0 }, 0.5).origin.y
+  top = Camera.for_crossing(after, Vector { x: 1280.0, y: 800.0 }).origin.y
   expect top + 24.0 < to.position.y <= after.pan().y
 }
 

@@ -31,7 +31,7 @@ fn expect_gauge_in_the_open(tab: BrowserTab, width: Int, height: Int) {
 // Points this far from the wheel, in a window of any size.
 fn aim(tab: BrowserTab, width: Int, height: Int, reach: Vector) {
   window = Vector { x: F64(width), y: F64(height) }
-  point = Camera.following(Crossing(Act.first_light.course()), window, 0.5).anchor + reach
+  point = Camera.for_crossing(Crossing(Act.first_light.course()), window).anchor + reach
   tab.point_at(role(:img, "The high wire"), point.x, point.y)
 }
 

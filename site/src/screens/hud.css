@@ -1,4 +1,5 @@
-/* The pointer passes through all of this but the buttons, so that the pan never loses it. */
+/* The pointer passes through all of this but the buttons, so that the pan never loses it.
+   The margins in camera.stet allow for these sizes and places. */
 .hud {
   position: absolute;
   inset: 0;
@@ -10,6 +11,8 @@
   pointer-events: none;
   user-select: none;
 }
+
+.aside { visibility: hidden }
 
 .ticket {
   --face: clamp(1.8rem, min(7.6vh, 5.2vw), 4.4rem);
@@ -33,13 +36,13 @@ li .down { background: #46424f }
 .corner { display: flex; align-items: start; justify-self: end; gap: 0.5rem; max-width: 100% }
 button { flex: none; width: 2.75rem; padding: 0; pointer-events: auto }
 
-.progress { display: flex; align-items: center; gap: 0.7rem; min-width: 0; height: 2.75rem; padding: 0 0.8rem; border-width: 2px; box-shadow: 0 3px 0 var(--ink) }
+.progress, .clock { display: flex; align-items: center; justify-content: center; min-width: 0; height: 2.75rem; padding: 0 0.6rem; border-width: 2px; box-shadow: 0 3px 0 var(--ink) }
 .progress svg { width: clamp(5rem, 14vw, 10rem); min-width: 0 }
 .progress path { fill: none; stroke: var(--ink); stroke-width: 1.3 }
 .flame { fill: #f2702d }
 .wheel { fill: var(--gold); stroke: var(--ink); stroke-width: 1.5 }
 
-.clock { flex: none; min-width: 5.4rem; font-weight: 700; font-variant-numeric: tabular-nums; text-align: right; white-space: nowrap }
+.clock { flex: none; min-width: 6.9rem; font-weight: 700; font-variant-numeric: tabular-nums; white-space: nowrap }
 .late { color: var(--red) }
 
 .hint {
@@ -53,6 +56,7 @@ button { flex: none; width: 2.75rem; padding: 0; pointer-events: auto }
   color: var(--cream);
   font-size: clamp(0.85rem, 2.4vmin, 1.15rem);
   font-weight: 700;
+  line-height: 1.3;
   text-align: center;
 }
 
@@ -60,15 +64,16 @@ button { flex: none; width: 2.75rem; padding: 0; pointer-events: auto }
 .hint.urgent { background: var(--red) }
 
 /* This leaves room for the pads. */
-@media (any-pointer: coarse) and (orientation: landscape) {
-  .hint { margin-left: 10rem }
+@media (any-pointer: coarse) {
+  .hud:not(.tall) .hint { margin-left: 10rem }
 }
 
 @media (orientation: portrait) {
   .hud { grid-template: auto auto 1fr / minmax(0, 1fr) }
   .corner { order: -1; justify-self: stretch }
-  .progress { flex: 1; justify-content: space-between }
+  .progress { flex: 1 }
   .progress svg { flex: 1; width: 0; max-width: 9rem }
-  .ticket { --face: clamp(2.3rem, 12vw, 4.4rem); justify-self: center }
-  .hint { grid-column: 1; align-self: start }
+  .ticket { --face: clamp(2.3rem, min(12vw, 7vh), 4.4rem); justify-self: center }
+  .hint { grid-column: 1 }
+  .tall .hint { align-self: start }
 }

@@ -1,29 +1,63 @@
 // What's shown over the stage during a crossing.
 import icons { Icon }
+import page { Rect }
 import ../game
 import ../rules/dish { Side, side_name }
 import ../rules/food { Food }
 import ../rules/hint { hint, tone, words }
+import ../rules/vector { Vector }
 import ../rules/verdict { mean_doneness }
 import ../scene/face { Face }
 import ../scene/meter { Meter }
 import ./sound_switch { SoundSwitch }
 
+// The parts that make way for food in the air, by their classes.
+type Part = ticket | hint | progress
+
+// They do that once its middle is this near, in the picture's units.
+const elbow_room = 45.0
+
 pub view Hud() {
   live advice = hint(game.trip)
+  live flying = game.trip.foods.filter_map(room_for)
 
-  <div class="hud">
-    <ul class="ticket paper" aria-label="The order">
+  // A part stays aside until all the food is down, so that it doesn't blink.
+  var aside = Set<Part>()
+
+  task make_way {
+    restart on @flying
+
+    if @flying.is_empty() { @aside.clear() }
+    for room in @flying {
+      for part in Part.all {
+        if page.rect(".hud .{part.name}") is some(box) and box.overlaps(room) { @aside.add(part) }
+      }
+    }
+  }
+
+  <div class="hud {game.shape.name}">
+    <ul class="ticket paper" class.aside={@aside.has(:ticket)} aria-label="The order">
       for i, item in game.trip.foods key i { <TicketItem item={item}/> }
     </ul>
     <div class="corner">
-      <Progress/>
+      <Progress is_aside={@aside.has(:progress)}/>
+      <TimeLeft/>
       // The focus goes back to the game, or Space would press the switch again.
       <SoundSwitch on.toggle={Window.focus("game")}/>
       <button aria-label="Pause" on.click={game.pause()}><Icon name={icons.pause}/></button>
     </div>
-    <p class="hint {tone(@advice).name}" role="status">{words(@advice)}</p>
+    <p class="hint {tone(@advice).name}" class.aside={@aside.has(:hint)} role="status">
+      {words(@advice)}
+    </p>
   </div>
+}
+
+// The part of the window that an item needs to itself, if it's in the air.
+fn room_for(item: Food) -> Rect? {
+  :in_air(flight) = item.place else return none
+  Vector { x, y } = game.camera.in_window(flight.position)
+  room = elbow_room * game.camera.scale
+  Rect { x: x - room, y: y - room, width: 2.0 * room, height: 2.0 * room }
 }
 
 view TicketItem(item: Food) {
@@ -52,12 +86,11 @@ view TicketItem(item: Food) {
   </li>
 }
 
-// A small map of the wire, with a dot for each torch, and the time that's left.
-view Progress() {
+// A small map of the wire, with a dot for each torch.
+view Progress(is_aside: Bool) {
   live length = game.trip.course.length
-  live seconds_left = game.trip.course.patience - game.trip.seconds()
 
-  <div class="progress paper">
+  <div class="progress paper" class.aside={is_aside}>
     <svg viewBox="-6 -9 112 20" role="img" aria-label="The way across">
       <path d="M 0 9 V 0 H 100 V 9"/>
       for i, post in game.trip.course.posts key i {
@@ -70,8 +103,13 @@ view Progress() {
         r="3.6"
       />
     </svg>
-    <span class="clock" class.late={@seconds_left < 0}>
-      if @seconds_left >= 0 { "Due in {@seconds_left} s" } else { "{-@seconds_left} s late" }
-    </span>
   </div>
+}
+
+view TimeLeft() {
+  live seconds_left = game.trip.course.patience - game.trip.seconds()
+
+  <span class="clock paper" class.late={@seconds_left < 0}>
+    if @seconds_left >= 0 { "Due in {@seconds_left} s" } else { "{-@seconds_left} s late" }
+  </span>
 }

@@ -4,12 +4,11 @@ h2 { margin-bottom: 0.9rem }
 
 .countdown {
   position: absolute;
-  inset: 16% 0 auto;
   margin: 0;
   color: var(--cream);
-  font: 700 5rem / 1 var(--font-heading);
-  text-align: center;
-  text-shadow: 0 4px 0 var(--ink);
+  font: 700 1rem / 1 var(--font-heading);
+  -webkit-text-stroke: 0.1em var(--ink);
+  paint-order: stroke;
   pointer-events: none;
 }
 

@@ -2,6 +2,7 @@
 import widgets/dialog { Dialog }
 import ../controls
 import ../game
+import ../rules/vector { Vector }
 
 pub view PauseDialog() {
   <Dialog
@@ -29,8 +30,18 @@ pub view PauseDialog() {
   </Dialog>
 }
 
+// The count stands behind the rider's back, where no pan or food goes.
 pub view Countdown() {
+  live scale = game.camera.scale
+  live place = (game.camera.anchor + Vector { x: -105.0, y: -215.0 }) * @scale
+
   if game.countdown is some(count) {
-    <p class="countdown" role="timer">{count}</p>
+    <p
+      class="countdown"
+      role="timer"
+      style.left="{@place.x}px"
+      style.top="{@place.y}px"
+      style.font-size="{110.0 * @scale}px"
+    >{count}</p>
   }
 }

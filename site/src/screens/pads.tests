@@ -1,5 +1,6 @@
 import test_tabs { BrowserTab, css, open_blank_tab, role, wait }
 import ../playing { place }
+import ../touching { move_pan, reach, take_pan }
 
 with test_tabs
 
@@ -15,17 +16,14 @@ fn phone(width: Int = 390, height: Int = 780) -> BrowserTab {
 test "one thumb pedals while a finger holds the pan, which stays clear of it" {
   tab = phone()
   tab.tap("Take the order")
-
-  // The picture is 600 by 1,200, with the wheel at 135, 680.
-  tab.finger_down(role(:img, "The high wire"), 350.0, 700.0)
+  take_pan(tab, 215.0, -70.0)
   tab.finger_down("Pedal forward", 20.0, 20.0, finger: 2)
   wait(1500ms)
-  reach = place(tab, ".pan") - place(tab, ".rider")
-  expect reach.x.is_near(215.0, 1.0) and reach.y.is_near(-70.0, 1.0)
+  expect reach(tab).x.is_near(215.0, 1.0) and reach(tab).y.is_near(-70.0, 1.0)
 
   // Touching the stage doesn't bounce the rope, but the Bounce button does.
   if each(true, false) { tab.finger_up(finger: 2) } else { tab.cancel_touch() }
-  tab.finger_down(role(:img, "The high wire"), 350.0, 700.0, finger: 3)
+  take_pan(tab, 215.0, -70.0, finger: 3)
   wait(1s)
   expect tab.count(css(".in-air")) == 0 and place(tab, ".rider").x.is_near(175.0, 15.0)
   tab.finger_down("Bounce", 20.0, 20.0, finger: 4)
@@ -36,25 +34,23 @@ test "one thumb pedals while a finger holds the pan, which stays clear of it" {
 test "the finger on the picture gets the pan back after a stray touch" {
   tab = phone()
   tab.tap("Take the order")
-  tab.finger_down(role(:img, "The high wire"), 350.0, 700.0)
-  tab.finger_down(role(:img, "The high wire"), 280.0, 1100.0, finger: 2)
+  take_pan(tab, 215.0, -70.0)
+  take_pan(tab, 145.0, 200.0, finger: 2)
   tab.finger_up(finger: 2)
-  tab.finger_move(role(:img, "The high wire"), 400.0, 700.0)
+  move_pan(tab, 265.0, -70.0)
   wait(1500ms)
-  expect (place(tab, ".pan") - place(tab, ".rider")).x.is_near(265.0, 1.0)
+  expect reach(tab).x.is_near(265.0, 1.0)
 }
 
-// Where finger 1, 2 or 3 touches the picture. The wheel is at 135.
-fn finger_x(finger: Int) -> F64 { 235.0 + 60.0 * F64(finger) }
+// How far out finger 1, 2 or 3 holds the pan.
+fn finger_x(finger: Int) -> F64 { 100.0 + 60.0 * F64(finger) }
 
 test "whichever order fingers lift in, the pan is with the latest one that's still down" {
   set_time_limit(2m)
   tab = phone()
   tab.tap("Take the order")
   var down: List<Int> = [1, 2, 3]
-  for finger in down {
-    tab.finger_down(role(:img, "The high wire"), finger_x(finger), 700.0, finger: finger)
-  }
+  for finger in down { take_pan(tab, finger_x(finger), -70.0, finger: finger) }
 
   // Once they've all gone, the pan stays where the last one left it.
   var holder = 3
@@ -62,7 +58,7 @@ test "whichever order fingers lift in, the pan is with the latest one that's sti
     tab.finger_up(finger: down.remove(each(0..down.size)))
     holder = down.last() else holder
     wait(1s)
-    expect place(tab, ".pan").x.is_near(finger_x(holder) - 135.0 - 50.0, 1.0)
+    expect reach(tab).x.is_near(finger_x(holder), 1.0)
   }
 }
 
@@ -71,13 +67,12 @@ test "a finger that was down before the crossing, or before a pause, holds the p
   is_paused = each(true, false)
   if is_paused { tab.tap("Take the order") }
 
-  // The picture is 1,400 by 700, with the wheel at 500, 430.
   tab.finger_down(role(:img, "The high wire"), 800.0, 450.0)
   if is_paused { tab.press("escape") }
   tab.press("enter")
-  tab.finger_move(role(:img, "The high wire"), 760.0, 450.0)
+  move_pan(tab, 260.0, -70.0)
   wait(3s)
-  expect (place(tab, ".pan") - place(tab, ".rider")).x.is_near(260.0, 2.0)
+  expect reach(tab).x.is_near(260.0, 2.0)
 }
 
 test "a pad pedals for as long as any finger is on it" {
