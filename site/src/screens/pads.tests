@@ -1,6 +1,6 @@
 import test_tabs { BrowserTab, css, open_blank_tab, role, wait }
 import ../playing { place }
-import ../touching { move_pan, reach, take_pan }
+import ../touching { balance_by_finger, hold_pad, move_pan, reach, take_pan }
 
 with test_tabs
 
@@ -104,4 +104,50 @@ test "the largest order fits a phone, either way up" {
   expect not tab.overflows_horizontally(role(:dialog))
   again = tab.bounding_box("Try again")
   expect again.y + again.height < F64(height)
+}
+
+// How far the rider goes in the next half second.
+fn progress(tab: BrowserTab) -> F64 {
+  from = place(tab, ".rider").x
+  balance_by_finger(tab, 500ms)
+  place(tab, ".rider").x - from
+}
+
+test "a thumb that slides pedals the way of the last arrow pad that it was over" {
+  set_time_limit(3m)
+  (width, height) = each((390, 800), (844, 390))
+  tab = phone(width: width, height: height)
+  tab.tap("Take the order")
+  take_pan(tab, 215.0, -70.0)
+  hold_pad(tab, "Pedal forward")
+  balance_by_finger(tab, 3s)
+
+  // At full speed he covers 75 in half a second, or 52 backward.
+  for (pad, distance) in [("Pedal back", -51.0), ("Pedal forward", 73.0)] {
+    tab.finger_move(pad, 30.0, 30.0, finger: 2)
+    balance_by_finger(tab, 1s)
+    expect progress(tab).is_near(distance, 3.0)
+  }
+
+  tab.finger_move("Bounce", 100.0, 20.0, finger: 2)
+  tab.finger_move("Bounce", 100.0, -60.0, finger: 2)
+  wait(700ms)
+  expect tab.count(css(".in-air")) == 0 and reach(tab).y.is_near(-70.0, 2.0)
+  expect progress(tab).is_near(75.0, 1.0)
+
+  tab.finger_up(finger: 2)
+  balance_by_finger(tab, 2s)
+  expect progress(tab).is_near(0.0, 0.5)
+}
+
+test "a finger that holds the pan doesn't pedal when it slides over the pads" {
+  tab = phone()
+  tab.tap("Take the order")
+  take_pan(tab, 215.0, -70.0)
+  for pad in ["Pedal back", "Pedal forward"] {
+    tab.finger_move(pad, 30.0, 30.0)
+    wait(1500ms)
+  }
+
+  expect place(tab, ".rider").x == -50.0 and tab.texts(css(".clock")) == ["Due in 60 s"]
 }
