@@ -20,7 +20,7 @@ It's written in Stet, and drawn in HTML and SVG. Stet's pages are experimental, 
 | Pause | Escape | The Pause button |
 | Start an act again | R | Pause, then "Start again" |
 
-The pan stays with the pointer, and no key moves it. So a keyboard alone can reach every screen, but can't balance. If several fingers are on the picture, the latest holds the pan, and hands it back when it lifts. Every button takes a tap whatever other fingers are down. It acts once, as the finger lifts, if that finger came down on it and is still on it.
+The pan stays with the pointer, and no key moves it. So a keyboard alone can reach every screen, but can't balance. If several fingers are on the picture, the latest holds the pan, and hands it back when it lifts. A thumb that comes down on an arrow pad pedals the way of the last arrow pad that it was over, until it lifts, even through a pause. It never takes the pan or bounces the rope, and a finger that holds the pan never pedals. Every button takes a tap whatever other fingers are down. It acts once, as the finger lifts, if that finger came down on it and is still on it.
 
 - **Balance.** Holding the pan out tips you forward, and pulling it in tips you back. The dotted line shows where it would steady you, and you fall when the bead on the gauge under the wheel reaches either end. A jerk slides the food, and a wild one throws it over the rim. Food is weighed at the middle of the pan, wherever it has slid.
 - **Cook.** Stop with the food over a torch. The lower you hold the pan, the hotter it is. The bar under each item shows how done its underside is, and green is just right. The blue band below a bar runs from that side's palest strip to its darkest. A side has a pale part when its palest strip is under 50, and its darkest is more than 60 above that. It doesn't count as done then, whatever its mean, and while it's down, the hint names its palest third, as it lies in the pan. A tie goes to the left, and then to the right. The ticket shows the underside the same way round as the pan does.
@@ -78,6 +78,7 @@ These are only tested:
 - **Both sides are shown as they cooked, each item on its own plate.** Page tests play a full breakfast both in the page and by the rules, once with all of it served and once with an item dropped. They compare the color that each strip is painted, and read every plate's words and score, and the tally. Those follow the SVG's fills and gradients. Another test finds each strip's color in its own place in a screenshot of the plates, so it fails if a style sheet repaints or mirrors the food. It has no toast, and doesn't read the pixels of the ticket or the pan.
 - The rest of what's drawn. Page tests play by the keys, the pointer and touch. They check that the pan, the food and the torches are where the rules have them, and read back the ticket, the bars and the clock.
 - Taps. One page is played by clicks and another by taps, with other fingers sliding on the picture, the pads and the pause dialog, and the two are compared after each button of a crossing. Other tests cover the buttons between crossings, and touches that must press nothing. The fingers are Chromium's emulated ones.
+- Sliding fingers. Drawn landings, slides and lifts of three fingers are played in the page and by the rules, and the rider and the pan are compared at each frame. Other tests hold a thumb through a pause and a fresh start.
 - That the controls fit. At 114 supported sizes, Pause, Mute, the clock, the pads and the pause dialog show whole with the largest ticket, and the fullest menu can be scrolled to its end and has room for four digits in "Number". That's with the fallback fonts, at their usual size.
 - What stays in sight. At those sizes, the pan, the gauge, the ticket and the hint are clear with the pan high or low, and during a count. Bounces are followed frame by frame in twelve windows, and in seven of them from each corner of the pan's reach. In drawn windows, the hardest throw in the worst gust stays in the picture and clear of the clock.
 - That the lean gauge is all in the window and uncovered, in every act, at 1280 by 800, 390 by 800 and 844 by 390. Screenshots at the last of those check that it's solid.

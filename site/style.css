@@ -54,7 +54,7 @@ button {
 }
 
 button:hover { background: #ffe9b8 }
-button:active { translate: 0 2px; box-shadow: 0 1px 0 var(--ink) }
+button:active, button.held { translate: 0 2px; box-shadow: 0 1px 0 var(--ink) }
 button.primary, button.danger { background: var(--red); color: #fff }
 button.primary:hover, button.danger:hover { background: #ad2822 }
 

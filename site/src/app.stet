@@ -21,6 +21,9 @@ view Page() {
     on.keydown={press_key(event)}
     on.contextmenu={if game.is_riding { event.prevent_default() }}
     on.keyup={controls.release(event.code)}
+    // A thumb may outlast its pad.
+    on.pointerup={controls.lift_thumb(event)}
+    on.pointercancel={controls.lift_thumb(event)}
   >
     <Stage
       outfit={game.guest.outfit}

@@ -1,4 +1,5 @@
 // What the player is holding down, and where they're pointing.
+import page
 import ./camera { Camera }
 import ./rules/crossing { Input }
 import ./rules/rider { Pedal }
@@ -7,8 +8,12 @@ import ./rules/vector { Vector }
 // The pan is held this far above a finger, which would otherwise hide it.
 const finger_clearance = Vector { y: -90.0 }
 
-// Each key that's down, and each finger on a pad, with the way that it pedals.
+// Each key that's down, with the way that it pedals.
 var held = Map<Text, Pedal>()
+
+// The same for each thumb that came down on an arrow pad, by its id, until it lifts. One that's held
+// from an earlier crossing is at rest.
+var thumbs = Map<Int, Pedal>()
 
 // The keys that have gone down since a crossing was last started again. Any other key that repeats
 // has been held from before that.
@@ -47,12 +52,30 @@ pub fn note_press(event: KeyEvent) {
 pub fn forget_presses() { @pressed = Set() }
 
 pub fn hold_key(code: Str, pedal: Pedal) {
-  if @pressed.has(code) { hold(code, pedal) }
+  if @pressed.has(code) { @held[code] = pedal }
 }
 
-pub fn hold(name: Str, pedal: Pedal) { @held[name] = pedal }
+pub fn release(code: Str) { _ = @held.swap_remove(code) }
 
-pub fn release(name: Str) { _ = @held.swap_remove(name) }
+pub fn press_pad(event: PointerEvent, pedal: Pedal) { @thumbs[event.id] = pedal }
+
+// A thumb's events all go to the pad that it came down on, so this goes by where it is.
+pub fn slide_thumb(event: PointerEvent) {
+  if @thumbs.get(event.id) is none | some(:rest) { return }
+  for pedal in [Pedal.back, Pedal.forward] {
+    pad = page.rect("#pedal-{pedal.name}") else continue
+    is_over = pad.x <= event.client_x <= pad.x + pad.width and pad.y <= event.client_y <= pad.y + pad.height
+    if is_over { press_pad(event, pedal) }
+  }
+}
+
+pub fn lift_thumb(event: PointerEvent) { _ = @thumbs.swap_remove(event.id) }
+
+pub fn rest_thumbs() {
+  for _, edit pedal in @thumbs { pedal = :rest }
+}
+
+pub fn has_thumb_on(pedal: Pedal) -> Bool { @thumbs.any((_, way) => way == pedal) }
 
 // A key that's held from before a dialog opened mustn't close it, or press one of its buttons.
 pub fn ignore_repeat(event: KeyEvent) {
@@ -66,6 +89,7 @@ pub fn press(event: PointerEvent) {
 }
 
 pub fn point(event: PointerEvent) {
+  if @thumbs.has(event.id) { return }
   share = Vector { x: event.x / max(event.width, 1.0), y: event.y / max(event.height, 1.0) }
   if event.touch {
     @fingers[event.id] = Pointer { share, clearance: finger_clearance }
@@ -87,7 +111,7 @@ fn follow_latest_finger() {
 pub fn bounce() { @wants_bounce = true }
 
 // A key that's let go behind a dialog or in another window is never reported, so this lets go of
-// everything.
+// everything but the thumbs.
 pub fn let_go() {
   @held = Map()
   @pointer = none
@@ -106,7 +130,7 @@ pub fn take_input(camera: Camera, reach: Vector) -> Input {
 
 // The two pedals cancel out.
 fn pedal() -> Pedal {
-  forward = @held.any((_, way) => way == :forward)
-  back = @held.any((_, way) => way == :back)
+  forward = @held.any((_, way) => way == :forward) or has_thumb_on(:forward)
+  back = @held.any((_, way) => way == :back) or has_thumb_on(:back)
   if forward == back { :rest } else if forward { :forward } else { :back }
 }

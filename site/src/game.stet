@@ -100,6 +100,7 @@ pub fn start_again_on_r(event: KeyEvent) {
 fn mount() {
   sound.wake()
   controls.let_go()
+  controls.rest_thumbs()
   @phase = :playing
 }
 

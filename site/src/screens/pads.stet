@@ -14,12 +14,12 @@ pub view Pads() {
 
 view PedalPad(pedal: Pedal) {
   <button
+    id="pedal-{pedal.name}"
+    class.held={controls.has_thumb_on(pedal)}
     aria-label="Pedal {pedal.name}"
     tabindex="-1"
-    on.pointerdown={controls.hold("finger {event.id}", pedal)}
-    on.pointerup={controls.release("finger {event.id}")}
-    on.pointercancel={controls.release("finger {event.id}")}
-    on.pointerleave={controls.release("finger {event.id}")}
+    on.pointerdown={controls.press_pad(event, pedal)}
+    on.pointermove={controls.slide_thumb(event)}
   >
     if pedal == :back {
       <Icon name={icons.chevrons_left}/>
