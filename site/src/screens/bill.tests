@@ -3,7 +3,7 @@ import ../playing { start }
 
 with test_tabs
 
-fn with_logbook(saved: Str) -> BrowserTab {
+pub fn with_logbook(saved: Str) -> BrowserTab {
   tab = open_blank_tab()
   tab.store(:local, "logbook", saved)
   tab.visit("/")
