@@ -25,7 +25,7 @@ The pan stays with the pointer, and no key moves it. So a keyboard alone can rea
 - **Balance.** Holding the pan out tips you forward, and pulling it in tips you back. The dotted line shows where it would steady you, and you fall when the bead on the gauge under the wheel reaches either end. A jerk slides the food, and a wild one throws it over the rim. Food is weighed at the middle of the pan, wherever it has slid.
 - **Cook.** Stop with the food over a torch. The lower you hold the pan, the hotter it is. The bar under each item shows how done its underside is, and green is just right. The blue band below a bar runs from that side's palest strip to its darkest. A side has a pale part when its palest strip is under 50, and its darkest is more than 60 above that. It doesn't count as done then, whatever its mean, and while it's down, the hint names its palest third, as it lies in the pan. A tie goes to the left, and then to the right. The ticket shows the underside the same way round as the pan does.
 - **Flip.** A bounce throws the food up and a little ahead, so go after it. A full bounce turns over a pancake, bacon or toast, however you raise or lower the pan, and a throw of less than about 0.7 of that doesn't. Eggs are wanted sunny side up, and a bounce only wobbles them. A pan that overtakes rising food pushes it on up, and it stays in the air until it comes down. Riding fast over a knot bounces the rope too. The rope takes 0.9 seconds to settle after either, but a knot that's too slow to throw anything leaves it ready. The rope throws more weakly near a platform, and not at all close to one.
-- **Serve.** Each side is nine strips, which are judged separately, and an item's worse side counts double. An uneven side is called patchy, unless it's burnt. A dropped item scores 0. Being late costs a point every two seconds, up to 15. Stars come at 35, 60 and 80.
+- **Serve.** Each side is nine strips, which are judged separately, and an item's worse side counts double. An uneven side is called patchy, unless it's burnt. A dropped item scores 0. Being late costs a point every two seconds, up to 15. Stars come at 35, 60 and 80. An earned one is filled and the others are hollow, with forced colors too.
 - **Start again.** In an act, R puts you straight back on the near platform, just as if you'd taken the order from the menu. It works at any time from taking the order to leaving the verdict, pauses included. A pedal that you're still holding does nothing until you press it again, here or after "Try again". R goes by its place on the keyboard, acts once however long it's held, and is left to the browser with Ctrl, Alt or Meta. A crossing that you leave unfinished never changes a best score.
 
 In a supported window, nothing covers the middle of the pan, the lean gauge, or the middle of food that's bounced from a still pan. The picture shrinks and moves over where that takes it. The ticket, the hint and the map each step aside when food in the air comes near them, until none is in the air. Food that has missed the pan, and fallen past it, may leave the window or go behind a pad. The count after a pause stands behind the rider.
@@ -85,6 +85,7 @@ These are only tested:
 - How the rider, the rope and the food move. One test draws lifts and drops of the pan after a full bounce, in every act, and checks each tick of the flight and the side that lands. Another draws gentle knots, and checks that a bounce after one is just as it would be on a still rope.
 - Starting again, from the wire, a fall, the pause, the count and the verdict, with keys held, and that a shift refuses it at each screen. One test starts again with food in the air, and compares the breakfast that follows with the same play's from the menu. Another leaves a golden pancake unfinished, and reads the best score. Caps Lock and other layouts are tested by the letters that they'd send. With Ctrl, Alt or Meta, it's tested that R starts nothing, but not what the browser then does.
 - That the understudy's face and pan are clear of the menu at 390 by 800 and 844 by 390, as each act opens and through the first eight seconds of act 1. The whole menu and the pause dialog are in the window at the three sizes.
+- That just the earned stars look filled. Their pixels are read on the menu, with each act chosen, and in a verdict, on light and dark themes, with forced colors and without.
 - The rest of the scoring and the hints, and some of the guest's remarks.
 - A shift's guests. They're worked out from its number and nothing else. One test goes through all 9,999 shifts, for the size and fit of each order and the limits of each wire. Another pins shift 42's names and one of its wires, so that a change to the draws shows.
 - That every order can be served with two stars. The understudy does that on 30 shifts.
@@ -98,6 +99,6 @@ When each sound is due is tested, but not how it sounds.
 - site/src/rules/ is the game, with no vars or views. Begin with crossing.stet, which has the main claims. roster.stet draws a shift's guests, shift.stet keeps its tips, and logbook.stet is what's saved.
 - site/src/game.stet has the state and the frame loop, and controls.stet has the input. taps.stet turns taps into clicks, and camera.stet fits the picture between what's drawn over it.
 - site/src/scene/ draws the picture, and site/src/screens/ has the menu, the ticket, the receipt and the other dialogs.
-- site/src/playing.tests, touching.tests, working.tests and twin.tests have the helpers for page tests. pixels.tests reads screenshots through pixels.mjs, and is run by test/pixels.sh.
+- site/src/playing.tests, touching.tests, working.tests and twin.tests have the helpers for page tests. pixels.tests reads screenshots through pixels.mjs, and is run by test/pixels.sh. test/stars.mjs drives Chromium itself, since a page test can't force colors.
 
 It uses Stet's look, dialogs and icons, and extra/data_table for the receipt. It leaves out widgets/shortcuts, which runs a command for each press, because the pedals have to know how long a key is held, and they and R go by their place on the keyboard. The shift's panel folds behind a plain button, and not widgets/tabs, because the acts stay in sight beside it. The verdict's plates aren't a data table, because they're pictures, with no columns.

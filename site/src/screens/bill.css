@@ -50,7 +50,7 @@ label {
 }
 
 label:hover { background: #ffe9b8 }
-label:has(:checked) { background: var(--gold) }
+label:has(:checked) { --star: var(--ink); background: var(--gold) }
 label:has(:focus-visible) { outline: 3px solid var(--red); outline-offset: 1px }
 label b { font: 700 1.3rem / 1.2 var(--font-heading) }
 input { position: absolute; inset: 0; width: 100%; height: 100%; margin: 0; opacity: 0; cursor: pointer }
