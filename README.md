@@ -88,7 +88,7 @@ These are only tested:
 - That just the earned stars look filled. Their pixels are read on the menu, with each act chosen, and in a verdict, on light and dark themes, with forced colors and without.
 - The rest of the scoring and the hints, and some of the guest's remarks.
 - A shift's guests. They're worked out from its number and nothing else. One test goes through all 9,999 shifts, for the size and fit of each order and the limits of each wire. Another pins shift 42's names and one of its wires, so that a change to the draws shows.
-- That every order can be served with two stars. The understudy does that on 30 shifts.
+- That the understudy gets at least two stars from each order of 30 shifts. He doesn't on every shift: guest 8 of shift 103 gives him 53.
 - A shift in the page: its number, the card, the wishes, the verdict and the receipt, reloading at each stage, two tabs, and storage that's full or cleared. The receipt's colors are compared with the rules' after a reload, and one row's are read from a screenshot. Ten different breakfasts are each found in their own row, with at least 8 pixels between the words of an item's two sides. The menu, the card, the receipt and the gauge are checked at the three sizes. Drawn steps from two tabs are compared with a plain list of scores.
 - That every act can be won with three stars. The understudy, who performs behind the menu, does it with a fifth of a second's delay.
 

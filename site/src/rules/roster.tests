@@ -79,6 +79,10 @@ test "the sky goes from dawn to morning" {
   expect turns(42).map(turn => turn.sky().number()) == [1, 1, 2, 2, 3, 3, 4, 4, 5, 5]
 }
 
+test "the understudy gets only 53 from guest 8 of shift 103" {
+  expect Verdict.of(play(Crossing(Turn { shift: 103, number: 8 }.course()), 24)).score() == 53
+}
+
 test "every order of 30 shifts can be served with two stars, with a person's reactions" {
   set_time_limit(5m)
   shift = each([1, 7, 42, 43, 9999] + List.filled_by(25, i => 100 + 397 * i))
