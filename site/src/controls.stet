@@ -11,8 +11,8 @@ const finger_clearance = Vector { y: -90.0 }
 // Each key that's down, with the way that it pedals.
 var held = Map<Text, Pedal>()
 
-// The same for each thumb that came down on an arrow pad, by its id, until it lifts. One that's held
-// from an earlier crossing is at rest.
+// The same for each thumb that came down on an arrow pad, by its id, until it lifts. One that's
+// held from an earlier crossing is at rest.
 var thumbs = Map<Int, Pedal>()
 
 // The keys that have gone down since a crossing was last started again. Any other key that repeats
@@ -64,7 +64,8 @@ pub fn slide_thumb(event: PointerEvent) {
   if @thumbs.get(event.id) is none | some(:rest) { return }
   for pedal in [Pedal.back, Pedal.forward] {
     pad = page.rect("#pedal-{pedal.name}") else continue
-    is_over = pad.x <= event.client_x <= pad.x + pad.width and pad.y <= event.client_y <= pad.y + pad.height
+    is_over =
+      pad.x <= event.client_x <= pad.x + pad.width and pad.y <= event.client_y <= pad.y + pad.height
     if is_over { press_pad(event, pedal) }
   }
 }

@@ -1,5 +1,5 @@
-// Helpers for page tests that play with several fingers. Finger 1 holds the pan, and finger 2 is the
-// thumb on the pads.
+// Helpers for page tests that play with several fingers. Finger 1 holds the pan, and finger 2 is
+// the thumb on the pads.
 import test_tabs { BrowserTab, role, wait }
 import ./playing { place }
 import ./rules/vector { Vector }

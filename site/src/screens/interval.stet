@@ -42,6 +42,8 @@ pub view Countdown() {
       style.left="{@place.x}px"
       style.top="{@place.y}px"
       style.font-size="{110.0 * @scale}px"
-    >{count}</p>
+    >
+      {count}
+    </p>
   }
 }
