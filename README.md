@@ -20,7 +20,7 @@ It's written in Stet, and drawn in HTML and SVG. Stet's pages are experimental, 
 | Pause | Escape | The Pause button |
 | Start an act again | R | Pause, then "Start again" |
 
-The pan stays with the pointer, and no key moves it. So a keyboard alone can reach every screen, but can't balance. If several fingers are on the picture, the latest holds the pan, and hands it back when it lifts. A thumb that comes down on an arrow pad pedals the way of the last arrow pad that it was over, until it lifts, even through a pause. It never takes the pan or bounces the rope, and a finger that holds the pan never pedals. Every button takes a tap whatever other fingers are down. It acts once, as the finger lifts, if that finger came down on it and is still on it.
+The pan stays with the pointer, and no key moves it. So a keyboard alone can reach every screen, but can't balance. If several fingers are on the picture, the latest holds the pan, and hands it back when it lifts. A thumb that comes down on an arrow pad pedals the way of the last arrow pad that it was over, until it lifts, even through a pause. It never takes the pan or bounces the rope, and a finger that holds the pan never pedals. Every button, apart from the five that choose an act, takes a tap whatever other fingers are down. It acts once, as the finger lifts, if that finger came down on it and is still on it, or within 16 pixels.
 
 - **Balance.** Holding the pan out tips you forward, and pulling it in tips you back. The dotted line shows where it would steady you, and you fall when the bead on the gauge under the wheel reaches either end. A jerk slides the food, and a wild one throws it over the rim. Food is weighed at the middle of the pan, wherever it has slid.
 - **Cook.** Stop with the food over a torch. The lower you hold the pan, the hotter it is. The bar under each item shows how done its underside is, and green is just right. The blue band below a bar runs from that side's palest strip to its darkest. A side has a pale part when its palest strip is under 50, and its darkest is more than 60 above that. It doesn't count as done then, whatever its mean, and while it's down, the hint names its palest third, as it lies in the pan. A tie goes to the left, and then to the right. The ticket shows the underside the same way round as the pan does.

@@ -2,6 +2,12 @@
 // clicks its own buttons for every tap, in the browser's place.
 import browser
 
+// A browser gives a button any touch that misses it by up to about this many pixels.
+const near_miss = 16.0
+
+// A point that's this far inside a button is clear of its round corners.
+const corner = 4.0
+
 // A touch that the browser has taken, to scroll or zoom, still ends like any other. Only its
 // pointer tells them apart.
 var is_taken_by_browser = false
@@ -19,10 +25,14 @@ pub fn listen() {
   })
 }
 
-// A touch's target is where it came down.
+// A touch's target is what it came down on. It has to end by a part of that which isn't covered.
 fn is_tap_on(button: HTMLButtonElement, touch: Touch) -> Bool {
+  box = button.get_bounding_client_rect()
+  x = min(max(touch.client_x, box.left + corner), box.right - corner)
+  y = min(max(touch.client_y, box.top + corner), box.bottom - corner)
   button_around(touch.target.as<Element>()) == button
-    and button_around(document.element_from_point(touch.client_x, touch.client_y)) == button
+    and (x - touch.client_x).hypot(y - touch.client_y) <= corner + near_miss
+    and button_around(document.element_from_point(x, y)) == button
 }
 
 fn button_around(element: Element?) -> HTMLButtonElement? { (try element).closest("button") }

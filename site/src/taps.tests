@@ -138,6 +138,14 @@ test "a finger that slides off a button, onto one, or is interrupted, presses no
   expect state(tab) == before
 }
 
+test "a tap that ends just outside a button still presses it" {
+  tab = phone("fingers")
+  tab.finger_down("Pause", 20.0, 42.0)
+  tab.finger_move("Pause", 20.0, 50.0)
+  tab.finger_up()
+  expect tab.is_visible("Interval")
+}
+
 test "a touch never presses what appears under it" {
   set_time_limit(2m)
   tab = phone("fingers")
