@@ -15,7 +15,7 @@ const server = createServer(({ url }, reply) => {
   if (!(extname(file) in types)) return reply.writeHead(404).end();
   reply.writeHead(200, { "content-type": types[extname(file)] });
   reply.end(readFileSync(join(process.env.SITE, file)));
-}).listen(process.env.PORT, "127.0.0.1");
+}).listen(0, "127.0.0.1");
 
 const profile = mkdtempSync(join(tmpdir(), "stars-"));
 const chromium = spawn(
@@ -52,7 +52,7 @@ async function inPage(code, ...args) {
 }
 
 async function openMenu() {
-  await send("Page.navigate", { url: `http://127.0.0.1:${process.env.PORT}/` });
+  await send("Page.navigate", { url: `http://127.0.0.1:${server.address().port}/` });
   await inPage(async () => {
     while (!document.querySelector(".bill")) await new Promise(requestAnimationFrame);
   });
