@@ -7,13 +7,12 @@ import ./rules/dish { Side }
 import ./rules/logbook { after_scores }
 import ./scene/guides { on_touch_screen }
 import ./scene/shade { Shade }
-import ./screens/bill { with_logbook }
 import ./screens/receipt { side_in_receipt }
 import ./screens/serving { full_breakfast }
 import ./twin { cooked_colors }
 import ./working { carry, with_book }
 
-port Pixels {
+pub port Pixels {
   open(screenshot: Str)
   column(x: Int, top: Int, bottom: Int) -> List<Shade>
 }
@@ -21,13 +20,13 @@ port Pixels {
 with test_tabs, Pixels = process("pixels.mjs")
 
 // Takes the picture that `column` then reads. Tests run side by side, so each needs its own name.
-fn photograph(tab: BrowserTab, name: Str) {
+pub fn photograph(tab: BrowserTab, name: Str) {
   tab.screenshot(name)
   Pixels.open(name)
 }
 
 // The pixels down a box, at this share of its width.
-fn column(box: BoundingBox, share: F64) -> List<Shade> {
+pub fn column(box: BoundingBox, share: F64) -> List<Shade> {
   (top, bottom) = (box.y.to_int_clamped(), (box.y + box.height).to_int_clamped())
   Pixels.column((box.x + share * box.width).to_int_clamped(), top, bottom)
 }
@@ -109,44 +108,4 @@ test "the lean gauge is solid, with a dark edge, against every act's sky and tow
     painted = column(box, share)
     expect [color, ink].all(wanted => painted.any(pixel => are_alike(pixel, wanted)))
   }
-}
-
-// How each star of a row looks. A hollow one's middle is the color of what's behind the row, and a
-// filled one's is far from that.
-fn star_looks(row: BoundingBox) -> List<Text> {
-  behind = column(row, 1.0 / 3.0)[1]
-  List.filled_by(3, i => {
-    painted = column(row, (F64(i) + 0.5) / 3.0)
-    Shade { red, green, blue } = painted[painted.size / 2]
-    gap = (red - behind.red).abs() + (green - behind.green).abs() + (blue - behind.blue).abs()
-    if gap <= 6 { "hollow" } else if gap >= 150 { "filled" } else { "unclear" }
-  })
-}
-
-fn filled(count: Int) -> List<Text> {
-  List.filled_by(3, i => if i < count { "filled" } else { "hollow" })
-}
-
-test "whichever act is chosen, just the stars that were earned look filled" {
-  browser_only()
-  set_time_limit(3m)
-  tab = with_logbook(
-    `{"best": {"first_light": 99, "full_breakfast": 53}, "ordered": 4, "served": 4}`
-  )
-  for act in Act.all {
-    tab.click("Act {act.number()}: {act.title}")
-    photograph(tab, "stars-{act.name}")
-    expect tab.bounding_boxes(css(".star-row")).map(star_looks) == [3, 0, 0, 0, 1].map(filled)
-  }
-}
-
-test "a verdict of 58 shows one filled star and two hollow" {
-  browser_only()
-  set_time_limit(3m)
-  tab = with_book(after_scores(29, []))
-  tab.click("Go on with shift 29")
-  _ = carry(tab, 29, 1, height: -120.25)
-  expect tab.texts(css(".total dd")) == ["58"]
-  photograph(tab, "stars-verdict")
-  expect star_looks(tab.bounding_box(css(".star-row"))) == filled(1)
 }
