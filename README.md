@@ -45,6 +45,15 @@ On an upright or a low screen, such as a phone's, the menu opens with the shift'
 - **Two tabs** share the shift. A crossing that's under way in one shows as a complaint in the other, until it ends. If the other takes the next order or starts a shift meanwhile, that crossing stays dropped, earns nothing, and says so.
 - **The menu** shows the highest takings so far, once there are any, and the first shift that reached them. A shift's items join the counts, and its scores never touch an act's best.
 
+## Known limits
+
+- A second tab can replace a shift without asking during its last crossing.
+- A damaged save starts afresh with no notice.
+- With full storage, a reload gives a second try, and the notice can cover the pads until it's dismissed.
+- A pen's touch bounces the rope.
+- With forced colors, the chosen act's button looks like the rest.
+- An egg's runny top can earn a tip for a raw underside, and three stars get praise even with a burnt side.
+
 ## The rules that it keeps
 
 The rules below are proved, for any wire and any play. The proofs cover the game's rules and not the page around them. So what the page draws, when it records an order or a score, and saving are only tested, and what's said here of scores and shifts holds across a reload only if the browser keeps its storage. The proofs don't rule out a panic.
