@@ -1,12 +1,13 @@
 // Starting a crossing again.
 import test_tabs { BrowserTab, css, role, wait }
-import ./playing { balance, place, ride, start }
+import ./helpers/keys_and_mouse { balance, ride }
+import ./helpers/logbooks { after_scores }
+import ./helpers/opening { start, with_book, with_book_on_touch_screen }
+import ./helpers/reading { place, tally }
+import ./helpers/twin { Twin, carry_full_breakfast, expect_plates_as_cooked }
 import ./rules/dish { Side }
-import ./rules/logbook { Logbook, after_scores }
+import ./rules/logbook { Logbook }
 import ./rules/verdict { look_words, mean_doneness }
-import ./screens/serving { carry_full_breakfast, expect_plates_as_cooked }
-import ./twin { Twin }
-import ./working { tally, with_book, with_book_on_touch_screen }
 
 with test_tabs
 

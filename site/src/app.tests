@@ -1,5 +1,7 @@
 import test_tabs { BrowserTab, css, open_blank_tab, open_tab, role, wait }
-import ./playing { aim, balance, lean, numbers, place, ride, start }
+import ./helpers/keys_and_mouse { aim, balance, ride }
+import ./helpers/opening { start }
+import ./helpers/reading { lean, numbers, place }
 
 with test_tabs
 

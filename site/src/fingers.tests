@@ -2,14 +2,14 @@
 import random
 import test_tabs { BrowserTab, css, wait }
 import ./camera { Camera }
-import ./playing { place }
+import ./helpers/fingers { hold_pad, tap_with_spare_finger }
+import ./helpers/opening { on_touch_screen }
+import ./helpers/reading { place, reach }
+import ./helpers/twin { is_drawn_at }
 import ./rules/act { Act }
 import ./rules/crossing { Crossing, Input }
 import ./rules/rider { Pedal }
 import ./rules/vector { Vector }
-import ./scene/guides { on_touch_screen }
-import ./touching { hold_pad, reach, tap_with_spare_finger }
-import ./twin { is_drawn_at }
 
 with test_tabs
 

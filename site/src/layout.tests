@@ -1,12 +1,13 @@
 // Whether the menu, the dialogs and the controls fit the window.
 import test_tabs { BrowserTab, css, wait }
-import ./rules/act { Act }
-import ./rules/logbook { Logbook, after_scores, old_book, ten_scores }
-import ./scene/guides { on_touch_screen }
-import ./working {
-  sizes, start_shift, supported_windows, unfold_shift, with_book, with_book_on_touch_screen,
-  with_largest_ticket,
+import ./helpers/logbooks { after_scores, old_book, ten_scores }
+import ./helpers/opening {
+  on_touch_screen, with_book, with_book_on_touch_screen, with_largest_ticket,
 }
+import ./helpers/shifts { start_shift, unfold_shift }
+import ./helpers/windows { sizes, supported_windows }
+import ./rules/act { Act }
+import ./rules/logbook { Logbook }
 
 with test_tabs
 

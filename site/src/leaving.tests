@@ -1,11 +1,14 @@
 // Leaving a shift and coming back to it, and working it from two tabs.
 import json
 import test_tabs { BrowserTab, css, open_tab, wait }
-import ./playing { ride }
-import ./rules/logbook { Logbook, after_scores }
+import ./helpers/keys_and_mouse { ride }
+import ./helpers/logbooks { after_scores }
+import ./helpers/opening { with_book }
+import ./helpers/reading { standing, tally }
+import ./helpers/shifts { carry, start_shift, take_and_give_up }
+import ./helpers/twin { Twin }
+import ./rules/logbook { Logbook }
 import ./rules/roster { Turn }
-import ./twin { Twin }
-import ./working { carry, standing, start_shift, take_and_give_up, tally, with_book }
 
 with test_tabs
 

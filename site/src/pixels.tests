@@ -1,39 +1,16 @@
-// These tests read the pixels that the browser painted, after every style sheet has had its say.
-// A test can't read a file, so pixels.mjs decodes their screenshots. Starting it takes `--scripts`,
-// so they're left out of a plain run, and test/pixels.sh runs them.
-import test_tabs { BoundingBox, BrowserTab, browser_only, css }
+// How the food and the lean gauge are painted. test/pixels.sh runs these.
+import test_tabs { BoundingBox, browser_only, css }
+import ./helpers/logbooks { after_scores }
+import ./helpers/opening { on_touch_screen, with_book }
+import ./helpers/pixels { Pixels, are_alike, column, photograph }
+import ./helpers/reading { side_in_receipt }
+import ./helpers/shifts { carry }
+import ./helpers/twin { cooked_colors, full_breakfast }
 import ./rules/act { Act }
 import ./rules/dish { Side }
-import ./rules/logbook { after_scores }
-import ./scene/guides { on_touch_screen }
 import ./scene/shade { Shade }
-import ./screens/receipt { side_in_receipt }
-import ./screens/serving { full_breakfast }
-import ./twin { cooked_colors }
-import ./working { carry, with_book }
 
-pub port Pixels {
-  open(screenshot: Str)
-  column(x: Int, top: Int, bottom: Int) -> List<Shade>
-}
-
-with test_tabs, Pixels = process("pixels.mjs")
-
-// Takes the picture that `column` then reads. Tests run side by side, so each needs its own name.
-pub fn photograph(tab: BrowserTab, name: Str) {
-  tab.screenshot(name)
-  Pixels.open(name)
-}
-
-// The pixels down a box, at this share of its width.
-pub fn column(box: BoundingBox, share: F64) -> List<Shade> {
-  (top, bottom) = (box.y.to_int_clamped(), (box.y + box.height).to_int_clamped())
-  Pixels.column((box.x + share * box.width).to_int_clamped(), top, bottom)
-}
-
-fn are_alike(a: Shade, b: Shade) -> Bool {
-  [a.red - b.red, a.green - b.green, a.blue - b.blue].all(gap => gap.abs() <= 2)
-}
+with test_tabs, Pixels = process("helpers/pixels.mjs")
 
 test "each strip on the plates is painted its own color, in its own place" {
   browser_only()

@@ -1,10 +1,10 @@
 // What has to stay in sight during a crossing.
 import test_tabs { BoundingBox, BrowserTab, css, wait }
+import ./helpers/fingers { balance_by_finger, move_pan, take_pan, tap_with_spare_finger }
+import ./helpers/opening { on_touch_screen, with_largest_ticket }
+import ./helpers/windows { supported_windows }
 import ./rules/act { Act }
 import ./rules/arm
-import ./scene/guides { on_touch_screen }
-import ./touching { balance_by_finger, move_pan, take_pan, tap_with_spare_finger }
-import ./working { supported_windows, with_largest_ticket }
 
 with test_tabs
 
@@ -17,7 +17,7 @@ fn grown(box: BoundingBox, by: F64) -> BoundingBox {
   BoundingBox { x: x - by, y: y - by, width: width + 2.0 * by, height: height + 2.0 * by }
 }
 
-pub fn is_in_window(box: BoundingBox, window: (Int, Int)) -> Bool {
+fn is_in_window(box: BoundingBox, window: (Int, Int)) -> Bool {
   0.0 <= box.x
     and box.x + box.width <= F64(window.0)
     and 0.0 <= box.y

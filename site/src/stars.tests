@@ -1,14 +1,13 @@
-// How the stars are painted. These read screenshots as pixels.tests does, and test/stars.sh runs
-// them.
+// How the stars are painted. test/stars.sh runs these.
 import test_tabs { BoundingBox, browser_only, css }
-import ./pixels { Pixels, column, photograph }
+import ./helpers/logbooks { after_scores }
+import ./helpers/opening { with_book, with_logbook }
+import ./helpers/pixels { Pixels, column, photograph }
+import ./helpers/shifts { carry }
 import ./rules/act { Act }
-import ./rules/logbook { after_scores }
 import ./scene/shade { Shade }
-import ./screens/bill { with_logbook }
-import ./working { carry, with_book }
 
-with test_tabs, Pixels = process("pixels.mjs")
+with test_tabs, Pixels = process("helpers/pixels.mjs")
 
 // How each star of a row looks. A hollow one's middle is the color of what's behind the row, and a
 // filled one's is far from that.

@@ -1,10 +1,11 @@
 // Tapping a button while other fingers are down.
 import test_tabs { BrowserTab, css, open_blank_tab, role, wait }
-import ./playing { place }
-import ./rules/logbook { Logbook, after_scores }
-import ./scene/guides { on_touch_screen }
-import ./touching { balance_by_finger, hold_pad, reach, take_pan, tap_with_spare_finger }
-import ./working { standing, start_shift, tally, unfold_shift, with_book_on_touch_screen }
+import ./helpers/fingers { balance_by_finger, hold_pad, take_pan, tap_with_spare_finger }
+import ./helpers/logbooks { after_scores }
+import ./helpers/opening { on_touch_screen, with_book_on_touch_screen }
+import ./helpers/reading { place, reach, standing, tally }
+import ./helpers/shifts { start_shift, unfold_shift }
+import ./rules/logbook { Logbook }
 
 with test_tabs
 

@@ -1,23 +1,8 @@
+import ../helpers/crossings { play }
 import ./crossing { Crossing, Input }
 import ./motion { pan_radius }
-import ./tick
-import ./understudy
 import ./vector { Vector }
 import ./verdict { Verdict, stars }
-
-// Plays to the end, or for three minutes. As with a person, each choice takes a while to reach the
-// hands.
-pub fn play(take trip: Crossing, reaction_ticks: Int) -> Crossing {
-  var pending = Deque<Input>()
-  for _ in 0..reaction_ticks { pending.push_back(Input {}) }
-  for _ in 0..180 * tick.ticks_per_second {
-    if trip.is_over() { break }
-    pending.push_back(understudy.choose(trip))
-    trip.step(pending.pop_front() else panic("one was just added"))
-  }
-
-  trip
-}
 
 test "every order fits in the pan" {
   expect each(Act.all).course().order.sum(item => item.dish.width) < 2.0 * pan_radius

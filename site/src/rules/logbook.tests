@@ -1,8 +1,9 @@
+import ../helpers/crossings { scoring }
+import ../helpers/logbooks { after_bad_morning, after_scores, old_book, take_next, ten_scores }
 import ./course { Course }
 import ./crossing { Input }
 import ./dish { Dish, golden }
 import ./rider { Pedal }
-import ./shift { fallen, given_up, scoring }
 import ./vector { Vector }
 
 // Carries an order across raw, which scores 33 for each egg and 0 for anything else. After a
@@ -65,45 +66,6 @@ test "a saved book that makes sense is read, and any that's read can take an ord
   var book = found else return
   book.note_order(Crossing(Act.full_breakfast.course()))
   expect counts(book) == (ordered + 3, served, Int(unserved) + 3)
-}
-
-// Takes the next guest's order, and leaves it on the wire.
-pub fn take_next(edit book: Logbook) -> Docket {
-  book.take_order(book.shift?.next_turn() else panic("nobody is next")) else panic("it's refused")
-}
-
-// Takes the next guest's order, and settles the crossing that's made of its course.
-pub fn cross(edit book: Logbook, ride: fn(Course) -> Crossing) {
-  docket = take_next(edit book)
-  expect book.settle(docket, ride(docket.turn.course())) is not none
-}
-
-// The book once a shift has been started, and its first guests served for these scores.
-pub fn after_scores(
-  number: ShiftNumber,
-  scores: [Score],
-  take book: Logbook = Logbook(),
-) -> Logbook {
-  book.start_shift(number)
-  for score in scores { cross(edit book, course => scoring(course, score)) }
-  book
-}
-
-pub const ten_scores: List<Score> = [80, 92, 79, 85, 34, 35, 100, 100, 0, 60]
-
-// Shift 7, which ends at its fourth guest.
-pub fn after_bad_morning(take book: Logbook) -> Logbook {
-  book.start_shift(7)
-  cross(edit book, course => fallen(course))
-  cross(edit book, course => scoring(course, 70))
-  cross(edit book, course => given_up(course))
-  cross(edit book, course => scoring(course, 20))
-  book
-}
-
-// This was saved before there were shifts.
-pub fn old_book() -> Logbook {
-  Logbook.read(`{"best":{"first_light":94},"ordered":12,"served":9}`) else panic("it can't be read")
 }
 
 test "a fall, giving up and a poor score are three complaints, and every item is counted" {

@@ -1,4 +1,4 @@
-import ./act { play }
+import ../helpers/crossings { play }
 import ./crossing { Crossing }
 import ./verdict { Verdict, stars }
 
@@ -17,7 +17,7 @@ test parse_shift_number {
   "99999999999999999999" => none
 }
 
-pub fn turns(shift: ShiftNumber) -> List<Turn> {
+fn turns(shift: ShiftNumber) -> List<Turn> {
   List.filled_by(guest_count, i => Turn { shift, number: i + 1 })
 }
 

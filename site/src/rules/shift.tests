@@ -1,33 +1,7 @@
-import ./arm
-import ./course { Course }
-import ./crossing { Input, arrived }
+import ../helpers/crossings { given_up, scoring }
+import ./crossing { arrived }
 import ./dish { Side }
 import ./verdict { donenesses }
-
-// A crossing that serves the whole order for just this score. Lateness makes up the last point.
-pub fn scoring(course: Course, score: Score) -> Crossing {
-  for miss in reverse 15..=75 {
-    cooking = Verdict.of(arrived(course, miss, miss)).cooking
-    if cooking >= score {
-      return arrived(course, miss, miss, seconds: course.patience + 2 * (cooking - score))
-    }
-  }
-
-  panic("a miss of 15 scores 100")
-}
-
-pub fn given_up(course: Course) -> Crossing {
-  var trip = Crossing(course)
-  trip.give_up()
-  trip
-}
-
-pub fn fallen(course: Course) -> Crossing {
-  var trip = Crossing(course)
-  while not trip.is_over() { trip.step(Input { pedal: :forward, aim: arm.farthest }) }
-  expect trip.ending == :fell
-  trip
-}
 
 fn take_next(edit shift: Shift) -> Docket {
   docket = Docket { turn: shift.next_turn() else panic("it's over"), serial: shift.rows.size }

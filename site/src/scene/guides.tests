@@ -1,22 +1,13 @@
 import test_tabs { BoundingBox, BrowserTab, css, role, wait }
 import ../camera { Camera }
-import ../playing { place }
+import ../helpers/logbooks { after_scores }
+import ../helpers/opening { on_touch_screen, with_book_on_touch_screen }
+import ../helpers/reading { place }
+import ../helpers/shifts { unfold_shift }
+import ../helpers/windows { sizes }
 import ../rules/act { Act }
-import ../rules/arm
-import ../rules/crossing { Crossing }
-import ../rules/logbook { Logbook, after_scores }
-import ../rules/vector { Vector }
-import ../working { sizes, unfold_shift, with_book_on_touch_screen }
 
 with test_tabs
-
-// The start of a crossing, in a window of this size that has the pads.
-pub fn on_touch_screen(act: Act, width: Int, height: Int) -> BrowserTab {
-  tab = with_book_on_touch_screen(Logbook(), width, height)
-  tab.tap("Act {act.number()}: {act.title}")
-  tab.tap("Take the order")
-  tab
-}
 
 // The gauge has to be in the window and clear of the rest, with room for its strokes and their
 // shadows.

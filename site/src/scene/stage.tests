@@ -1,11 +1,11 @@
 import math { pi }
 import test_tabs { css }
-import ../playing { colors, number, numbers, place }
+import ../helpers/reading { colors, number, numbers, place }
+import ../helpers/twin { Twin, cooked_colors, is_drawn_at }
 import ../rules/dish { Side }
 import ../rules/food { Food }
 import ../rules/torch { heat_at }
 import ../rules/vector { Vector }
-import ../twin { Twin, cooked_colors, is_drawn_at }
 
 with test_tabs
 

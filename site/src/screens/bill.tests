@@ -1,14 +1,7 @@
-import test_tabs { BrowserTab, css, open_blank_tab, open_tab, wait }
-import ../playing { start }
+import test_tabs { BrowserTab, css, open_tab, wait }
+import ../helpers/opening { start, with_logbook }
 
 with test_tabs
-
-pub fn with_logbook(saved: Str) -> BrowserTab {
-  tab = open_blank_tab()
-  tab.store(:local, "logbook", saved)
-  tab.visit("/")
-  tab
-}
 
 fn tally(tab: BrowserTab) -> List<Text> { tab.texts(css(".tally > *")) }
 

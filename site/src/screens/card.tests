@@ -1,9 +1,11 @@
-import test_tabs { BrowserTab, css, wait }
-import ../playing { place }
-import ../rules/logbook { Logbook, after_scores, cross, ten_scores }
-import ../rules/shift { given_up, scoring }
+import test_tabs { css, wait }
+import ../helpers/crossings { given_up, scoring }
+import ../helpers/logbooks { after_scores, cross, ten_scores }
+import ../helpers/opening { with_book }
+import ../helpers/reading { place, standing, tally }
+import ../helpers/shifts { carry, start_shift, take_and_give_up }
+import ../rules/logbook { Logbook }
 import ../rules/verdict { Score }
-import ../working { carry, standing, start_shift, take_and_give_up, tally, with_book }
 
 with test_tabs
 

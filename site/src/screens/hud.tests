@@ -1,7 +1,7 @@
 import test_tabs { BrowserTab, css, role, wait }
-import ../playing { aim, balance, colors, number, numbers, place, ride, ride_to_the_end, start }
-import ../rules/dish { Side }
-import ../working { on_wire }
+import ../helpers/keys_and_mouse { aim, balance, ride, ride_to_the_end }
+import ../helpers/opening { on_wire, start }
+import ../helpers/reading { colors, number, numbers, place }
 
 with test_tabs
 

@@ -1,6 +1,6 @@
 import test_tabs { BrowserTab, css, open_blank_tab, role, wait }
-import ../playing { place }
-import ../touching { balance_by_finger, hold_pad, move_pan, reach, take_pan }
+import ../helpers/fingers { balance_by_finger, hold_pad, move_pan, take_pan }
+import ../helpers/reading { place, reach }
 
 with test_tabs
 

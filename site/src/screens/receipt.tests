@@ -1,26 +1,21 @@
 import test_tabs { BrowserTab, becomes_true, css }
-import ../playing { colors }
+import ../helpers/crossings { given_up }
+import ../helpers/logbooks { after_scores, cross, ten_scores }
+import ../helpers/opening { with_book, with_book_on_touch_screen }
+import ../helpers/reading { colors, side_in_receipt, tally }
+import ../helpers/shifts { carry, start_shift, take_and_give_up, unfold_shift }
+import ../helpers/twin { cooked_colors }
+import ../helpers/windows { sizes }
 import ../rules/crossing { Crossing, arrived }
 import ../rules/dish { Item, Wish }
-import ../rules/logbook { Logbook, after_scores, cross, ten_scores }
-import ../rules/shift { given_up }
+import ../rules/logbook { Logbook }
 import ../rules/verdict { look_words, mean_doneness }
 import ../scene/shade { shade }
-import ../twin { cooked_colors }
-import ../working {
-  carry, sizes, start_shift, take_and_give_up, tally, unfold_shift, with_book,
-  with_book_on_touch_screen,
-}
 
 with test_tabs
 
 fn column(tab: BrowserTab, number: Int) -> List<Text> {
   tab.texts(css("tbody tr > :nth-child({number})"))
-}
-
-// Where an item's side is in the receipt. Rows and items count from 1.
-pub fn side_in_receipt(row: Int, item: Int, side: Side) -> Text {
-  "tbody tr:nth-child({row}) li:nth-child({item}) figure:nth-child({Int(side) + 1})"
 }
 
 fn expect_row_as_cooked(tab: BrowserTab, row: Int, trip: Crossing) {

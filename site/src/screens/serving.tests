@@ -1,10 +1,11 @@
 import test_tabs { becomes_true, css, role, wait }
-import ../playing { colors, place, ride_to_the_end, start }
-import ../rules/logbook { after_scores }
-import ../scene/face { outline }
+import ../helpers/keys_and_mouse { ride_to_the_end }
+import ../helpers/logbooks { after_scores }
+import ../helpers/opening { start, with_book }
+import ../helpers/reading { colors, place }
+import ../helpers/shifts { carry }
+import ../helpers/twin { cooked_colors, expect_plates_as_cooked, full_breakfast }
 import ../scene/shade { Shade }
-import ../twin { Twin, cooked_colors }
-import ../working { carry, with_book }
 
 with test_tabs
 
@@ -25,42 +26,6 @@ test "a pancake that's never flipped is served with one side brown and the other
   expect tab.texts(css("h3")) == ["Pancake 33 of 100"]
   expect tab.texts(css("dl div")) == ["Cooking 33", "Took 10 s On time", "Score 33"]
   expect tab.is_visible(role(:img, "0 of 3 stars")) and not tab.is_visible("Next act")
-}
-
-pub fn full_breakfast(stop_at: Int, bounce_at: Int) -> Twin {
-  carry_full_breakfast(Twin(:full_breakfast), stop_at, bounce_at)
-}
-
-// Carries the full breakfast across, with one stop of two seconds and one bounce. Their times are
-// in half seconds.
-pub fn carry_full_breakfast(take twin: Twin, stop_at: Int, bounce_at: Int) -> Twin {
-  var time = 0
-  while not twin.trip.is_over() {
-    twin.play(
-      if stop_at <= time < stop_at + 4 { :rest } else { :forward },
-      bounces: time == bounce_at,
-    )
-    time += 1
-  }
-
-  wait(1s)
-  twin
-}
-
-// Each served item has to be on its own plate, with its own outline and each strip's own color.
-pub fn expect_plates_as_cooked(twin: Twin) {
-  for i, item in twin.trip.foods {
-    plate = ".plate:nth-child({i + 1})"
-    expect twin.tab.count(css("{plate} .face")) == if item.is_served() { 2 } else { 0 }
-    if not item.is_served() { continue }
-
-    for side in Side.all {
-      figure = "{plate} figure:nth-child({Int(side) + 1})"
-      expect colors(twin.tab, figure, side.name) == cooked_colors(item, side)
-      expect twin.tab.attribute(css("{figure} .surface"), "d") == outline(item.dish)
-      expect twin.tab.count(css("{figure} [transform]")) == 0
-    }
-  }
 }
 
 test "each item of a full breakfast is on its own plate, with both sides as they cooked" {

@@ -1,6 +1,9 @@
 import test_tabs { css, role }
-import ../rules/logbook { Logbook, after_bad_morning, after_scores, old_book, ten_scores }
-import ../working { standing, start_shift, tally, with_book }
+import ../helpers/logbooks { after_bad_morning, after_scores, old_book, ten_scores }
+import ../helpers/opening { with_book }
+import ../helpers/reading { standing, tally }
+import ../helpers/shifts { start_shift }
+import ../rules/logbook { Logbook }
 
 with test_tabs
 

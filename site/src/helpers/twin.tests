@@ -1,16 +1,19 @@
-// A helper for page tests, which plays one crossing twice over: in the page, and by the rules
-// alone. A test can then ask whether the page shows just what the rules hold.
-import test_tabs { BrowserTab, wait }
-import ./playing { aim, place, start }
-import ./rules/act { Act }
-import ./rules/crossing { Crossing, Input }
-import ./rules/dish { Side }
-import ./rules/food { Food, strip_count }
-import ./rules/rider { Pedal }
-import ./rules/roster { Turn }
-import ./rules/tick { ticks_per_second }
-import ./rules/vector { Vector }
-import ./scene/shade { Shade, shade }
+// Playing one crossing twice over: in the page, and by the rules alone. A test can then ask whether
+// the page shows just what the rules hold.
+import test_tabs { BrowserTab, css, wait }
+import ../rules/act { Act }
+import ../rules/crossing { Crossing, Input }
+import ../rules/dish { Side }
+import ../rules/food { Food, strip_count }
+import ../rules/rider { Pedal }
+import ../rules/roster { Turn }
+import ../rules/tick { ticks_per_second }
+import ../rules/vector { Vector }
+import ../scene/face { outline }
+import ../scene/shade { Shade, shade }
+import ./keys_and_mouse { aim }
+import ./opening { start }
+import ./reading { colors, place }
 
 pub type Twin { pub readonly tab: BrowserTab, pub readonly trip: Crossing, pedal: Pedal = :rest }
 
@@ -66,4 +69,40 @@ pub fn cooked_colors(item: Food, side: Side) -> List<Shade> {
     strip_count,
     strip => shade(item.dish, 100 * browning[strip] / item.dish.heat_needed),
   )
+}
+
+pub fn full_breakfast(stop_at: Int, bounce_at: Int) -> Twin {
+  carry_full_breakfast(Twin(:full_breakfast), stop_at, bounce_at)
+}
+
+// Carries the full breakfast across, with one stop of two seconds and one bounce. Their times are
+// in half seconds.
+pub fn carry_full_breakfast(take twin: Twin, stop_at: Int, bounce_at: Int) -> Twin {
+  var time = 0
+  while not twin.trip.is_over() {
+    twin.play(
+      if stop_at <= time < stop_at + 4 { :rest } else { :forward },
+      bounces: time == bounce_at,
+    )
+    time += 1
+  }
+
+  wait(1s)
+  twin
+}
+
+// Each served item has to be on its own plate, with its own outline and each strip's own color.
+pub fn expect_plates_as_cooked(twin: Twin) {
+  for i, item in twin.trip.foods {
+    plate = ".plate:nth-child({i + 1})"
+    expect twin.tab.count(css("{plate} .face")) == if item.is_served() { 2 } else { 0 }
+    if not item.is_served() { continue }
+
+    for side in Side.all {
+      figure = "{plate} figure:nth-child({Int(side) + 1})"
+      expect colors(twin.tab, figure, side.name) == cooked_colors(item, side)
+      expect twin.tab.attribute(css("{figure} .surface"), "d") == outline(item.dish)
+      expect twin.tab.count(css("{figure} [transform]")) == 0
+    }
+  }
 }

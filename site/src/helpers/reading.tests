@@ -1,15 +1,8 @@
-// Helpers for page tests, which play by looking at the picture as a person would.
-import test_tabs { BrowserTab, css, open_tab, role, wait }
-import ./rules/vector { Vector }
-import ./scene/shade { Shade }
-
-pub fn start(act: Str = "Act 1: First Light") -> BrowserTab {
-  tab = open_tab("/")
-  tab.set_frame_rate(10)
-  tab.click(act)
-  tab.click("Take the order")
-  tab
-}
+// Reading back what the page shows.
+import test_tabs { BrowserTab, css }
+import ../rules/dish { Side }
+import ../rules/vector { Vector }
+import ../scene/shade { Shade }
 
 // The numbers that an attribute passes to a function, such as "translate" or "rgb".
 pub fn numbers(tab: BrowserTab, selector: Str, attribute: Str, name: Str) -> List<F64> {
@@ -21,6 +14,20 @@ pub fn numbers(tab: BrowserTab, selector: Str, attribute: Str, name: Str) -> Lis
 pub fn number(tab: BrowserTab, selector: Str, attribute: Str) -> F64 {
   tab.attribute(css(selector), attribute)?.to_float() else panic("{attribute} isn't a number")
 }
+
+pub fn place(tab: BrowserTab, selector: Str) -> Vector {
+  parts = numbers(tab, selector, "transform", "translate")
+  Vector { x: parts[0], y: parts[1] }
+}
+
+// The rider's lean, in degrees. They're drawn sitting 5.7 degrees further back.
+pub fn lean(tab: BrowserTab) -> F64 { numbers(tab, ".body", "transform", "rotate")[0] + 5.7 }
+
+// Where the wheel is in the picture while the rope is still. The gauge hangs from there.
+pub fn anchor(tab: BrowserTab) -> Vector { place(tab, "g:has(> .lean-gauge)") }
+
+// How far the pan is from the wheel.
+pub fn reach(tab: BrowserTab) -> Vector { place(tab, ".pan") - place(tab, ".rider") }
 
 // The color that one side is painted at the middle of each strip, from left to right. This finds
 // the paint as a browser does, by following the surface's fill to the gradient with that id.
@@ -47,39 +54,14 @@ pub fn colors(tab: BrowserTab, within: Str, side: Str) -> List<Shade> {
   })
 }
 
-pub fn place(tab: BrowserTab, selector: Str) -> Vector {
-  parts = numbers(tab, selector, "transform", "translate")
-  Vector { x: parts[0], y: parts[1] }
+// Where an item's side is in the receipt. Rows and items count from 1.
+pub fn side_in_receipt(row: Int, item: Int, side: Side) -> Text {
+  "tbody tr:nth-child({row}) li:nth-child({item}) figure:nth-child({Int(side) + 1})"
 }
 
-// The rider's lean, in degrees. They're drawn sitting 5.7 degrees further back.
-pub fn lean(tab: BrowserTab) -> F64 { numbers(tab, ".body", "transform", "rotate")[0] + 5.7 }
-
-// Points this far from the wheel. In a window of 1280 by 800, the wheel is at 360, 430.
-pub fn aim(tab: BrowserTab, x: F64, y: F64) {
-  tab.point_at(role(:img, "The high wire"), 360.0 + x, 430.0 + y)
+// The card's count of guests, its takings and its complaints.
+pub fn standing(tab: BrowserTab) -> List<Text> {
+  tab.texts(css(".greeting hgroup p, .greeting dl div:not(:first-child)"))
 }
 
-// Follows the dotted line, with the pan at one height. Each step of a test in Chromium is slow, so
-// the pointer moves only twice a second.
-pub fn balance(tab: BrowserTab, time: Duration, height: F64 = -70.0) {
-  for _ in 0..time.ms() / 500 {
-    aim(tab, place(tab, ".balance-line").x, height)
-    wait(500ms)
-  }
-}
-
-// Pedals forward in balance. The rider covers 150 a second, and then coasts a little.
-pub fn ride(tab: BrowserTab, time: Duration, height: F64 = -70.0) {
-  tab.key_down("d")
-  balance(tab, time, height: height)
-  tab.key_up("d")
-}
-
-// Pedals until the crossing is over, and waits for the verdict.
-pub fn ride_to_the_end(tab: BrowserTab, height: F64) {
-  tab.key_down("d")
-  while tab.count(css(".balance-line")) == 1 { balance(tab, 500ms, height: height) }
-  tab.key_up("d")
-  wait(1s)
-}
+pub fn tally(tab: BrowserTab) -> List<Text> { tab.texts(css(".tally > *, .record")) }

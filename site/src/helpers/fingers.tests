@@ -1,14 +1,6 @@
-// Helpers for page tests that play with several fingers. Finger 1 holds the pan, and finger 2 is
-// the thumb on the pads.
+// Playing on a touch screen. Finger 1 holds the pan, and finger 2 is the thumb on the pads.
 import test_tabs { BrowserTab, role, wait }
-import ./playing { place }
-import ./rules/vector { Vector }
-
-// Where the wheel is in the picture while the rope is still. The gauge hangs from there.
-pub fn anchor(tab: BrowserTab) -> Vector { place(tab, "g:has(> .lean-gauge)") }
-
-// How far the pan is from the wheel.
-pub fn reach(tab: BrowserTab) -> Vector { place(tab, ".pan") - place(tab, ".rider") }
+import ./reading { anchor, place }
 
 // Puts a finger on the picture, 90 below where it's to hold the pan.
 pub fn take_pan(tab: BrowserTab, x: F64, y: F64, finger: Int = 1) {
