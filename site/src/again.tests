@@ -2,11 +2,10 @@
 import test_tabs { BrowserTab, css, role, wait }
 import ./helpers/keys_and_mouse { balance, ride }
 import ./helpers/logbooks { after_scores }
-import ./helpers/opening { start, with_book, with_book_on_touch_screen }
+import ./helpers/opening { open_act, open_menu, tablet }
 import ./helpers/reading { place, tally }
 import ./helpers/twin { Twin, carry_full_breakfast, expect_plates_as_cooked }
 import ./rules/dish { Side }
-import ./rules/logbook { Logbook }
 import ./rules/verdict { look_words, mean_doneness }
 
 with test_tabs
@@ -20,9 +19,7 @@ fn expect_at_the_start(tab: BrowserTab) {
 
 test "a touch on Start again drops the order, and takes a fresh one with no count" {
   set_time_limit(2m)
-  tab = with_book_on_touch_screen(Logbook(), 1280, 800)
-  tab.tap("Act 3: Short Stack")
-  tab.tap("Take the order")
+  tab = open_act(:short_stack, device: tablet)
   ride(tab, 1500ms)
   tab.tap("Pause")
   expect tab.texts(css("dialog button")) == ["Go on", "Start again", "Give up"]
@@ -55,7 +52,7 @@ test "R swaps a burnt pancake for a raw one, and the clock waits" {
 
 test "after R in a fall, or just after one, no verdict comes" {
   set_time_limit(2m)
-  tab = start("Act 3: Short Stack")
+  tab = open_act(:short_stack)
   tab.key_down("d")
 
   // The dotted line goes when the rider tips. The fall lasts 1.5 seconds, and the curtain 0.75.
@@ -71,7 +68,7 @@ test "after R in a fall, or just after one, no verdict comes" {
 
 test "R works in the pause dialog, in the count and at a verdict, and once if it's held" {
   set_time_limit(2m)
-  tab = start("Act 3: Short Stack")
+  tab = open_act(:short_stack)
   ride(tab, 1500ms)
   tab.press("escape")
   for button in each([], ["Go on"], ["Give up"]) { tab.click(button) }
@@ -93,7 +90,7 @@ test "R works in the pause dialog, in the count and at a verdict, and once if it
 
 test "a pedal that's still held does nothing until it's pressed again, though its key repeats" {
   set_time_limit(2m)
-  tab = start()
+  tab = open_act(:first_light)
   tab.key_down("d")
   balance(tab, 1s)
   buttons: List<Str> = each([], ["Pause", "Start again"], ["Pause", "Give up", "Try again"])
@@ -119,7 +116,7 @@ test "a pedal that's still held does nothing until it's pressed again, though it
 
 test "a pedal that's pressed in the pause dialog or on a card still works once it repeats" {
   set_time_limit(2m)
-  tab = with_book(after_scores(42, []))
+  tab = open_menu(book: after_scores(42, []))
   tab.click("Take the order")
   tab.press("r")
   tab.click("Pause")
@@ -137,8 +134,7 @@ test "a pedal that's pressed in the pause dialog or on a card still works once i
 
 test "a thumb that's still on a pad does nothing after Start again" {
   set_time_limit(2m)
-  tab = with_book_on_touch_screen(Logbook(), 1280, 800)
-  tab.tap("Take the order")
+  tab = open_act(:first_light, device: tablet)
   tab.finger_down("Pedal forward", 20.0, 20.0, finger: 2)
   wait(1s)
   expect place(tab, ".rider").x > 0.0
@@ -164,7 +160,7 @@ fn scene(tab: BrowserTab) -> List<Text?> {
 
 test "after starting again with food in the air, the same play serves the same breakfast" {
   set_time_limit(4m)
-  tab = start("Act 5: The Full Breakfast")
+  tab = open_act(:full_breakfast)
   at_first = scene(tab)
   ride(tab, 4s)
   tab.press("space")
@@ -191,7 +187,7 @@ test "after starting again with food in the air, the same play serves the same b
 
 test "R works as a capital, and not with Ctrl, Alt or Meta" {
   set_time_limit(2m)
-  tab = start()
+  tab = open_act(:first_light)
   ride(tab, 1s)
   if each(true, false) { tab.press("escape") }
   for chord in ["ctrl+r", "alt+r", "meta+r"] { tab.press(chord) }
@@ -203,7 +199,7 @@ test "R works as a capital, and not with Ctrl, Alt or Meta" {
 test "R short of the far platform leaves the best score alone" {
   set_time_limit(3m)
   saved = `{"best": {"first_light": 60}, "ordered": 1, "served": 1}`
-  tab = with_book(Logbook.read(saved) else panic("it can't be read"))
+  tab = open_menu(saved: saved)
   tab.click("Take the order")
   var twin = Twin.joining(tab, :first_light)
   for time in 0..26 {
@@ -239,7 +235,7 @@ test "R at a verdict of three stars starts the same act, and the score stands" {
 }
 
 test "the menu lists R, where it starts nothing, and is a letter in the number's field" {
-  tab = with_book(Logbook())
+  tab = open_menu()
   expect tab.texts(css(".for-keys div")).has("R Start the act again")
   tab.press("r")
   tab.type("Number", "4")
@@ -253,7 +249,7 @@ fn all_there_is(tab: BrowserTab) -> (Text, F64, Text?) {
 
 test "nothing gives a shift's guest a second try, or leaves the shift for an act" {
   set_time_limit(2m)
-  tab = with_book(after_scores(42, [0, 0]))
+  tab = open_menu(book: after_scores(42, [0, 0]))
   for button in [
     "Go on with shift 42", "Take the order", "Pause", "Go on", "Pause", "Give up",
     "See the receipt", "Menu", "See the receipt",

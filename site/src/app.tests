@@ -1,6 +1,6 @@
 import test_tabs { BrowserTab, css, open_blank_tab, open_tab, role, wait }
 import ./helpers/keys_and_mouse { aim, balance, ride }
-import ./helpers/opening { start }
+import ./helpers/opening { open_act, open_menu }
 import ./helpers/reading { lean, numbers, place }
 
 with test_tabs
@@ -32,8 +32,7 @@ test "each act has its own torches, knots and food" {
 }
 
 test "a swaying torch is drawn where it is now" {
-  tab = open_tab("/")
-  tab.set_frame_rate(10)
+  tab = open_menu()
   tab.click("Act 3: Short Stack")
 
   // It's at 500 + 45 sin(500 + 1.1 t), and the clock starts after 0.6 seconds.
@@ -57,7 +56,7 @@ test "the wind's streaks blow the way that it pushes" {
 }
 
 test "the pan goes to the pointer, as far as the arm reaches" {
-  tab = start()
+  tab = open_act(:first_light)
   aim(tab, 300.0, -120.0)
   wait(2s)
   expect place(tab, ".pan").x == 250.0 and place(tab, ".pan").y == -120.0
@@ -68,7 +67,7 @@ test "the pan goes to the pointer, as far as the arm reaches" {
 
 test "either pair of keys pedals both ways, and the wheel stops when they're let go" {
   (forward, back) = each(("d", "a"), ("right", "left"))
-  tab = start()
+  tab = open_act(:first_light)
   tab.key_down(forward)
   balance(tab, 2s)
   tab.key_up(forward)
@@ -82,7 +81,7 @@ test "either pair of keys pedals both ways, and the wheel stops when they're let
 }
 
 test "both pedals at once cancel out" {
-  tab = start()
+  tab = open_act(:first_light)
   tab.key_down("a")
   tab.key_down("d")
   wait(1s)
@@ -90,7 +89,7 @@ test "both pedals at once cancel out" {
 }
 
 test "holding the pan out tips the rider forward, and pulling it in tips them back" {
-  tab = start()
+  tab = open_act(:first_light)
   ride(tab, 1500ms)
   balance(tab, 3s)
   way = each(1.0, -1.0)
@@ -101,7 +100,7 @@ test "holding the pan out tips the rider forward, and pulling it in tips them ba
 }
 
 test "Space or a click bounces the food into the air" {
-  tab = start()
+  tab = open_act(:first_light)
   ride(tab, 2s)
   expect tab.count(css(".in-air")) == 0
   if each(true, false) {
@@ -116,7 +115,7 @@ test "Space or a click bounces the food into the air" {
 }
 
 test "a pause stops everything, and play goes on after a count of three" {
-  tab = start()
+  tab = open_act(:first_light)
   ride(tab, 1500ms)
   if each(true, false) { tab.press("escape") } else { tab.hide() }
   tab.show()
@@ -133,7 +132,7 @@ test "a pause stops everything, and play goes on after a count of three" {
 }
 
 test "holding Escape down leaves the game paused" {
-  tab = start()
+  tab = open_act(:first_light)
   tab.key_down("escape")
   wait(500ms)
   tab.key_repeat("escape")
@@ -148,8 +147,7 @@ fn screens(tab: BrowserTab) -> List<Bool> {
 
 test "a key that's held acts once, on every screen and on the one that it leads to" {
   set_time_limit(2m)
-  tab = open_tab("/")
-  tab.set_frame_rate(10)
+  tab = open_menu()
   for button in each([], ["Take the order"], ["Take the order", "Pause"]) { tab.click(button) }
 
   key = each("escape", "enter")
@@ -164,7 +162,7 @@ test "a key that's held acts once, on every screen and on the one that it leads 
 
 test "a key that's still held when a crossing ends doesn't dismiss the verdict" {
   set_time_limit(2m)
-  tab = start()
+  tab = open_act(:first_light)
   tab.key_down("d")
 
   // The dotted line goes when the rider tips. The fall lasts 1.5 seconds, and the curtain 0.75.
@@ -181,7 +179,7 @@ test "a key that's still held when a crossing ends doesn't dismiss the verdict" 
 }
 
 test "a pedal that's let go during a pause doesn't stick" {
-  tab = start()
+  tab = open_act(:first_light)
   tab.key_down("d")
   balance(tab, 1s)
   tab.press("escape")
@@ -193,7 +191,6 @@ test "a pedal that's let go during a pause doesn't stick" {
 
 test "random steps never break the page" {
   set_time_limit(2m)
-  tab = open_tab("/")
-  tab.set_frame_rate(10)
+  tab = open_menu()
   tab.run_random_steps(40)
 }

@@ -3,7 +3,7 @@ import random
 import test_tabs { BrowserTab, css, wait }
 import ./camera { Camera }
 import ./helpers/fingers { hold_pad, tap_with_spare_finger }
-import ./helpers/opening { on_touch_screen }
+import ./helpers/opening { open_act, phone }
 import ./helpers/reading { place, reach }
 import ./helpers/twin { is_drawn_at }
 import ./rules/act { Act }
@@ -36,7 +36,7 @@ data Finger { spot: Spot, pedal: Pedal? }
 test "drawn landings, slides and lifts move the rider and the pan just as the rules would" {
   set_time_limit(5m)
   var rng = random.new(each(0..4))
-  tab = on_touch_screen(:first_light, 390, 800)
+  tab = open_act(:first_light, device: phone)
   var trip = Crossing(Act.first_light.course()), fingers = Map<Int, Finger>(), input = Input {}
   camera = Camera.for_crossing(trip, window)
   for _ in 0..40 {
@@ -79,7 +79,7 @@ test "drawn landings, slides and lifts move the rider and the pan just as the ru
 
 test "a thumb keeps its pad through a pause, unless it slides to the other or lifts" {
   set_time_limit(2m)
-  tab = on_touch_screen(:first_light, 390, 800)
+  tab = open_act(:first_light, device: phone)
   hold_pad(tab, "Pedal back")
   tap_with_spare_finger(tab, "Pause")
   slide(tab, 2, :forward_pad)
@@ -94,7 +94,7 @@ test "a thumb keeps its pad through a pause, unless it slides to the other or li
 
 test "a thumb that's held from an earlier crossing does nothing until it's pressed again" {
   set_time_limit(2m)
-  tab = on_touch_screen(:first_light, 390, 800)
+  tab = open_act(:first_light, device: phone)
   hold_pad(tab, "Pedal back")
   for button in each(["Pause", "Start again"], ["Pause", "Give up", "Try again"]) {
     tap_with_spare_finger(tab, button)
@@ -110,7 +110,7 @@ test "a thumb that's held from an earlier crossing does nothing until it's press
 }
 
 test "a mouse that's pressed on a pad is a thumb until it's let go" {
-  tab = on_touch_screen(:first_light, 390, 800)
+  tab = open_act(:first_light, device: phone)
   tab.point_at("Pedal forward", 30.0, 30.0)
   tab.pointer_down()
   tab.point_at("Pedal forward", 200.0, -400.0)

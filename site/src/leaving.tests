@@ -1,9 +1,9 @@
 // Leaving a shift and coming back to it, and working it from two tabs.
 import json
-import test_tabs { BrowserTab, css, open_tab, wait }
+import test_tabs { BrowserTab, css, wait }
 import ./helpers/keys_and_mouse { ride }
 import ./helpers/logbooks { after_scores }
-import ./helpers/opening { with_book }
+import ./helpers/opening { open_menu }
 import ./helpers/reading { standing, tally }
 import ./helpers/shifts { carry, start_shift, take_and_give_up }
 import ./helpers/twin { Twin }
@@ -14,7 +14,7 @@ with test_tabs
 
 test "leaving between guests costs nothing, and leaving on the wire is one complaint" {
   set_time_limit(3m)
-  tab = with_book(Logbook())
+  tab = open_menu()
   start_shift(tab, "81")
   _ = carry(tab, 81, 1)
   tab.reload()
@@ -43,7 +43,7 @@ test "leaving between guests costs nothing, and leaving on the wire is one compl
 }
 
 test "leaving on the wire can be the third complaint, and the menu then offers the receipt" {
-  tab = with_book(after_scores(42, [0, 70, 0]))
+  tab = open_menu(book: after_scores(42, [0, 70, 0]))
   tab.click("Go on with shift 42")
   tab.click("Take the order")
   tab.reload()
@@ -54,7 +54,7 @@ test "leaving on the wire can be the third complaint, and the menu then offers t
 }
 
 test "an act that's played between guests, with no reload, isn't part of the shift" {
-  tab = with_book(after_scores(42, [70]))
+  tab = open_menu(book: after_scores(42, [70]))
   tab.click("Go on with shift 42")
   take_and_give_up(tab)
   tab.click("Menu")
@@ -67,7 +67,7 @@ test "an act that's played between guests, with no reload, isn't part of the shi
 
 // Two tabs that both show the first card of shift 81.
 fn two_tabs() -> (BrowserTab, BrowserTab) {
-  (first, second) = (with_book(after_scores(81, [])), open_tab("/"))
+  (first, second) = (open_menu(book: after_scores(81, [])), open_menu())
   for tab in [first, second] { tab.click("Go on with shift 81") }
   (first, second)
 }
@@ -86,7 +86,7 @@ test "a card follows what another tab does with the shift" {
 }
 
 test "a tab that hasn't heard that an order was taken can't take it again" {
-  tab = with_book(after_scores(42, []))
+  tab = open_menu(book: after_scores(42, []))
   tab.click("Go on with shift 42")
   tab.store(:local, "logbook", json.encode(after_scores(42, [0])), is_heard: false)
   tab.click("Take the order")
@@ -94,7 +94,7 @@ test "a tab that hasn't heard that an order was taken can't take it again" {
 }
 
 test "a tab that hasn't heard of an unfinished shift still asks before replacing it" {
-  tab = with_book(Logbook())
+  tab = open_menu()
   tab.store(:local, "logbook", json.encode(after_scores(42, [70])), is_heard: false)
   start_shift(tab, "43")
   expect tab.is_visible("Replace it")
@@ -117,7 +117,7 @@ test "a crossing that another tab has gone on from stays one complaint, and says
 }
 
 test "a shift goes on while the browser's storage is full" {
-  tab = with_book(Logbook())
+  tab = open_menu(book: Logbook())
   tab.set_storage_full(true)
   start_shift(tab, "42")
   take_and_give_up(tab)
@@ -127,7 +127,7 @@ test "a shift goes on while the browser's storage is full" {
 }
 
 test "a crossing ends without harm if the browser's storage is cleared during it" {
-  tab = with_book(after_scores(42, []))
+  tab = open_menu(book: after_scores(42, []))
   tab.click("Go on with shift 42")
   tab.click("Take the order")
   tab.store(:local, "logbook", none)
@@ -138,7 +138,7 @@ test "a crossing ends without harm if the browser's storage is cleared during it
 
 test "random steps never break a shift" {
   set_time_limit(2m)
-  tab = with_book(after_scores(42, List.filled(8, 70)))
+  tab = open_menu(book: after_scores(42, List.filled(8, 70)))
   tab.click("Go on with shift 42")
   tab.run_random_steps(40)
 }

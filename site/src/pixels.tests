@@ -1,7 +1,7 @@
 // How the food and the lean gauge are painted. test/pixels.sh runs these.
 import test_tabs { BoundingBox, browser_only, css }
 import ./helpers/logbooks { after_scores }
-import ./helpers/opening { on_touch_screen, with_book }
+import ./helpers/opening { open_act, open_menu, touch_screen }
 import ./helpers/pixels { Pixels, are_alike, column, photograph }
 import ./helpers/reading { side_in_receipt }
 import ./helpers/shifts { carry }
@@ -45,7 +45,7 @@ test "each strip on the receipt is painted its own color, in its own place" {
   set_time_limit(3m)
 
   // Guest 5's complaint is the third.
-  tab = with_book(after_scores(42, [0, 0, 70, 70]))
+  tab = open_menu(book: after_scores(42, [0, 0, 70, 70]))
   tab.click("Go on with shift 42")
   trip = carry(tab, 42, 5).trip
   tab.click("See the receipt")
@@ -74,7 +74,7 @@ test "the lean gauge is solid, with a dark edge, against every act's sky and tow
   browser_only()
   set_time_limit(3m)
   act = each(Act.all)
-  tab = on_touch_screen(act, 844, 390)
+  tab = open_act(act, device: touch_screen((844, 390)))
   photograph(tab, "gauge-{act.name}")
 
   box = tab.bounding_box(css(".lean-gauge"))

@@ -1,8 +1,8 @@
 // What has to stay in sight during a crossing.
 import test_tabs { BoundingBox, BrowserTab, css, wait }
 import ./helpers/fingers { balance_by_finger, move_pan, take_pan, tap_with_spare_finger }
-import ./helpers/opening { on_touch_screen, with_largest_ticket }
-import ./helpers/windows { supported_windows }
+import ./helpers/opening { largest_ticket, open_act, open_turn, tablet, touch_screen }
+import ./helpers/windows { WindowSize, supported_windows }
 import ./rules/act { Act }
 import ./rules/arm
 
@@ -17,7 +17,7 @@ fn grown(box: BoundingBox, by: F64) -> BoundingBox {
   BoundingBox { x: x - by, y: y - by, width: width + 2.0 * by, height: height + 2.0 * by }
 }
 
-fn is_in_window(box: BoundingBox, window: (Int, Int)) -> Bool {
+fn is_in_window(box: BoundingBox, window: WindowSize) -> Bool {
   0.0 <= box.x
     and box.x + box.width <= F64(window.0)
     and 0.0 <= box.y
@@ -29,7 +29,7 @@ const covers = "main > :not(.stage, .hud, .pads), .hud > :not(.corner), .corner 
 
 // The pan's middle, the whole gauge and each item's middle have to be in the window and uncovered,
 // with 4 pixels to spare. Food that has fallen past the pan may leave the window.
-fn expect_in_sight(tab: BrowserTab, window: (Int, Int)) {
+fn expect_in_sight(tab: BrowserTab, window: WindowSize) {
   boxes = tab.bounding_boxes(css(".pan .floor, .morsel > g:nth-child(2), .lean-gauge"))
   (pan, gauge) = (middle(boxes[0]), boxes[boxes.size - 1])
   foods = boxes[1..boxes.size - 1].map(middle)
@@ -43,7 +43,7 @@ fn expect_in_sight(tab: BrowserTab, window: (Int, Int)) {
   }
 }
 
-fn expect_notes_readable(tab: BrowserTab, window: (Int, Int)) {
+fn expect_notes_readable(tab: BrowserTab, window: WindowSize) {
   boxes = tab.bounding_boxes(css(covers))
   for note in [".ticket", ".hint"] {
     box = tab.bounding_box(css(note))
@@ -63,7 +63,7 @@ fn ride_out(tab: BrowserTab, height: F64) {
 test "in a small window, the pan, the gauge and the food show all through a bounce" {
   set_time_limit(5m)
   window = each((375, 553), (390, 664), (568, 320), (640, 600), (960, 970))
-  tab = on_touch_screen(each(Act.first_light, Act.full_breakfast), window.0, window.1)
+  tab = open_act(each(Act.first_light, Act.full_breakfast), device: touch_screen(window))
   for height in [arm.resting.y, arm.nearest.y] {
     ride_out(tab, height)
     expect_notes_readable(tab, window)
@@ -88,7 +88,7 @@ test "in a small window, the pan, the gauge and the food show all through a boun
 
 test "in every supported window, the pan, the gauge, the ticket and the hint are clear, even in a count" {
   set_time_limit(5m)
-  tab = with_largest_ticket()
+  tab = open_turn(largest_ticket, device: tablet)
   match each("high", "low", "after a drop") {
     "high" => take_pan(tab, arm.nearest.x, arm.nearest.y)
     "low" => take_pan(tab, arm.nearest.x, arm.farthest.y)
@@ -117,7 +117,7 @@ test "in a window of any shape, a bounce from each corner of the pan's reach sta
   set_time_limit(5m)
   window = each((360, 550), (360, 620), (549, 550), (551, 550), (568, 320), (770, 320), (1280, 800))
   (x, y) = (each(arm.nearest.x, arm.farthest.x), each(arm.nearest.y, arm.farthest.y))
-  tab = with_largest_ticket()
+  tab = open_turn(largest_ticket, device: tablet)
   tab.resize(window.0, window.1)
   ride_out(tab, y)
 

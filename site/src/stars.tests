@@ -1,7 +1,7 @@
 // How the stars are painted. test/stars.sh runs these.
 import test_tabs { BoundingBox, browser_only, css }
 import ./helpers/logbooks { after_scores }
-import ./helpers/opening { with_book, with_logbook }
+import ./helpers/opening { open_menu }
 import ./helpers/pixels { Pixels, column, photograph }
 import ./helpers/shifts { carry }
 import ./rules/act { Act }
@@ -28,8 +28,8 @@ fn filled(count: Int) -> List<Text> {
 test "whichever act is chosen, just the stars that were earned look filled" {
   browser_only()
   set_time_limit(3m)
-  tab = with_logbook(
-    `{"best": {"first_light": 99, "full_breakfast": 53}, "ordered": 4, "served": 4}`
+  tab = open_menu(
+    saved: `{"best": {"first_light": 99, "full_breakfast": 53}, "ordered": 4, "served": 4}`
   )
   for act in Act.all {
     tab.click("Act {act.number()}: {act.title}")
@@ -41,7 +41,7 @@ test "whichever act is chosen, just the stars that were earned look filled" {
 test "a verdict of 58 shows one filled star and two hollow" {
   browser_only()
   set_time_limit(3m)
-  tab = with_book(after_scores(29, []))
+  tab = open_menu(book: after_scores(29, []))
   tab.click("Go on with shift 29")
   _ = carry(tab, 29, 1, height: -120.25)
   expect tab.texts(css(".total dd")) == ["58"]

@@ -1,11 +1,10 @@
 // Tapping a button while other fingers are down.
-import test_tabs { BrowserTab, css, open_blank_tab, role, wait }
+import test_tabs { BrowserTab, css, role, wait }
 import ./helpers/fingers { balance_by_finger, hold_pad, take_pan, tap_with_spare_finger }
 import ./helpers/logbooks { after_scores }
-import ./helpers/opening { on_touch_screen, with_book_on_touch_screen }
+import ./helpers/opening { open_act, open_menu, phone, touch_screen }
 import ./helpers/reading { place, reach, standing, tally }
 import ./helpers/shifts { start_shift, unfold_shift }
-import ./rules/logbook { Logbook }
 
 with test_tabs
 
@@ -13,9 +12,9 @@ fn is_muted(tab: BrowserTab) -> Bool { tab.attribute("Mute", "aria-pressed") == 
 
 test "a third finger pauses a shift, goes on, and gives up for one complaint" {
   set_time_limit(2m)
-  (width, height) = each((390, 800), (844, 390))
-  tab = with_book_on_touch_screen(Logbook(), width, height)
-  unfold_shift(tab, width)
+  window = each((390, 800), (844, 390))
+  tab = open_menu(device: touch_screen(window))
+  unfold_shift(tab, window)
   start_shift(tab, "42")
   tab.tap("Take the order")
   take_pan(tab, 215.0, -70.0)
@@ -42,7 +41,7 @@ test "a third finger pauses a shift, goes on, and gives up for one complaint" {
 
 test "each tap on Mute switches the sound once, and leaves the pan where it is" {
   set_time_limit(2m)
-  tab = on_touch_screen(:first_light, 390, 800)
+  tab = open_act(:first_light, device: phone)
   take_pan(tab, 260.0, -120.0)
   wait(2s)
   held_at = reach(tab)
@@ -60,7 +59,7 @@ test "each tap on Mute switches the sound once, and leaves the pan where it is" 
 
 test "with a finger on the picture, Pause and Start again count one fresh order" {
   set_time_limit(2m)
-  tab = on_touch_screen(:first_light, 390, 800)
+  tab = open_act(:first_light, device: phone)
   take_pan(tab, 215.0, -70.0)
   tap_with_spare_finger(tab, "Pause")
   tap_with_spare_finger(tab, "Start again")
@@ -71,17 +70,6 @@ test "with a finger on the picture, Pause and Start again count one fresh order"
 
 // What a player can see of the game, and what it has saved.
 fn state(tab: BrowserTab) -> (Text, Text?) { (tab.screen(), tab.stored(:local, "logbook")) }
-
-// Act 1 on an upright phone. Each browser has its own storage.
-fn phone(browser: Str) -> BrowserTab {
-  tab = open_blank_tab(browser: browser)
-  tab.add_touch_screen()
-  tab.resize(390, 800)
-  tab.visit("/")
-  tab.set_frame_rate(10)
-  tab.click("Take the order")
-  tab
-}
 
 // Where other fingers land, in pixels: the picture, the back pad, the gap between the pads, Bounce,
 // Mute, and the pause dialog's words. All but the last are outside that dialog once it's open.
@@ -100,7 +88,8 @@ fn slide_down_from(tab: BrowserTab, x: F64, y: F64, finger: Int) {
 test "a tap on each button of a crossing does what a click does, whatever other fingers do" {
   set_time_limit(5m)
   others = each(spots.chunks(1).map(one => one.list()) + [[], spots[..3].list()])
-  (clicked, tapped) = (phone("mouse"), phone("fingers"))
+  clicked = open_act(:first_light, device: phone, browser: "mouse")
+  tapped = open_act(:first_light, device: phone, browser: "fingers")
   for button in ["Mute", "Pause", "Go on", "Pause", "Start again", "Pause", "Give up"] {
     for i, (x, y) in others { slide_down_from(tapped, x, y, i + 1) }
 
@@ -113,7 +102,7 @@ test "a tap on each button of a crossing does what a click does, whatever other 
 
 test "the buttons between crossings work with a finger still down from the last one" {
   set_time_limit(3m)
-  tab = with_book_on_touch_screen(after_scores(42, [70]), 390, 800)
+  tab = open_menu(book: after_scores(42, [70]), device: phone)
   tab.tap("Take the order")
   if each(true, false) { take_pan(tab, 215.0, -70.0) } else { hold_pad(tab, "Pedal back") }
   act: List<Str> = ["Pause", "Give up", "Try again", "Pause", "Give up", "All acts"]
@@ -125,7 +114,7 @@ test "the buttons between crossings work with a finger still down from the last 
 
 test "a finger that slides off a button, onto one, or is interrupted, presses nothing" {
   set_time_limit(2m)
-  tab = phone("fingers")
+  tab = open_act(:first_light, device: phone)
   if each(true, false) { take_pan(tab, 215.0, -70.0) }
   before = state(tab)
   tab.finger_down("Mute", 20.0, 20.0, finger: 2)
@@ -140,7 +129,7 @@ test "a finger that slides off a button, onto one, or is interrupted, presses no
 }
 
 test "a tap that ends just outside a button still presses it" {
-  tab = phone("fingers")
+  tab = open_act(:first_light, device: phone)
   tab.finger_down("Pause", 20.0, 42.0)
   tab.finger_move("Pause", 20.0, 50.0)
   tab.finger_up()
@@ -149,7 +138,7 @@ test "a tap that ends just outside a button still presses it" {
 
 test "a touch never presses what appears under it" {
   set_time_limit(2m)
-  tab = phone("fingers")
+  tab = open_act(:first_light, device: phone)
 
   // The pause dialog closes at a click outside it, and its buttons are in the middle.
   (x, y) = each(spots + [(195.0, 400.0), (195.0, 460.0)])
@@ -161,7 +150,7 @@ test "a touch never presses what appears under it" {
 }
 
 test "a finger that scrolls the menu doesn't press the button that it came down on" {
-  tab = with_book_on_touch_screen(after_scores(42, [70]), 568, 320)
+  tab = open_menu(book: after_scores(42, [70]), device: touch_screen((568, 320)))
   top = tab.bounding_box("Take the order").y
   tab.finger_down("Take the order", 50.0, 35.0)
   tab.finger_move("Take the order", 50.0, 0.0)

@@ -45,3 +45,6 @@ pub fn after_bad_morning(take book: Logbook) -> Logbook {
 pub fn old_book() -> Logbook {
   Logbook.read(`{"best":{"first_light":94},"ordered":12,"served":9}`) else panic("it can't be read")
 }
+
+// This gives the menu the most to show: a kept shift, highest takings, counts and a best score.
+pub fn fullest_book() -> Logbook { after_scores(42, ten_scores[..8], book: old_book()) }

@@ -2,10 +2,11 @@
 import test_tabs { BrowserTab, wait }
 import ../rules/roster { GuestNumber, ShiftNumber, Turn }
 import ./twin { Twin }
+import ./windows { WindowSize, usual_window }
 
 // On a phone, the shift's part of the menu takes one more press to reach.
-pub fn unfold_shift(tab: BrowserTab, width: Int) {
-  if width < 1280 { tab.click("Work a shift") }
+pub fn unfold_shift(tab: BrowserTab, window: WindowSize) {
+  if window != usual_window { tab.click("Work a shift") }
 }
 
 pub fn start_shift(tab: BrowserTab, typed: Str) {

@@ -12,14 +12,12 @@ import ../rules/vector { Vector }
 import ../scene/face { outline }
 import ../scene/shade { Shade, shade }
 import ./keys_and_mouse { aim }
-import ./opening { start }
+import ./opening { open_act }
 import ./reading { colors, place }
 
 pub type Twin { pub readonly tab: BrowserTab, pub readonly trip: Crossing, pedal: Pedal = :rest }
 
-pub fn Twin.new(act: Act) -> Twin {
-  Twin { tab: start("Act {act.number()}: {act.title}"), trip: Crossing(act.course()) }
-}
+pub fn Twin.new(act: Act) -> Twin { Twin { tab: open_act(act), trip: Crossing(act.course()) } }
 
 // Joins a page that should be at the very start of this act.
 pub fn Twin.joining(tab: BrowserTab, act: Act) -> Twin {

@@ -1,7 +1,7 @@
 import test_tabs { css, wait }
 import ../helpers/crossings { given_up, scoring }
 import ../helpers/logbooks { after_scores, cross, ten_scores }
-import ../helpers/opening { with_book }
+import ../helpers/opening { open_menu }
 import ../helpers/reading { place, standing, tally }
 import ../helpers/shifts { carry, start_shift, take_and_give_up }
 import ../rules/logbook { Logbook }
@@ -10,7 +10,7 @@ import ../rules/verdict { Score }
 with test_tabs
 
 test "the card shows the guest, the order, the takings and the complaints, and waits" {
-  tab = with_book(after_scores(42, ten_scores[..8]))
+  tab = open_menu(book: after_scores(42, ten_scores[..8]))
   before = tab.stored(:local, "logbook")
   tab.click("Go on with shift 42")
   wait(5s)
@@ -28,7 +28,7 @@ test "the card shows the guest, the order, the takings and the complaints, and w
 
 test "a guest tips the score, with no second try, and the next card follows" {
   set_time_limit(2m)
-  tab = with_book(Logbook())
+  tab = open_menu()
   start_shift(tab, "81")
   guest = tab.texts(css("h2"))
   _ = carry(tab, 81, 1)
@@ -42,7 +42,7 @@ test "a guest tips the score, with no second try, and the next card follows" {
 
 test "the verdict shows the bonus for three stars twice running" {
   set_time_limit(2m)
-  tab = with_book(after_scores(95, [80]))
+  tab = open_menu(book: after_scores(95, [80]))
   tab.click("Go on with shift 95")
   _ = carry(tab, 95, 2)
   expect tab.texts(css(".total dd, .gratuity"))
@@ -50,7 +50,7 @@ test "the verdict shows the bonus for three stars twice running" {
 }
 
 test "giving up is a complaint, with no second try" {
-  tab = with_book(after_scores(42, []))
+  tab = open_menu(book: after_scores(42, []))
   tab.click("Go on with shift 42")
   take_and_give_up(tab)
   expect tab.texts(css(".gratuity")) == ["A complaint, and no tip"]
@@ -61,7 +61,7 @@ test "giving up is a complaint, with no second try" {
 
 // The guest, the order and the wire, as they're drawn on the card and behind it.
 fn next_guest(book: Logbook) -> List<Text> {
-  tab = with_book(book)
+  tab = open_menu(book: book)
   tab.click(css(".shift .primary"))
   var seen = tab.texts(css("hgroup, .greeting li"))
   seen.push(tab.attribute(css(".wire"), "d") else panic("there's a wire"))

@@ -1,7 +1,9 @@
 import test_tabs { BrowserTab, css, role, wait }
 import ../helpers/keys_and_mouse { aim, balance, ride, ride_to_the_end }
-import ../helpers/opening { on_wire, start }
+import ../helpers/opening { open_act, open_turn }
 import ../helpers/reading { colors, number, numbers, place }
+import ../rules/act { Act }
+import ../rules/roster { Turn }
 
 with test_tabs
 
@@ -10,7 +12,7 @@ fn side_names(tab: BrowserTab) -> List<Text> {
 }
 
 test "the ticket lists the order, and the clock waits for the rider to set off" {
-  tab = start("Act 4: A Stiff Breeze")
+  tab = open_act(:stiff_breeze)
   wait(3s)
   expect tab.texts(css(".ticket li")) == ["Toast", "Bacon"]
   expect tab.texts(css(".clock")) == ["Due in 60 s"]
@@ -25,12 +27,12 @@ test "the ticket lists the order, and the clock waits for the rider to set off" 
 
 test "the dotted line is nearer in for a heavier pan" {
   // 483,750 is shared between the pan's 2,000 grams and the food's.
-  (act, reach) = each(("Act 2: Sunny Side Up", 225.0), ("Act 3: Short Stack", 193.5))
-  expect place(start(act), ".balance-line").x == reach
+  (act, reach) = each((Act.sunny_side, 225.0), (Act.short_stack, 193.5))
+  expect place(open_act(act), ".balance-line").x == reach
 }
 
 test "the Pause button pauses, and doesn't keep Space for itself afterward" {
-  tab = start()
+  tab = open_act(:first_light)
   tab.click("Pause")
   expect tab.is_visible("Interval")
   tab.click("Go on")
@@ -40,7 +42,7 @@ test "the Pause button pauses, and doesn't keep Space for itself afterward" {
 }
 
 test "muting is remembered, and doesn't keep Space for itself" {
-  tab = start()
+  tab = open_act(:first_light)
   expect tab.attribute("Mute", "aria-pressed") == "false"
   tab.click("Mute")
   tab.press("space")
@@ -51,7 +53,7 @@ test "muting is remembered, and doesn't keep Space for itself" {
 
 test "a torch under one end browns that end, and a flip turns the other side down" {
   set_time_limit(3m)
-  tab = start()
+  tab = open_act(:first_light)
 
   // This stops the pancake about 30 short of the first torch.
   tab.key_down("d")
@@ -112,7 +114,7 @@ fn span(tab: BrowserTab, bar: Str) -> (F64, F64) {
 
 test "a pancake that's held 50 short of a torch has a pale left end, before a flip or after" {
   set_time_limit(3m)
-  tab = start()
+  tab = open_act(:first_light)
   ride(tab, 1s, height: -230.0)
   balance(tab, 3s, height: -230.0)
   side = each(Side.all)
@@ -146,7 +148,7 @@ fn green(tab: BrowserTab, bar: Str) -> (F64, F64) {
 }
 
 test "in a shift, the ticket names each wish, and each bar has its own green" {
-  tab = on_wire(2225, 8)
+  tab = open_turn(Turn { shift: 2225, number: 8 })
   expect tab.texts(css(".ticket li")) == ["Toast Light", "Toast Well done", "Egg Golden"]
   tops = [(60.0, 90.0), (115.0, 145.0), (0.0, 15.0)]
   for i, under in [(60.0, 90.0), (115.0, 145.0), (85.0, 115.0)] {

@@ -1,21 +1,12 @@
-import test_tabs { BrowserTab, css, open_blank_tab, role, wait }
+import test_tabs { BrowserTab, css, role, wait }
 import ../helpers/fingers { balance_by_finger, hold_pad, move_pan, take_pan }
+import ../helpers/opening { open_act, open_menu, touch_screen }
 import ../helpers/reading { place, reach }
 
 with test_tabs
 
-fn phone(width: Int = 390, height: Int = 780) -> BrowserTab {
-  tab = open_blank_tab()
-  tab.add_touch_screen()
-  tab.resize(width, height)
-  tab.visit("/")
-  tab.set_frame_rate(10)
-  tab
-}
-
 test "one thumb pedals while a finger holds the pan, which stays clear of it" {
-  tab = phone()
-  tab.tap("Take the order")
+  tab = open_act(:first_light, device: touch_screen((390, 780)))
   take_pan(tab, 215.0, -70.0)
   tab.finger_down("Pedal forward", 20.0, 20.0, finger: 2)
   wait(1500ms)
@@ -32,8 +23,7 @@ test "one thumb pedals while a finger holds the pan, which stays clear of it" {
 }
 
 test "the finger on the picture gets the pan back after a stray touch" {
-  tab = phone()
-  tab.tap("Take the order")
+  tab = open_act(:first_light, device: touch_screen((390, 780)))
   take_pan(tab, 215.0, -70.0)
   take_pan(tab, 145.0, 200.0, finger: 2)
   tab.finger_up(finger: 2)
@@ -47,8 +37,7 @@ fn finger_x(finger: Int) -> F64 { 100.0 + 60.0 * F64(finger) }
 
 test "whichever order fingers lift in, the pan is with the latest one that's still down" {
   set_time_limit(2m)
-  tab = phone()
-  tab.tap("Take the order")
+  tab = open_act(:first_light, device: touch_screen((390, 780)))
   var down: List<Int> = [1, 2, 3]
   for finger in down { take_pan(tab, finger_x(finger), -70.0, finger: finger) }
 
@@ -63,7 +52,7 @@ test "whichever order fingers lift in, the pan is with the latest one that's sti
 }
 
 test "a finger that was down before the crossing, or before a pause, holds the pan once it moves" {
-  tab = phone(width: 780, height: 390)
+  tab = open_menu(device: touch_screen((780, 390)))
   is_paused = each(true, false)
   if is_paused { tab.tap("Take the order") }
 
@@ -76,8 +65,7 @@ test "a finger that was down before the crossing, or before a pause, holds the p
 }
 
 test "a pad pedals for as long as any finger is on it" {
-  tab = phone()
-  tab.tap("Take the order")
+  tab = open_act(:first_light, device: touch_screen((390, 780)))
   tab.finger_down("Pedal forward", 10.0, 10.0, finger: 1)
   tab.finger_down("Pedal forward", 50.0, 50.0, finger: 2)
   (first, last) = each((1, 2), (2, 1))
@@ -89,13 +77,13 @@ test "a pad pedals for as long as any finger is on it" {
 }
 
 test "the largest order fits a phone, either way up" {
-  (width, height) = each((360, 640), (667, 375))
-  tab = phone(width: width, height: height)
-  tab.tap("Act 5: The Full Breakfast")
-  tab.tap("Take the order")
+  window = each((360, 640), (667, 375))
+  tab = open_act(:full_breakfast, device: touch_screen(window))
   boxes = [".ticket", ".corner", ".hint", ".pads"].map(part => tab.bounding_box(css(part)))
   for i, box in boxes {
-    expect 0.0 <= box.x and box.x + box.width <= F64(width) and box.y + box.height <= F64(height)
+    expect 0.0 <= box.x
+      and box.x + box.width <= F64(window.0)
+      and box.y + box.height <= F64(window.1)
     expect not boxes[..i].any(other => other.overlaps(box))
   }
 
@@ -103,7 +91,7 @@ test "the largest order fits a phone, either way up" {
   tab.tap("Give up")
   expect not tab.overflows_horizontally(role(:dialog))
   again = tab.bounding_box("Try again")
-  expect again.y + again.height < F64(height)
+  expect again.y + again.height < F64(window.1)
 }
 
 // How far the rider goes in the next half second.
@@ -115,9 +103,8 @@ fn progress(tab: BrowserTab) -> F64 {
 
 test "a thumb that slides pedals the way of the last arrow pad that it was over" {
   set_time_limit(3m)
-  (width, height) = each((390, 800), (844, 390))
-  tab = phone(width: width, height: height)
-  tab.tap("Take the order")
+  window = each((390, 800), (844, 390))
+  tab = open_act(:first_light, device: touch_screen(window))
   take_pan(tab, 215.0, -70.0)
   hold_pad(tab, "Pedal forward")
   balance_by_finger(tab, 3s)
@@ -141,8 +128,7 @@ test "a thumb that slides pedals the way of the last arrow pad that it was over"
 }
 
 test "a finger that holds the pan doesn't pedal when it slides over the pads" {
-  tab = phone()
-  tab.tap("Take the order")
+  tab = open_act(:first_light, device: touch_screen((390, 780)))
   take_pan(tab, 215.0, -70.0)
   for pad in ["Pedal back", "Pedal forward"] {
     tab.finger_move(pad, 30.0, 30.0)

@@ -1,7 +1,7 @@
 import test_tabs { BrowserTab, becomes_true, css }
 import ../helpers/crossings { given_up }
 import ../helpers/logbooks { after_scores, cross, ten_scores }
-import ../helpers/opening { with_book, with_book_on_touch_screen }
+import ../helpers/opening { open_menu, touch_screen }
 import ../helpers/reading { colors, side_in_receipt, tally }
 import ../helpers/shifts { carry, start_shift, take_and_give_up, unfold_shift }
 import ../helpers/twin { cooked_colors }
@@ -27,7 +27,7 @@ fn expect_row_as_cooked(tab: BrowserTab, row: Int, trip: Crossing) {
 }
 
 test "a full shift's receipt has ten rows, with each score and each tip or complaint" {
-  tab = with_book(after_scores(42, ten_scores))
+  tab = open_menu(book: after_scores(42, ten_scores))
   tab.click("See the receipt")
   expect tab.texts(css("h2, footer p"))
     == ["Receipt for shift 42", "Takings: 671 10 guests, 2 complaints"]
@@ -61,7 +61,7 @@ fn ten_breakfasts() -> (Logbook, List<Crossing>) {
 test "every row down to the tenth shows its own plates" {
   set_time_limit(4m)
   (book, trips) = ten_breakfasts()
-  tab = with_book(book)
+  tab = open_menu(book: book)
   tab.click("See the receipt")
   for i, trip in trips {
     expect tab.texts(css("tbody tr:nth-child({i + 1}) figcaption")) == trip.foods.flat_map(
@@ -73,9 +73,9 @@ test "every row down to the tenth shows its own plates" {
 
 test "at least 8 pixels lie between the words of an item's two sides, at each size" {
   set_time_limit(2m)
-  (width, height) = each(sizes)
-  tab = with_book_on_touch_screen(ten_breakfasts().0, width, height)
-  unfold_shift(tab, width)
+  window = each(sizes)
+  tab = open_menu(book: ten_breakfasts().0, device: touch_screen(window))
+  unfold_shift(tab, window)
   tab.tap("See the receipt")
   words = tab.texts(css("figcaption b"))
   expect words[..2] == ["Golden, 112%", "Golden, 110%"] and words[6..8] == ["Well done, 130%"; 2]
@@ -88,7 +88,7 @@ test "at least 8 pixels lie between the words of an item's two sides, at each si
 }
 
 test "the tenth guest's verdict leads to the receipt" {
-  tab = with_book(after_scores(42, List.filled(9, 70)))
+  tab = open_menu(book: after_scores(42, List.filled(9, 70)))
   tab.click("Go on with shift 42")
   take_and_give_up(tab)
   tab.click("See the receipt")
@@ -97,7 +97,7 @@ test "the tenth guest's verdict leads to the receipt" {
 
 test "a third complaint ends the shift, and its receipt shows the same sides after a reload" {
   set_time_limit(4m)
-  tab = with_book(Logbook())
+  tab = open_menu()
   start_shift(tab, "360")
   tab.click("Take the order")
   tab.key_down("d")
@@ -139,7 +139,7 @@ test "a pancake at 130 has the same colors and percentage whatever was wished, a
   var book = after_scores(number, [])
   cross(edit book, course => arrived(course, 130 - wish.doneness, 130 - wish.doneness))
   while book.has_unfinished_shift() { cross(edit book, course => given_up(course)) }
-  tab = with_book(book)
+  tab = open_menu(book: book)
   tab.click("See the receipt")
   expect tab.texts(css("figcaption")) == ["{word}, 130%"; 2]
   for side in Side.all {

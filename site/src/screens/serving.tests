@@ -1,7 +1,7 @@
 import test_tabs { becomes_true, css, role, wait }
 import ../helpers/keys_and_mouse { ride_to_the_end }
 import ../helpers/logbooks { after_scores }
-import ../helpers/opening { start, with_book }
+import ../helpers/opening { open_act, open_menu }
 import ../helpers/reading { colors, place }
 import ../helpers/shifts { carry }
 import ../helpers/twin { cooked_colors, expect_plates_as_cooked, full_breakfast }
@@ -11,7 +11,7 @@ with test_tabs
 
 test "a pancake that's never flipped is served with one side brown and the other raw" {
   set_time_limit(2m)
-  tab = start()
+  tab = open_act(:first_light)
   ride_to_the_end(tab, 0.0)
   expect tab.texts(css("h2")) == ["Breakfast is served"]
   expect tab.count(css(".on-table")) == 1 and tab.count(css(".morsel")) == 0
@@ -81,7 +81,7 @@ test "an item that's dropped on the way has a bare plate, and is counted as drop
 
 test "a late breakfast loses points" {
   set_time_limit(3m)
-  tab = start()
+  tab = open_act(:first_light)
 
   // The rider sets off, thinks better of it, and waits on the platform while the clock runs.
   for (key, time) in [("d", 700ms), ("a", 2s)] {
@@ -98,7 +98,7 @@ test "a late breakfast loses points" {
 }
 
 test "a rider who only pedals falls, and the order is dropped" {
-  tab = start()
+  tab = open_act(:first_light)
   tab.key_down("d")
   expect becomes_true(20s, () => tab.is_visible("Over you go"))
   expect tab.texts(css(".plate")) == ["Pancake Dropped"] and tab.count(css("dl")) == 0
@@ -112,7 +112,7 @@ test "a rider who only pedals falls, and the order is dropped" {
 }
 
 test "giving up drops every item" {
-  tab = start("Act 5: The Full Breakfast")
+  tab = open_act(:full_breakfast)
   tab.press("escape")
   tab.click("Give up")
   expect tab.texts(css(".plate")) == ["Pancake Dropped", "Bacon Dropped", "Egg Dropped"]
@@ -126,7 +126,7 @@ test "giving up drops every item" {
 
 test "in a shift, each plate names its wish, and is judged by it" {
   set_time_limit(2m)
-  tab = with_book(after_scores(42, [70, 70, 70, 70]))
+  tab = open_menu(book: after_scores(42, [70, 70, 70, 70]))
   tab.click("Go on with shift 42")
   expect_plates_as_cooked(carry(tab, 42, 5))
 

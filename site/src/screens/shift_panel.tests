@@ -1,6 +1,6 @@
 import test_tabs { css, role }
 import ../helpers/logbooks { after_bad_morning, after_scores, old_book, ten_scores }
-import ../helpers/opening { with_book }
+import ../helpers/opening { open_menu }
 import ../helpers/reading { standing, tally }
 import ../helpers/shifts { start_shift }
 import ../rules/logbook { Logbook }
@@ -8,7 +8,7 @@ import ../rules/logbook { Logbook }
 with test_tabs
 
 test "the menu offers a random number, which starts a shift and orders nothing" {
-  tab = with_book(Logbook())
+  tab = open_menu()
   offered = tab.value("Number")
   expect parse_shift_number(offered) is not none
   tab.click("Start the shift")
@@ -18,7 +18,7 @@ test "the menu offers a random number, which starts a shift and orders nothing" 
 }
 
 test "shifts 1 and 9999 start, from the button or from Enter" {
-  tab = with_book(Logbook())
+  tab = open_menu()
   typed = each("1", "9999")
   tab.type("Number", typed)
   if each(true, false) { tab.click("Start the shift") } else { tab.press("enter") }
@@ -26,7 +26,7 @@ test "shifts 1 and 9999 start, from the button or from Enter" {
 }
 
 test "anything but a number from 1 to 9999 shows the message, and changes nothing" {
-  tab = with_book(after_scores(42, [70]))
+  tab = open_menu(book: after_scores(42, [70]))
   before = tab.stored(:local, "logbook")
   expect tab.count(role(:alert)) == 0
   start_shift(tab, each("0", "10000", "4.5", "abc", ""))
@@ -35,7 +35,7 @@ test "anything but a number from 1 to 9999 shows the message, and changes nothin
 }
 
 test "starting another shift asks first if the kept one is unfinished" {
-  tab = with_book(after_scores(42, [70]))
+  tab = open_menu(book: after_scores(42, [70]))
   before = tab.stored(:local, "logbook")
   start_shift(tab, "43")
   if each(true, false) { tab.click("Keep it") } else { tab.press("escape") }
@@ -50,7 +50,7 @@ test "starting another shift asks first if the kept one is unfinished" {
 
 test "Enter, held in the number's field, answers no question and takes no order" {
   is_asked = each(true, false)
-  tab = with_book(if is_asked { after_scores(42, [70]) } else { Logbook() })
+  tab = open_menu(book: if is_asked { after_scores(42, [70]) } else { Logbook() })
   tab.type("Number", "43")
   tab.key_down("enter")
   for _ in 0..3 {
@@ -60,18 +60,16 @@ test "Enter, held in the number's field, answers no question and takes no order"
 }
 
 test "a shift that's over is replaced without asking" {
-  tab = with_book(after_scores(42, [0, 0, 0]))
+  tab = open_menu(book: after_scores(42, [0, 0, 0]))
   start_shift(tab, "43")
   expect standing(tab) == ["Guest 1 of 10", "Takings 0", "Complaints 0 of 3"]
 }
 
 test "the menu shows what was saved before there were shifts, and the highest takings since" {
-  tab = with_book(Logbook())
-  tab.store(:local, "logbook", `{"best":{"first_light":94},"ordered":12,"served":9}`)
-  tab.reload()
+  tab = open_menu(saved: `{"best":{"first_light":94},"ordered":12,"served":9}`)
   expect tally(tab) == ["12 ordered, 9 served, 3 dropped", "Best here: 94"]
 
-  later = with_book(after_bad_morning(after_scores(42, ten_scores, book: old_book())))
+  later = open_menu(book: after_bad_morning(after_scores(42, ten_scores, book: old_book())))
   expect tally(later)
     == ["Highest takings: 671, on shift 42", "37 ordered, 32 served, 5 dropped", "Best here: 94"]
 }
