@@ -1,8 +1,8 @@
 // What each finger does is settled by where it comes down, until it lifts.
 import random
-import test_tabs { BrowserTab, css, wait }
+import test_tabs { css, wait }
 import ./camera { Camera }
-import ./helpers/fingers { hold_pad, tap_with_spare_finger }
+import ./helpers/fingers { hold_pad, slide_to, tap_with_spare_finger }
 import ./helpers/opening { open_act, phone }
 import ./helpers/reading { place, reach }
 import ./helpers/twin { is_drawn_at }
@@ -13,21 +13,12 @@ import ./rules/vector { Vector }
 
 with test_tabs
 
-const window = Vector { x: 390.0, y: 800.0 }
-
-// Places in that window, in pixels. A straight slide from one to the next crosses no other.
+// Places on the phone's screen, in pixels. A straight slide from one to the next crosses no other.
 table Spot    | x: F64 | y: F64 | pedal: Pedal? {
   back_pad    | 40.0   | 750.0  | :back
   forward_pad | 120.0  | 750.0  | :forward
   bounce_pad  | 120.0  | 685.0  | none
   picture     | 180.0  | 450.0  | none
-}
-
-// An open dialog has the whole window, through its backdrop.
-fn slide(tab: BrowserTab, finger: Int, to: Spot) {
-  surface = css(if tab.count(css("dialog")) == 0 { "main" } else { "dialog" })
-  box = tab.bounding_box(surface)
-  tab.finger_move(surface, to.x - box.x, to.y - box.y, finger: finger)
 }
 
 // `pedal` is the way of the last arrow pad that a thumb was over. It's none for other fingers.
@@ -38,6 +29,7 @@ test "drawn landings, slides and lifts move the rider and the pan just as the ru
   var rng = random.new(each(0..4))
   tab = open_act(:first_light, device: phone)
   var trip = Crossing(Act.first_light.course()), fingers = Map<Int, Finger>(), input = Input {}
+  window = Vector { x: F64(phone.window.0), y: F64(phone.window.1) }
   camera = Camera.for_crossing(trip, window)
   for _ in 0..40 {
     // Finger 1 comes down on the picture, and the other two on the pads.
@@ -55,7 +47,7 @@ test "drawn landings, slides and lifts move the rider and the pan just as the ru
       }
       some(was) => {
         spot = Spot.all[(Int(was.spot) + 2 * rng.below(2) - 1).clamp(0, 3)]
-        slide(tab, number, spot)
+        slide_to(tab, spot.x, spot.y, number)
         fingers[number] = Finger { spot, pedal: was.pedal.map(way => spot.pedal else way) }
       }
     }
@@ -82,11 +74,11 @@ test "a thumb keeps its pad through a pause, unless it slides to the other or li
   tab = open_act(:first_light, device: phone)
   hold_pad(tab, "Pedal back")
   tap_with_spare_finger(tab, "Pause")
-  slide(tab, 2, :forward_pad)
+  slide_to(tab, Spot.forward_pad.x, Spot.forward_pad.y, 2)
   is_lifted = each(false, true)
   if is_lifted { tab.finger_up(finger: 2) }
   tap_with_spare_finger(tab, "Go on")
-  if not is_lifted { slide(tab, 2, :picture) }
+  if not is_lifted { slide_to(tab, Spot.picture.x, Spot.picture.y, 2) }
   wait(2500ms)
   expect (place(tab, ".rider").x == -50.0) == is_lifted
   expect (reach(tab) - Vector { x: 205.0, y: -70.0 }).length() < 0.2
@@ -100,7 +92,7 @@ test "a thumb that's held from an earlier crossing does nothing until it's press
     tap_with_spare_finger(tab, button)
   }
 
-  for spot in [Spot.forward_pad, :bounce_pad, :picture] { slide(tab, 2, spot) }
+  for spot in [Spot.forward_pad, :bounce_pad, :picture] { slide_to(tab, spot.x, spot.y, 2) }
   wait(1s)
   expect place(tab, ".rider").x == -50.0 and reach(tab) == Vector { x: 205.0, y: -70.0 }
   tab.finger_up(finger: 2)

@@ -1,26 +1,12 @@
 // Whether the menu, the dialogs and the controls fit the window.
 import test_tabs { BrowserTab, css, wait }
 import ./helpers/logbooks { after_scores, fullest_book, old_book, ten_scores }
-import ./helpers/opening {
-  Device, largest_ticket, open_act, open_menu, open_turn, tablet, touch_screen,
-}
+import ./helpers/opening { Device, largest_ticket, open_act, open_menu, open_turn, tablet, touch_screen }
 import ./helpers/shifts { start_shift, unfold_shift }
-import ./helpers/windows { WindowSize, sizes, supported_windows, usual_window }
+import ./helpers/windows { WindowSize, expect_uncovered, expect_whole, sizes, supported_windows, usual_window }
 import ./rules/act { Act }
 
 with test_tabs
-
-// Each match has to be all in the window, clear of the others, and no wider inside than out.
-fn expect_in_the_open(tab: BrowserTab, selector: Str, window: WindowSize) {
-  boxes = tab.bounding_boxes(css(selector))
-  for i, box in boxes {
-    expect 0.0 <= box.x and box.x + box.width <= F64(window.0)
-    expect 0.0 <= box.y and box.y + box.height <= F64(window.1)
-    expect not boxes[..i].any(other => other.overlaps(box))
-  }
-
-  expect not tab.overflows_horizontally(css(selector))
-}
 
 test "the menu at its fullest, and a card of three items, are all in the window" {
   set_time_limit(2m)
@@ -28,20 +14,21 @@ test "the menu at its fullest, and a card of three items, are all in the window"
   tab = open_menu(book: fullest_book(), device: touch_screen(window))
   unfold_shift(tab, window)
   start_shift(tab, "abc")
-  expect_in_the_open(tab, ".bill > *", window)
+  expect_whole(tab, ".bill > *", window)
 
   tab.tap("Go on with shift 42")
   expect tab.count(css(".greeting li")) == 3
-  expect_in_the_open(tab, ".greeting :is(h2, li, dl, button)", window)
+  expect_whole(tab, ".greeting :is(h2, li, dl, button)", window)
   tab.tap("Take the order")
   expect tab.is_visible("Pause")
 }
 
 fn expect_understudy_in_the_open(tab: BrowserTab, window: WindowSize) {
-  expect_in_the_open(tab, ".bill > *, .pan", window)
+  expect_whole(tab, ".bill > *, .pan", window)
   face = tab.bounding_boxes(css(".body :is(.skin, .nose, .hair)"))
   menu = tab.bounding_boxes(css(".bill > *"))
-  expect face.size >= 5 and not face.any(part => menu.any(box => box.overlaps(part)))
+  expect face.size >= 5
+  for part in face { expect_uncovered(part, menu) }
 }
 
 test "on a phone, the menu opens with the understudy's face and pan uncovered, in every act" {
@@ -83,7 +70,7 @@ test "the whole menu is in the window with its list of keys too" {
   expect tab.is_visible("Work a shift") == (window != usual_window)
   unfold_shift(tab, window)
   expect tab.is_visible("Start the act again") and tab.is_visible("Start the shift")
-  expect_in_the_open(tab, ".bill > *", window)
+  expect_whole(tab, ".bill > *", window)
 }
 
 test "the pause dialog is all in the window" {
@@ -93,7 +80,7 @@ test "the pause dialog is all in the window" {
   tab.tap("Take the order")
   tab.tap("Pause")
   expect tab.count(css("dialog button")) == 3
-  expect_in_the_open(tab, "dialog :is(h2, p, button, small)", window)
+  expect_whole(tab, "dialog :is(h2, p, button, small)", window)
 }
 
 test "each row of a receipt of ten can be scrolled to, with the takings still in sight" {
@@ -105,7 +92,7 @@ test "each row of a receipt of ten can be scrolled to, with the takings still in
   for row in [1, 5, 9, 10] {
     last_item = "tbody tr:nth-child({row}) li:last-child"
     tab.hover(css(last_item))
-    expect_in_the_open(tab, "h2, {last_item}, footer > *", window)
+    expect_whole(tab, "h2, {last_item}, footer > *", window)
   }
 
   plates = tab.bounding_boxes(css("tbody tr:last-child li"))
@@ -128,7 +115,7 @@ test "in a small window, Pause, Mute and the clock show whole beside an order of
 
   for window in [(640, 600), (683, 650), (568, 320), (360, 550)] {
     tab.resize(window.0, window.1)
-    expect_in_the_open(tab, corner, window)
+    expect_whole(tab, corner, window)
   }
 }
 
@@ -139,7 +126,7 @@ test "on a small phone on its side, a shift's number shows all four digits" {
   tab.tap("Work a shift")
   tab.type("Number", "8888")
   expect tab.bounding_box("Number").width > 60.0
-  expect_in_the_open(tab, ".start :is(input, button)", window)
+  expect_whole(tab, ".start :is(input, button)", window)
 }
 
 test "in every supported window, each control of a crossing shows whole, at a finger's size" {
@@ -151,7 +138,7 @@ test "in every supported window, each control of a crossing shows whole, at a fi
   others = if is_paused { "dialog :is(h2, p, small)" } else { ".ticket, .clock, .hint" }
   for window in supported_windows() {
     tab.resize(window.0, window.1)
-    expect_in_the_open(tab, "{buttons}, {others}", window)
+    expect_whole(tab, "{buttons}, {others}", window)
     expect tab.bounding_boxes(css(buttons)).all(box => min(box.width, box.height) >= 44.0)
   }
 }
@@ -168,7 +155,7 @@ test "in every supported window, each control of the fullest menu can be scrolle
     expect not tab.overflows_horizontally(css(".bill, .bill :is(form, button, input, label)"))
     for last in [".record", ".tally"] {
       tab.scroll_by(css(last), 0.0, 500.0)
-      expect_in_the_open(tab, last, window)
+      expect_whole(tab, last, window)
     }
   }
 }

@@ -2,7 +2,7 @@
 import test_tabs { BoundingBox, BrowserTab, css, wait }
 import ./helpers/fingers { balance_by_finger, move_pan, take_pan, tap_with_spare_finger }
 import ./helpers/opening { largest_ticket, open_act, open_turn, tablet, touch_screen }
-import ./helpers/windows { WindowSize, supported_windows }
+import ./helpers/windows { WindowSize, expect_in_the_open, expect_uncovered, grown, supported_windows }
 import ./rules/act { Act }
 import ./rules/arm
 
@@ -10,18 +10,6 @@ with test_tabs
 
 fn middle(box: BoundingBox) -> BoundingBox {
   BoundingBox { x: box.x + box.width / 2.0, y: box.y + box.height / 2.0, width: 0.0, height: 0.0 }
-}
-
-fn grown(box: BoundingBox, by: F64) -> BoundingBox {
-  BoundingBox { x, y, width, height } = box
-  BoundingBox { x: x - by, y: y - by, width: width + 2.0 * by, height: height + 2.0 * by }
-}
-
-fn is_in_window(box: BoundingBox, window: WindowSize) -> Bool {
-  0.0 <= box.x
-    and box.x + box.width <= F64(window.0)
-    and 0.0 <= box.y
-    and box.y + box.height <= F64(window.1)
 }
 
 // Everything that's drawn over the picture.
@@ -35,19 +23,18 @@ fn expect_in_sight(tab: BrowserTab, window: WindowSize) {
   foods = boxes[1..boxes.size - 1].map(middle)
   over = tab.bounding_boxes(css(covers))
   for box in [pan, gauge][..] + foods.filter(food => food.y <= pan.y) {
-    expect is_in_window(grown(box, 4.0), window)
+    expect_in_the_open(grown(box, 4.0), over, window)
   }
 
-  for box in [pan, gauge][..] + foods {
-    expect over.filter(cover => cover.overlaps(grown(box, 4.0))) == []
-  }
+  for food in foods { expect_uncovered(grown(food, 4.0), over) }
 }
 
 fn expect_notes_readable(tab: BrowserTab, window: WindowSize) {
   boxes = tab.bounding_boxes(css(covers))
   for note in [".ticket", ".hint"] {
     box = tab.bounding_box(css(note))
-    expect is_in_window(box, window) and boxes.filter(other => other.overlaps(box)) == [box]
+    expect boxes.count(other => other == box) == 1
+    expect_in_the_open(box, boxes.filter(other => other != box), window)
   }
 }
 

@@ -1,6 +1,6 @@
 // Tapping a button while other fingers are down.
 import test_tabs { BrowserTab, css, role, wait }
-import ./helpers/fingers { balance_by_finger, hold_pad, take_pan, tap_with_spare_finger }
+import ./helpers/fingers { balance_by_finger, hold_pad, land_at, slide_to, take_pan, tap_with_spare_finger }
 import ./helpers/logbooks { after_scores }
 import ./helpers/opening { open_act, open_menu, phone, touch_screen }
 import ./helpers/reading { place, reach, standing, tally }
@@ -77,21 +77,16 @@ const spots: List<(F64, F64)> = [
   (300.0, 620.0), (40.0, 750.0), (83.0, 750.0), (80.0, 685.0), (305.0, 30.0), (195.0, 300.0),
 ]
 
-// An open dialog has the whole window, through its backdrop.
-fn slide_down_from(tab: BrowserTab, x: F64, y: F64, finger: Int) {
-  surface = css(if tab.count(css("dialog")) == 0 { "main" } else { "dialog" })
-  box = tab.bounding_box(surface)
-  tab.finger_down(surface, x - box.x, y - box.y, finger: finger)
-  tab.finger_move(surface, x - box.x, y - box.y + 40.0, finger: finger)
-}
-
 test "a tap on each button of a crossing does what a click does, whatever other fingers do" {
   set_time_limit(5m)
   others = each(spots.chunks(1).map(one => one.list()) + [[], spots[..3].list()])
   clicked = open_act(:first_light, device: phone, browser: "mouse")
   tapped = open_act(:first_light, device: phone, browser: "fingers")
   for button in ["Mute", "Pause", "Go on", "Pause", "Start again", "Pause", "Give up"] {
-    for i, (x, y) in others { slide_down_from(tapped, x, y, i + 1) }
+    for i, (x, y) in others {
+      land_at(tapped, x, y, i + 1)
+      slide_to(tapped, x, y + 40.0, i + 1)
+    }
 
     clicked.click(button)
     tap_with_spare_finger(tapped, button)

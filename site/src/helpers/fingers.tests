@@ -1,5 +1,5 @@
 // Playing on a touch screen. Finger 1 holds the pan, and finger 2 is the thumb on the pads.
-import test_tabs { BrowserTab, role, wait }
+import test_tabs { BoundingBox, BrowserTab, css, role, wait }
 import ./reading { anchor, place }
 
 // Puts a finger on the picture, 90 below where it's to hold the pan.
@@ -29,4 +29,21 @@ pub fn hold_pad(tab: BrowserTab, pad: Str, finger: Int = 2) {
 pub fn tap_with_spare_finger(tab: BrowserTab, button: Str) {
   tab.finger_down(button, 20.0, 20.0, finger: 9)
   tab.finger_up(finger: 9)
+}
+
+// These two go by the window's pixels, whatever is there.
+pub fn land_at(tab: BrowserTab, x: F64, y: F64, finger: Int) {
+  (surface, box) = front_surface(tab)
+  tab.finger_down(surface, x - box.x, y - box.y, finger: finger)
+}
+
+pub fn slide_to(tab: BrowserTab, x: F64, y: F64, finger: Int) {
+  (surface, box) = front_surface(tab)
+  tab.finger_move(surface, x - box.x, y - box.y, finger: finger)
+}
+
+// An open dialog has the whole window, through its backdrop.
+fn front_surface(tab: BrowserTab) -> (Text, BoundingBox) {
+  surface = css(if tab.count(css("dialog")) == 0 { "main" } else { "dialog" })
+  (surface, tab.bounding_box(surface))
 }

@@ -1,10 +1,14 @@
 // Playing with the keys and the mouse, by looking at the picture as a person would.
 import test_tabs { BrowserTab, css, role, wait }
+import ../rules/vector { Vector }
 import ./reading { place }
 
-// Points this far from the wheel. In a window of 1280 by 800, the wheel is at 360, 430.
-pub fn aim(tab: BrowserTab, x: F64, y: F64) {
-  tab.point_at(role(:img, "The high wire"), 360.0 + x, 430.0 + y)
+// Where the wheel is in the picture, in a window of 1280 by 800.
+const usual_wheel = Vector { x: 360.0, y: 430.0 }
+
+// Points this far from the wheel. In another window, pass `wheel: anchor(tab)`.
+pub fn aim(tab: BrowserTab, x: F64, y: F64, wheel: Vector = usual_wheel) {
+  tab.point_at(role(:img, "The high wire"), wheel.x + x, wheel.y + y)
 }
 
 // Follows the dotted line, with the pan at one height. Each step of a test in Chromium is slow, so

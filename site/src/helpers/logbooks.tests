@@ -6,6 +6,7 @@ import ../rules/roster { ShiftNumber }
 import ../rules/shift { Docket }
 import ../rules/verdict { Score }
 import ./crossings { fallen, given_up, scoring }
+import ./keys_and_mouse { ride }
 
 // Takes the next guest's order, and leaves it on the wire.
 pub fn take_next(edit book: Logbook) -> Docket {

@@ -64,4 +64,5 @@ pub fn standing(tab: BrowserTab) -> List<Text> {
   tab.texts(css(".greeting hgroup p, .greeting dl div:not(:first-child)"))
 }
 
+// The menu's highest takings, its counts and the chosen act's best score, where it has them.
 pub fn tally(tab: BrowserTab) -> List<Text> { tab.texts(css(".tally > *, .record")) }

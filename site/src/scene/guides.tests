@@ -1,8 +1,8 @@
-import test_tabs { BoundingBox, BrowserTab, css, role, wait }
-import ../camera { Camera }
+import test_tabs { BrowserTab, css, role, wait }
+import ../helpers/keys_and_mouse { aim }
 import ../helpers/opening { largest_ticket, open_act, open_turn, touch_screen }
-import ../helpers/reading { place }
-import ../helpers/windows { WindowSize, sizes }
+import ../helpers/reading { anchor, place }
+import ../helpers/windows { WindowSize, expect_in_the_open, grown, sizes }
 import ../rules/act { Act }
 
 with test_tabs
@@ -10,18 +10,8 @@ with test_tabs
 // The gauge has to be in the window and clear of the rest, with room for its strokes and their
 // shadows.
 fn expect_gauge_in_the_open(tab: BrowserTab, window: WindowSize) {
-  BoundingBox { x, y, width: across, height: down } = tab.bounding_box(css(".lean-gauge"))
-  gauge = BoundingBox { x: x - 6.0, y: y - 6.0, width: across + 12.0, height: down + 12.0 }
-  expect 0.0 <= gauge.x and gauge.x + gauge.width <= F64(window.0)
-  expect 0.0 <= gauge.y and gauge.y + gauge.height <= F64(window.1)
-  expect not tab.bounding_boxes(css(".hud > *, .pads button, .pan")).any(box => box.overlaps(gauge))
-}
-
-// Points this far from the wheel, in a window of any size.
-fn aim(tab: BrowserTab, window: WindowSize, reach: Vector) {
-  size = Vector { x: F64(window.0), y: F64(window.1) }
-  point = Camera.for_crossing(Crossing(Act.first_light.course()), size).anchor + reach
-  tab.point_at(role(:img, "The high wire"), point.x, point.y)
+  gauge = grown(tab.bounding_box(css(".lean-gauge")), 6.0)
+  expect_in_the_open(gauge, tab.bounding_boxes(css(".hud > *, .pads button, .pan")), window)
 }
 
 test "the lean gauge is in the open in every act, with the pan pulled in high or low" {
@@ -30,7 +20,7 @@ test "the lean gauge is in the open in every act, with the pan pulled in high or
   tab = open_act(each(Act.all), device: touch_screen(window))
   expect_gauge_in_the_open(tab, window)
   for y in [arm.nearest.y, arm.farthest.y] {
-    aim(tab, window, Vector { x: arm.nearest.x, y })
+    aim(tab, arm.nearest.x, y, wheel: anchor(tab))
     wait(600ms)
     expect_gauge_in_the_open(tab, window)
   }
@@ -44,11 +34,8 @@ test "the lean gauge stays in the open under the longest hint, and through a bou
   // This stops the pancake just past the first torch.
   tab.key_down("d")
   for time in 0..12 {
-    aim(tab, window, Vector {
-      x: place(tab, ".balance-line").x,
-      y: if time < 7 { -230.0 } else { 50.0 },
-    })
-
+    height = if time < 7 { -230.0 } else { 50.0 }
+    aim(tab, place(tab, ".balance-line").x, height, wheel: anchor(tab))
     wait(if time == 4 { 400ms } else { 500ms })
     if time == 4 { tab.key_up("d") }
   }

@@ -1,9 +1,8 @@
-import test_tabs { BrowserTab, css, wait }
+import test_tabs { css, wait }
 import ../helpers/opening { open_act, open_menu }
+import ../helpers/reading { tally }
 
 with test_tabs
-
-fn tally(tab: BrowserTab) -> List<Text> { tab.texts(css(".tally > *")) }
 
 test "the bill shows each act's stars, and the chosen act's best score" {
   tab = open_menu(

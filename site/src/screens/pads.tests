@@ -2,6 +2,7 @@ import test_tabs { BrowserTab, css, role, wait }
 import ../helpers/fingers { balance_by_finger, hold_pad, move_pan, take_pan }
 import ../helpers/opening { open_act, open_menu, touch_screen }
 import ../helpers/reading { place, reach }
+import ../helpers/windows { expect_in_the_open }
 
 with test_tabs
 
@@ -80,12 +81,7 @@ test "the largest order fits a phone, either way up" {
   window = each((360, 640), (667, 375))
   tab = open_act(:full_breakfast, device: touch_screen(window))
   boxes = [".ticket", ".corner", ".hint", ".pads"].map(part => tab.bounding_box(css(part)))
-  for i, box in boxes {
-    expect 0.0 <= box.x
-      and box.x + box.width <= F64(window.0)
-      and box.y + box.height <= F64(window.1)
-    expect not boxes[..i].any(other => other.overlaps(box))
-  }
+  for i, box in boxes { expect_in_the_open(box, boxes[..i], window) }
 
   tab.tap("Pause")
   tab.tap("Give up")
