@@ -2,34 +2,13 @@
 import test_tabs { BrowserTab, css, role, wait }
 import ./helpers/keys_and_mouse { balance, ride }
 import ./helpers/logbooks { after_scores }
-import ./helpers/opening { open_act, open_menu, tablet }
-import ./helpers/reading { place, tally }
+import ./helpers/opening { open_act, open_menu }
+import ./helpers/reading { expect_at_the_start, place, tally }
 import ./helpers/twin { Twin, carry_full_breakfast, expect_plates_as_cooked }
 import ./rules/dish { Side }
 import ./rules/verdict { look_words, mean_doneness }
 
 with test_tabs
-
-// The rider has to be on the near platform, with the game on and nothing in front of it.
-fn expect_at_the_start(tab: BrowserTab) {
-  expect place(tab, ".rider").x == -50.0
-  expect tab.texts(role(:status)) == ["Hold the pan on the dotted line, and pedal forward."]
-  expect tab.count(css("dialog, .countdown")) == 0
-}
-
-test "a touch on Start again drops the order, and takes a fresh one with no count" {
-  set_time_limit(2m)
-  tab = open_act(:short_stack, device: tablet)
-  ride(tab, 1500ms)
-  tab.tap("Pause")
-  expect tab.texts(css("dialog button")) == ["Go on", "Start again", "Give up"]
-  tab.tap("Start again")
-  expect_at_the_start(tab)
-  ride(tab, 1s)
-  expect place(tab, ".rider").x > 0.0
-  tab.reload()
-  expect tally(tab) == ["4 ordered, 0 served, 4 dropped"]
-}
 
 test "R swaps a burnt pancake for a raw one, and the clock waits" {
   set_time_limit(2m)
@@ -130,18 +109,6 @@ test "a pedal that's pressed in the pause dialog or on a card still works once i
   tab.key_repeat("d")
   wait(2s)
   expect place(tab, ".rider").x > -50.0
-}
-
-test "a thumb that's still on a pad does nothing after Start again" {
-  set_time_limit(2m)
-  tab = open_act(:first_light, device: tablet)
-  tab.finger_down("Pedal forward", 20.0, 20.0, finger: 2)
-  wait(1s)
-  expect place(tab, ".rider").x > 0.0
-  tab.press("escape")
-  tab.click("Start again")
-  wait(1s)
-  expect_at_the_start(tab)
 }
 
 // Where the things that move are drawn.

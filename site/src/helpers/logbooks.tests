@@ -1,12 +1,11 @@
 // Logbooks with something in them, to test or to open the page with.
 import ../rules/course { Course }
-import ../rules/crossing { Crossing }
+import ../rules/crossing { Crossing, arrived }
 import ../rules/logbook { Logbook }
-import ../rules/roster { ShiftNumber }
+import ../rules/roster { ShiftNumber, Turn }
 import ../rules/shift { Docket }
 import ../rules/verdict { Score }
 import ./crossings { fallen, given_up, scoring }
-import ./keys_and_mouse { ride }
 
 // Takes the next guest's order, and leaves it on the wire.
 pub fn take_next(edit book: Logbook) -> Docket {
@@ -49,3 +48,21 @@ pub fn old_book() -> Logbook {
 
 // This gives the menu the most to show: a kept shift, highest takings, counts and a best score.
 pub fn fullest_book() -> Logbook { after_scores(42, ten_scores[..8], book: old_book()) }
+
+// How far each side of each breakfast is from its wish. Guest 1 wants toast golden, and guest 4
+// wants two pancakes well done.
+const misses = [
+  (12, 10), (-20, 5), (30, 14), (0, 0), (25, 28), (-9, 33), (7, 2), (15, 19), (-31, 11), (18, 40),
+]
+
+// A whole shift with a different breakfast for each guest, and the crossings that served them.
+pub fn ten_breakfasts() -> (Logbook, List<Crossing>) {
+  var book = after_scores(42, []), trips = List<Crossing>()
+  for i, (first, second) in misses {
+    trip = arrived(Turn { shift: 42, number: i + 1 }.course(), first, second)
+    cross(edit book, _ => copy trip)
+    trips.push(trip)
+  }
+
+  (book, trips)
+}

@@ -1,5 +1,5 @@
 // Reading back what the page shows.
-import test_tabs { BrowserTab, css }
+import test_tabs { BrowserTab, css, role }
 import ../rules/dish { Side }
 import ../rules/vector { Vector }
 import ../scene/shade { Shade }
@@ -66,3 +66,10 @@ pub fn standing(tab: BrowserTab) -> List<Text> {
 
 // The menu's highest takings, its counts and the chosen act's best score, where it has them.
 pub fn tally(tab: BrowserTab) -> List<Text> { tab.texts(css(".tally > *, .record")) }
+
+// The rider has to be on the near platform, with the game on and nothing in front of it.
+pub fn expect_at_the_start(tab: BrowserTab) {
+  expect place(tab, ".rider").x == -50.0
+  expect tab.texts(role(:status)) == ["Hold the pan on the dotted line, and pedal forward."]
+  expect tab.count(css("dialog, .countdown")) == 0
+}

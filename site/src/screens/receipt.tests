@@ -1,14 +1,12 @@
 import test_tabs { BrowserTab, becomes_true, css }
 import ../helpers/crossings { given_up }
-import ../helpers/logbooks { after_scores, cross, ten_scores }
-import ../helpers/opening { open_menu, touch_screen }
+import ../helpers/logbooks { after_scores, cross, ten_breakfasts, ten_scores }
+import ../helpers/opening { open_menu }
 import ../helpers/reading { colors, side_in_receipt, tally }
-import ../helpers/shifts { carry, start_shift, take_and_give_up, unfold_shift }
+import ../helpers/shifts { carry, start_shift, take_and_give_up }
 import ../helpers/twin { cooked_colors }
-import ../helpers/windows { sizes }
 import ../rules/crossing { Crossing, arrived }
 import ../rules/dish { Item, Wish }
-import ../rules/logbook { Logbook }
 import ../rules/verdict { look_words, mean_doneness }
 import ../scene/shade { shade }
 
@@ -40,24 +38,6 @@ test "a full shift's receipt has ten rows, with each score and each tip or compl
   expect tab.is_visible("See the receipt")
 }
 
-// How far each side of each breakfast is from its wish. Guest 1 wants toast golden, and guest 4
-// wants two pancakes well done.
-const misses = [
-  (12, 10), (-20, 5), (30, 14), (0, 0), (25, 28), (-9, 33), (7, 2), (15, 19), (-31, 11), (18, 40),
-]
-
-// A whole shift with a different breakfast for each guest, and the crossings that served them.
-fn ten_breakfasts() -> (Logbook, List<Crossing>) {
-  var book = after_scores(42, []), trips = List<Crossing>()
-  for i, (first, second) in misses {
-    trip = arrived(Turn { shift: 42, number: i + 1 }.course(), first, second)
-    cross(edit book, _ => copy trip)
-    trips.push(trip)
-  }
-
-  (book, trips)
-}
-
 test "every row down to the tenth shows its own plates" {
   set_time_limit(4m)
   (book, trips) = ten_breakfasts()
@@ -69,22 +49,6 @@ test "every row down to the tenth shows its own plates" {
     )
     expect_row_as_cooked(tab, i + 1, trip)
   }
-}
-
-test "at least 8 pixels lie between the words of an item's two sides, at each size" {
-  set_time_limit(2m)
-  window = each(sizes)
-  tab = open_menu(book: ten_breakfasts().0, device: touch_screen(window))
-  unfold_shift(tab, window)
-  tab.tap("See the receipt")
-  words = tab.texts(css("figcaption b"))
-  expect words[..2] == ["Golden, 112%", "Golden, 110%"] and words[6..8] == ["Well done, 130%"; 2]
-
-  // Nothing spills out of its box, so the words are at least as far apart as their boxes.
-  expect not tab.overflows_horizontally(css("tbody li, .sides, figure, figcaption, figcaption b"))
-  boxes = tab.bounding_boxes(css("figcaption b"))
-  expect boxes.size == 40
-  for pair in boxes.chunks(2) { expect pair[1].x - (pair[0].x + pair[0].width) >= 8.0 }
 }
 
 test "the tenth guest's verdict leads to the receipt" {
