@@ -108,6 +108,6 @@ When each sound is due is tested, but not how it sounds.
 - site/src/rules/ is the game, with no vars or views. Begin with crossing.stet, which has the main claims. roster.stet draws a shift's guests, shift.stet keeps its tips, and logbook.stet is what's saved.
 - site/src/game.stet has the state and the frame loop, and controls.stet has the input. taps.stet turns taps into clicks, and camera.stet fits the picture between what's drawn over it.
 - site/src/scene/ draws the picture, and site/src/screens/ has the menu, the ticket, the receipt and the other dialogs.
-- site/src/playing.tests, touching.tests, working.tests and twin.tests have the helpers for page tests. pixels.tests and stars.tests read screenshots through pixels.mjs, and are run by test/pixels.sh and test/stars.sh. test/forced_colors.mjs drives Chromium itself, since a page test can't force colors.
+- A module's tests lie beside it, and site/src/tests/ has those of rules that span modules. site/src/helpers/ has what the tests share. The shell scripts in test/ run the tests that read screenshots. test/forced_colors.mjs drives Chromium itself, since a page test can't force colors.
 
 It uses Stet's look, dialogs and icons, and extra/data_table for the receipt. It leaves out widgets/shortcuts, which runs a command for each press, because the pedals have to know how long a key is held, and they and R go by their place on the keyboard. The shift's panel folds behind a plain button, and not widgets/tabs, because the acts stay in sight beside it. The verdict's plates aren't a data table, because they're pictures, with no columns.

@@ -1,5 +1,6 @@
 import math { pi }
-import test_tabs { css }
+import test_tabs { css, open_tab, wait }
+import ../helpers/opening { open_menu }
 import ../helpers/reading { colors, number, numbers, place }
 import ../helpers/twin { Twin, cooked_colors, is_drawn_at }
 import ../rules/dish { Side }
@@ -93,4 +94,37 @@ test "a torch's glow and the pan's floor are as wide as the rules make them" {
   glow = ["x", "y", "width"].map(name => number(twin.tab, ".torch:first-child rect", name))
   expect glow == [-62.0, -280.0, 124.0]
   expect number(twin.tab, ".pan .floor", "rx") == 86.0
+}
+
+test "each act has its own torches, knots and food" {
+  tab = open_tab("/")
+  expect place(tab, ".torch:first-child").x == 480.0 and place(tab, ".torch:first-child").y == 130.0
+  expect [".torch", ".knot", ".morsel"].map(part => tab.count(css(part))) == [4, 0, 1]
+  tab.click("Act 5: The Full Breakfast")
+  expect tab.texts(css(".pitch h2")) == ["The Full Breakfast"]
+  expect [".torch", ".knot", ".morsel"].map(part => tab.count(css(part))) == [5, 2, 3]
+}
+
+test "a swaying torch is drawn where it is now" {
+  tab = open_menu()
+  tab.click("Act 3: Short Stack")
+
+  // It's at 500 + 45 sin(500 + 1.1 t), and the clock starts after 0.6 seconds.
+  expect place(tab, ".torch:first-child").x == 479.0
+  wait(4s)
+  expect place(tab, ".torch:first-child").x.is_near(540.0, 3.0)
+}
+
+test "the wind's streaks blow the way that it pushes" {
+  tab = open_tab("/")
+  expect tab.count(css(".wind")) == 0
+  tab.set_frame_rate(10)
+  tab.click("Act 4: A Stiff Breeze")
+
+  // The first gust blows forward, and the second one back.
+  (time, way) = each((3s, 1.0), (7s, -1.0))
+  wait(time)
+  before = place(tab, ".wind path:first-child").x
+  wait(100ms)
+  expect (place(tab, ".wind path:first-child").x - before) * way == 48.0
 }

@@ -2,7 +2,6 @@ import test_tabs { BrowserTab, css, role, wait }
 import ../helpers/keys_and_mouse { aim, balance, ride, ride_to_the_end }
 import ../helpers/opening { open_act, open_turn }
 import ../helpers/reading { colors, number, numbers, place }
-import ../rules/act { Act }
 import ../rules/roster { Turn }
 
 with test_tabs
@@ -23,22 +22,6 @@ test "the ticket lists the order, and the clock waits for the rider to set off" 
 
   // The wheel is 357 along a wire of 2,000.
   expect number(tab, ".progress .wheel", "cx").is_near(17.9, 0.8)
-}
-
-test "the dotted line is nearer in for a heavier pan" {
-  // 483,750 is shared between the pan's 2,000 grams and the food's.
-  (act, reach) = each((Act.sunny_side, 225.0), (Act.short_stack, 193.5))
-  expect place(open_act(act), ".balance-line").x == reach
-}
-
-test "the Pause button pauses, and doesn't keep Space for itself afterward" {
-  tab = open_act(:first_light)
-  tab.click("Pause")
-  expect tab.is_visible("Interval")
-  tab.click("Go on")
-  wait(2s)
-  tab.press("space")
-  expect not tab.is_visible("Interval")
 }
 
 test "muting is remembered, and doesn't keep Space for itself" {

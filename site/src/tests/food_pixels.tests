@@ -1,16 +1,14 @@
-// How the food and the lean gauge are painted. test/pixels.sh runs these.
+// How cooked food is painted. test/food_pixels.sh runs these.
 import test_tabs { BoundingBox, browser_only, css }
-import ./helpers/logbooks { after_scores }
-import ./helpers/opening { open_act, open_menu, touch_screen }
-import ./helpers/pixels { Pixels, are_alike, column, photograph }
-import ./helpers/reading { side_in_receipt }
-import ./helpers/shifts { carry }
-import ./helpers/twin { cooked_colors, full_breakfast }
-import ./rules/act { Act }
-import ./rules/dish { Side }
-import ./scene/shade { Shade }
+import ../helpers/logbooks { after_scores }
+import ../helpers/opening { open_menu }
+import ../helpers/pixels { Pixels, are_alike, column, photograph }
+import ../helpers/reading { side_in_receipt }
+import ../helpers/shifts { carry }
+import ../helpers/twin { cooked_colors, full_breakfast }
+import ../rules/dish { Side }
 
-with test_tabs, Pixels = process("helpers/pixels.mjs")
+with test_tabs, Pixels = process("../helpers/pixels.mjs")
 
 test "each strip on the plates is painted its own color, in its own place" {
   browser_only()
@@ -68,21 +66,4 @@ test "each strip on the receipt is painted its own color, in its own place" {
   // Otherwise a face that was mirrored wouldn't show.
   ends = cooked_colors(trip.foods[1], :first)
   expect not are_alike(ends[0], ends[8])
-}
-
-test "the lean gauge is solid, with a dark edge, against every act's sky and town" {
-  browser_only()
-  set_time_limit(3m)
-  act = each(Act.all)
-  tab = open_act(act, device: touch_screen((844, 390)))
-  photograph(tab, "gauge-{act.name}")
-
-  box = tab.bounding_box(css(".lean-gauge"))
-  ink = Shade { red: 0x2a, green: 0x1b, blue: 0x2e }
-  safe = Shade { red: 0xff, green: 0xf4, blue: 0xdc }
-  danger = Shade { red: 0xff, green: 0x5a, blue: 0x4a }
-  for (share, color) in [(0.08, danger), (0.3, safe), (0.7, safe), (0.92, danger)] {
-    painted = column(box, share)
-    expect [color, ink].all(wanted => painted.any(pixel => are_alike(pixel, wanted)))
-  }
 }

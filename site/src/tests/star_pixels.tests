@@ -1,13 +1,13 @@
-// How the stars are painted. test/stars.sh runs these.
+// How the stars are painted. test/star_pixels.sh runs these.
 import test_tabs { BoundingBox, browser_only, css }
-import ./helpers/logbooks { after_scores }
-import ./helpers/opening { open_menu }
-import ./helpers/pixels { Pixels, column, photograph }
-import ./helpers/shifts { carry }
-import ./rules/act { Act }
-import ./scene/shade { Shade }
+import ../helpers/logbooks { after_scores }
+import ../helpers/opening { open_menu }
+import ../helpers/pixels { Pixels, column, photograph }
+import ../helpers/shifts { carry }
+import ../rules/act { Act }
+import ../scene/shade { Shade }
 
-with test_tabs, Pixels = process("helpers/pixels.mjs")
+with test_tabs, Pixels = process("../helpers/pixels.mjs")
 
 // How each star of a row looks. A hollow one's middle is the color of what's behind the row, and a
 // filled one's is far from that.

@@ -1,12 +1,12 @@
-// Starting a crossing again.
+// Starting an act again, which a shift never allows.
 import test_tabs { BrowserTab, css, role, wait }
-import ./helpers/keys_and_mouse { balance, ride }
-import ./helpers/logbooks { after_scores }
-import ./helpers/opening { open_act, open_menu }
-import ./helpers/reading { expect_at_the_start, place, tally }
-import ./helpers/twin { Twin, carry_full_breakfast, expect_plates_as_cooked }
-import ./rules/dish { Side }
-import ./rules/verdict { look_words, mean_doneness }
+import ../helpers/keys_and_mouse { balance, ride }
+import ../helpers/logbooks { after_scores }
+import ../helpers/opening { open_act, open_menu }
+import ../helpers/reading { expect_at_the_start, place, tally }
+import ../helpers/twin { Twin, carry_full_breakfast, expect_plates_as_cooked }
+import ../rules/dish { Side }
+import ../rules/verdict { look_words, mean_doneness }
 
 with test_tabs
 
