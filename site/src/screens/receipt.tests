@@ -1,7 +1,7 @@
 import test_tabs { BrowserTab, becomes_true, css }
 import ../helpers/crossings { given_up }
 import ../helpers/logbooks { after_scores, cross, ten_breakfasts, ten_scores }
-import ../helpers/opening { open_menu }
+import ../helpers/opening { open_menu, open_turn }
 import ../helpers/reading { colors, side_in_receipt, tally }
 import ../helpers/shifts { carry, start_shift, take_and_give_up }
 import ../helpers/twin { cooked_colors }
@@ -57,6 +57,14 @@ test "the tenth guest's verdict leads to the receipt" {
   take_and_give_up(tab)
   tab.click("See the receipt")
   expect tab.texts(css("footer p")) == ["Takings: 630 10 guests, 1 complaint"]
+}
+
+test "the receipt opens over the last guest's sky, or from the menu over the chosen act's" {
+  tab = open_turn(Turn { shift: 42, number: 10 })
+  for button in ["Pause", "Give up", "See the receipt"] { tab.click(button) }
+  expect tab.attribute(css("main"), "class") == "light act-full_breakfast"
+  for button in ["Menu", "See the receipt"] { tab.click(button) }
+  expect tab.attribute(css("main"), "class") == "light act-first_light"
 }
 
 test "a third complaint ends the shift, and its receipt shows the same sides after a reload" {

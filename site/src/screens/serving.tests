@@ -1,5 +1,5 @@
 import test_tabs { becomes_true, css, role, wait }
-import ../helpers/keys_and_mouse { ride_to_the_end }
+import ../helpers/keys_and_mouse { balance, ride, ride_to_the_end }
 import ../helpers/logbooks { after_scores }
 import ../helpers/opening { open_act, open_menu }
 import ../helpers/reading { colors, place }
@@ -52,6 +52,9 @@ test "each item of a full breakfast is on its own plate, with both sides as they
   expect tab.name_of(css(".plate svg:has(.yolk)")) == "Egg, Top"
   expect tab.texts(css("dl div")) == ["Cooking 60", "Took 18 s On time", "Score 60"]
   expect tab.is_visible(role(:img, "2 of 3 stars"))
+
+  // There's no act after this one.
+  expect tab.texts(css("dialog button")) == ["Try again", "All acts"]
   tab.click("All acts")
   expect tab.texts(css(".tally > *")) == ["3 ordered, 3 served, 0 dropped", "Best here: 60"]
 }
@@ -102,6 +105,8 @@ test "a rider who only pedals falls, and the order is dropped" {
   tab.key_down("d")
   expect becomes_true(20s, () => tab.is_visible("Over you go"))
   expect tab.texts(css(".plate")) == ["Pancake Dropped"] and tab.count(css("dl")) == 0
+  expect tab.texts(css("blockquote p"))
+    == ["“Thank goodness for the net. I'll just have the coffee.”"]
 
   // The key is still down, but the new rider doesn't set off by themselves.
   tab.click("Try again")
@@ -111,12 +116,27 @@ test "a rider who only pedals falls, and the order is dropped" {
   expect tab.texts(css(".tally")) == ["2 ordered, 0 served, 2 dropped"]
 }
 
+test "a rider who pedals back from under the pancake is left with an empty pan" {
+  set_time_limit(2m)
+  tab = open_act(:first_light)
+  ride(tab, 3s)
+  balance(tab, 1s)
+  tab.press("space")
+  balance(tab, 500ms)
+  tab.key_down("a")
+  while tab.count(css(".balance-line")) == 1 { balance(tab, 500ms) }
+  wait(1s)
+  expect tab.texts(css("h2, blockquote p"))
+    == ["An empty pan", "“I see that the pigeons are eating well.”"]
+}
+
 test "giving up drops every item" {
   tab = open_act(:full_breakfast)
   tab.press("escape")
   tab.click("Give up")
   expect tab.texts(css(".plate")) == ["Pancake Dropped", "Bacon Dropped", "Egg Dropped"]
   expect tab.texts(css("cite")) == ["The ringmaster"]
+  expect tab.texts(css("blockquote p")) == ["“I see that the pigeons are eating well.”"]
 
   tab.press("space")
   expect tab.is_visible("The kitchen is closed")

@@ -1,8 +1,9 @@
 // Playing with the keys and the mouse.
-import test_tabs { BrowserTab, css, wait }
+import test_tabs { BrowserTab, css, role, wait }
 import ../helpers/keys_and_mouse { aim, balance, ride }
-import ../helpers/opening { open_act, open_menu }
+import ../helpers/opening { open_act, open_menu, open_turn }
 import ../helpers/reading { lean, numbers, place }
+import ../rules/roster { Turn }
 
 with test_tabs
 
@@ -65,6 +66,29 @@ test "Space or a click bounces the food into the air" {
   expect tab.count(css(".in-air")) == 1
 }
 
+test "a key with Alt or Ctrl, and a right click, are left to the browser" {
+  set_time_limit(2m)
+  tab = open_act(:first_light)
+  for key in ["alt", "d"] { tab.key_down(key) }
+  wait(1s)
+  expect place(tab, ".rider").x == -50.0
+  for key in ["d", "alt"] { tab.key_up(key) }
+
+  ride(tab, 2s)
+  balance(tab, 1s)
+  tab.press("ctrl+space")
+  balance(tab, 1s)
+  expect tab.count(css(".in-air")) == 0
+  tab.right_click(role(:img, "The high wire"))
+  balance(tab, 1s)
+  expect tab.count(css(".in-air")) == 0
+
+  // A plain Space does throw it from here.
+  tab.press("space")
+  balance(tab, 1s)
+  expect tab.count(css(".in-air")) == 1
+}
+
 // Which of the menu, the pause, the count and the verdict are showing.
 fn screens(tab: BrowserTab) -> List<Bool> {
   [".bill", "[aria-label=Paused]", ".countdown", ".plate"].map(part => tab.count(css(part)) > 0)
@@ -101,4 +125,19 @@ test "a key that's still held when a crossing ends doesn't dismiss the verdict" 
   tab.key_repeat(key)
   tab.key_up(key)
   expect tab.is_visible("Over you go")
+}
+
+test "a key that's held into the next order pedals as it repeats, unless it went down at the verdict" {
+  set_time_limit(2m)
+  tab = open_turn(Turn { shift: 42, number: 1 })
+  is_at_verdict = each(false, true)
+  if not is_at_verdict { tab.key_down("d") }
+  for button in ["Pause", "Give up"] { tab.click(button) }
+  if is_at_verdict { tab.key_down("d") }
+  for button in ["Next guest", "Take the order"] { tab.click(button) }
+  wait(1s)
+  expect place(tab, ".rider").x == -50.0
+  tab.key_repeat("d")
+  wait(1s)
+  expect (place(tab, ".rider").x == -50.0) == is_at_verdict
 }

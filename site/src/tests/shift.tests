@@ -55,6 +55,21 @@ test "an act that's played between guests, with no reload, isn't part of the shi
   expect standing(tab) == ["Guest 3 of 10", "Takings 70", "Complaints 1 of 3"]
 }
 
+test "the chosen act outlasts a shift's crossing, and each has its own pause dialog" {
+  tab = open_menu()
+  tab.click("Act 3: Short Stack")
+  start_shift(tab, "42")
+  for button in ["Take the order", "Pause"] { tab.click(button) }
+  expect tab.texts(css("dialog small")) == ["Giving up drops the order, and is a complaint."]
+  tab.click("Give up")
+  tab.press("escape")
+  expect tab.is_checked("Act 3: Short Stack") and tab.is_visible("Go on with shift 42")
+
+  for button in ["Take the order", "Pause"] { tab.click(button) }
+  expect tab.is_visible("Start again")
+  expect tab.texts(css("dialog small")) == ["Giving up drops the order."]
+}
+
 // The guest, the order and the wire, as they're drawn on the card and behind it.
 fn next_guest(book: Logbook) -> List<Text> {
   tab = open_menu(book: book)

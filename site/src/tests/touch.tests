@@ -6,7 +6,7 @@ import ../camera { Camera }
 import ../helpers/fingers {
   balance_by_finger, hold_pad, land_at, move_pan, slide_to, take_pan, tap_with_spare_finger,
 }
-import ../helpers/keys_and_mouse { ride }
+import ../helpers/keys_and_mouse { balance, ride }
 import ../helpers/logbooks { after_scores }
 import ../helpers/opening { open_act, open_menu, phone, tablet, touch_screen }
 import ../helpers/reading { expect_at_the_start, place, reach, standing, tally }
@@ -111,6 +111,23 @@ test "a pad pedals for as long as any finger is on it" {
   tab.finger_up(finger: last)
   wait(1s)
   expect place(tab, ".rider").x.is_near(100.0, 15.0)
+}
+
+test "a thumb cancels out a key, and one of two keys is enough to pedal" {
+  set_time_limit(2m)
+  tab = open_act(:first_light, device: tablet)
+  tab.key_down("d")
+  hold_pad(tab, "Pedal back")
+  wait(2s)
+  expect place(tab, ".rider").x == -50.0
+
+  tab.finger_up(finger: 2)
+  tab.key_down("right")
+  balance(tab, 2s)
+  tab.key_up("d")
+  from = place(tab, ".rider").x
+  balance(tab, 1s)
+  expect (place(tab, ".rider").x - from).is_near(150.0, 0.5)
 }
 
 // How far the rider goes in the next half second.

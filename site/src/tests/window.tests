@@ -377,3 +377,28 @@ test "in a window of any shape, a bounce from each corner of the pan's reach sta
 
   expect frames_in_air >= 11
 }
+
+test "the hint steps aside once for food that comes near, until the catch, and the rest stay" {
+  set_time_limit(3m)
+  (window, height, is_near) =
+    each(((390, 664), arm.nearest.y, true), (usual_window, arm.resting.y, false))
+  tab = open_act(:first_light, device: touch_screen(window))
+  ride_out(tab, height)
+  tap_with_spare_finger(tab, "Bounce")
+
+  // Whether the pancake is in the air and whether the hint shows, each time that either changes.
+  var seen: List<(Bool, Bool)> = [(false, true)]
+  for _ in 0..23 {
+    wait(100ms)
+    now = (tab.count(css(".in-air")) == 1, tab.is_visible(css(".hint")))
+    if seen.last() != now { seen.push(now) }
+    expect [".ticket", ".progress", ".clock"].all(part => tab.is_visible(css(part)))
+  }
+
+  expect seen
+    == if is_near {
+      [(false, true), (true, true), (true, false), (false, true)]
+    } else {
+      [(false, true), (true, true), (false, true)]
+    }
+}
