@@ -35,17 +35,29 @@ pub type Phase =
   | serving
   | receipt
 
+// What the crossing on the stage is for: the chosen act, or a turn of a shift. A turn is `offered`
+// on its card, `taken` until its crossing is over, and then `settled`, with no outcome if the shift
+// has gone on without it. The receipt opens over whichever job came last.
+pub type Job = act | offered(Turn) | taken(Docket) | settled(Turn, Outcome?)
+
+fn Job.turn(self) -> Turn? {
+  match self {
+    :act => none
+    :offered(turn) | :settled(turn, _) => turn
+    :taken(docket) => docket.turn
+  }
+}
+
 pub var phase = Phase.choosing
-pub var act = Act.first_light
+pub var job = Job.act
 pub var trip = Crossing(Act.first_light.course())
 
-// These are none in an act. `outcome` is what the logbook made of a shift's latest crossing.
-pub var turn: Turn? = none
-pub var outcome: Outcome? = none
-var docket: Docket? = none
+// The act that's chosen on the menu. It stays chosen through a shift.
+pub var act = Act.first_light
 
-pub live guest = @turn?.guest() else @act.guest
-pub live sky = @turn?.sky() else @act
+pub live is_in_shift = @job is not :act
+pub live guest = @job.turn()?.guest() else @act.guest
+pub live sky = @job.turn()?.sky() else @act
 
 var window = window_size()
 var prefers_stillness = Window.matches_media("(prefers-reduced-motion: reduce)")
@@ -65,16 +77,18 @@ pub live camera = if @phase == :choosing {
 pub live is_riding = @phase is :playing | :resuming(_)
 
 // Only an act can be started again, since a shift's guest gets no second try.
-pub live can_start_again = @turn is none and @phase is not (:choosing | :greeting | :receipt)
+pub live can_start_again = not @is_in_shift and @phase is not (:choosing | :receipt)
 
 pub live countdown: Int? = if @phase is :resuming(left) { left.ceil_div(beat_ticks) } else { none }
 
 pub fn choose(chosen: Act) {
   @act = chosen
-  (@turn, @docket, @outcome) = (none, none, none)
+  @job = :act
   @trip = Crossing(chosen.course())
   @phase = :choosing
 }
+
+pub fn back_to_menu() { choose(@act) }
 
 pub fn start(chosen: Act) {
   choose(chosen)
@@ -117,13 +131,13 @@ pub fn start_shift(number: ShiftNumber) {
 
 // Shows the card of the kept shift's next guest, or its receipt if it's over.
 pub fn go_on() {
-  kept = @book.shift else return choose(@act)
+  kept = @book.shift else return back_to_menu()
   next = kept.next_turn() else {
     @phase = :receipt
     return
   }
 
-  @turn = next
+  @job = :offered(next)
   @trip = Crossing(next.course())
   @phase = :greeting
 }
@@ -136,12 +150,12 @@ task follow_shift {
 }
 
 pub fn take_order() {
-  if @phase != :greeting { return }
-  shown = copy @turn else panic("a card has a turn")
-  @docket = @saved.change(it => it.take_order(shown))
+  :offered(turn) = copy @job else return
 
   // The order is refused if another tab has got ahead.
-  if @docket is none { go_on() } else { mount() }
+  docket = @saved.change(it => it.take_order(turn)) else return go_on()
+  @job = :taken(docket)
+  mount()
 }
 
 pub fn pause() {
@@ -157,7 +171,7 @@ pub fn resume() {
 pub fn give_up() {
   if @phase != :paused { return }
   @trip.give_up()
-  if @docket is some(taken) { settle(taken) }
+  if @job is :taken(docket) { settle(docket) }
   @phase = :serving
 }
 
@@ -234,12 +248,12 @@ fn perform() {
 
 fn finish() {
   @phase = :ending(curtain_ticks)
-  if @docket is some(taken) { return settle(taken) }
+  if @job is :taken(docket) { return settle(docket) }
   (played, ended) = (@act, copy @trip)
   @saved.change(it => it.note_serving(played, ended))
 }
 
-fn settle(taken: Docket) {
+fn settle(docket: Docket) {
   ended = copy @trip
-  @outcome = @saved.change(it => it.settle(taken, ended))
+  @job = :settled(docket.turn, @saved.change(it => it.settle(docket, ended)))
 }

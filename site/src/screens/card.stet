@@ -8,13 +8,13 @@ import ../rules/shift { most_complaints }
 import ../scene/guest { Portrait }
 
 pub view Card() {
-  turn = game.turn else return
+  :offered(turn) = game.job else return
   kept = game.book.shift else return
 
   <AlertDialog
     class="greeting paper"
     aria-label="The next guest"
-    on.close={game.choose(game.act)}
+    on.close={game.back_to_menu()}
     on.keydown={
       controls.note_press(event)
       controls.ignore_repeat(event)
@@ -37,7 +37,7 @@ pub view Card() {
     </dl>
     <div class="choices">
       <button class="primary" autofocus on.click={game.take_order()}>"Take the order"</button>
-      <button on.click={game.choose(game.act)}>"Menu"</button>
+      <button on.click={game.back_to_menu()}>"Menu"</button>
     </div>
   </AlertDialog>
 }

@@ -65,7 +65,7 @@ view TicketItem(item: Food) {
     <b>
       {item.dish.title} if item.is_dropped() { ", dropped" }
     </b>
-    if game.turn is not none { <small class="wish">" {item.wish.title}"</small> }
+    if game.is_in_shift { <small class="wish">" {item.wish.title}"</small> }
     for side in Side.all {
       <svg
         class.down={item.is_in_pan() and item.side_down == side}

@@ -25,7 +25,7 @@ pub view PauseDialog() {
       <button on.click={game.give_up()}>"Give up"</button>
     </div>
     <small>
-      "Giving up drops the order" if game.turn is none { "." } else { ", and is a complaint." }
+      "Giving up drops the order" if game.is_in_shift { ", and is a complaint." } else { "." }
     </small>
   </Dialog>
 }

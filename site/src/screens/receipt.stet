@@ -29,7 +29,7 @@ pub view Receipt() {
   <AlertDialog
     class="receipt paper"
     aria-label="The receipt"
-    on.close={game.choose(game.act)}
+    on.close={game.back_to_menu()}
     on.keydown={controls.ignore_repeat(event)}
   >
     <h2 tabindex="-1" autofocus>"Receipt for shift {kept.number}"</h2>
@@ -39,7 +39,7 @@ pub view Receipt() {
         <b>"Takings: {kept.takings()}"</b>
         " {kept.rows.size} guests, {kept.complaints().with_noun("complaint", "complaints")}"
       </p>
-      <button class="primary" on.click={game.choose(game.act)}>"Menu"</button>
+      <button class="primary" on.click={game.back_to_menu()}>"Menu"</button>
     </footer>
   </AlertDialog>
 }

@@ -5,6 +5,7 @@ import ../game
 import ../rules/dish { Side, side_name }
 import ../rules/food { Food }
 import ../rules/remark { headline, remark }
+import ../rules/shift { Outcome }
 import ../rules/verdict { Verdict, food_score, look_words, mean_doneness, stars }
 import ../scene/face { Face }
 import ./star_row { StarRow }
@@ -13,7 +14,7 @@ pub view Serving() {
   <AlertDialog
     class="paper"
     aria-label="The verdict"
-    on.close={game.choose(game.act)}
+    on.close={game.back_to_menu()}
     on.keydown={
       controls.ignore_repeat(event)
       game.start_again_on_r(event)
@@ -30,7 +31,7 @@ pub view Serving() {
     </ul>
     <div class="outcome">
       if game.trip.ending == :arrived { <Reckoning/> }
-      if game.turn is none { <Choices/> } else { <Gratuity/> }
+      if game.job is :settled(_, outcome) { <Gratuity outcome={outcome}/> } else { <Choices/> }
     </div>
   </AlertDialog>
 }
@@ -46,7 +47,7 @@ view Plate(item: Food) {
       <h3>{item.dish.title}</h3>
       <div class="china bare"><p class="stamp">"Dropped"</p></div>
     }
-    if game.turn is not none { <p class="wish">"Wanted {item.wish.words}"</p> }
+    if game.is_in_shift { <p class="wish">"Wanted {item.wish.words}"</p> }
   </li>
 }
 
@@ -90,13 +91,13 @@ view Choices() {
       <button class="primary" on.click={game.choose(act)}>"Next act"</button>
     }
     <button class.primary={@next is none} on.click={game.start_again()}>"Try again"</button>
-    <button on.click={game.choose(game.act)}>"All acts"</button>
+    <button on.click={game.back_to_menu()}>"All acts"</button>
   </div>
 }
 
 // What a shift's guest leaves. There's no trying again.
-view Gratuity() {
-  match game.outcome {
+view Gratuity(outcome: Outcome?) {
+  match outcome {
     some(:tip(amount)) => {
       bonus = amount - Verdict.of(game.trip).score()
       <p class="gratuity">
@@ -115,6 +116,6 @@ view Gratuity() {
         if kept.is_over() { "See the receipt" } else { "Next guest" }
       </button>
     }
-    <button on.click={game.choose(game.act)}>"Menu"</button>
+    <button on.click={game.back_to_menu()}>"Menu"</button>
   </div>
 }
