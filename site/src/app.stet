@@ -2,6 +2,7 @@
 import widgets/dialog { ConfirmDialog }
 import ./controls
 import ./game
+import ./keyboard
 import ./scene/stage { Stage }
 import ./screens/bill { Bill }
 import ./screens/card { Card }
@@ -18,23 +19,23 @@ view Page() {
     class="light act-{game.sky.name}"
     tabindex="-1"
     on.mount={taps.listen()}
-    on.keydown={press_key(event)}
+    on.keydown={keyboard.on_page(event)}
     on.contextmenu={if game.is_riding { event.prevent_default() }}
-    on.keyup={controls.release(event.code)}
+    on.keyup={controls.key_up(event)}
     // A thumb may outlast its pad.
-    on.pointerup={controls.lift_thumb(event)}
-    on.pointercancel={controls.lift_thumb(event)}
+    on.pointerup={controls.thumb_up(event)}
+    on.pointercancel={controls.thumb_up(event)}
   >
     <Stage
       outfit={game.guest.outfit}
       trip={game.trip}
       camera={game.camera}
       shows_guides={game.is_riding}
-      on.pointermove={if game.is_riding { controls.point(event) }}
-      on.pointerdown={if game.is_riding { controls.press(event) }}
-      on.pointerup={controls.lift(event)}
-      on.pointercancel={controls.lift(event)}
-      on.pointerleave={controls.lift(event)}
+      on.pointermove={if game.is_riding { controls.pointer_move(event) }}
+      on.pointerdown={if game.is_riding { controls.pointer_down(event) }}
+      on.pointerup={controls.pointer_up(event)}
+      on.pointercancel={controls.pointer_up(event)}
+      on.pointerleave={controls.pointer_up(event)}
       // A touch that holds the pan mustn't end in a click, on a dialog that has opened under it.
       on.touchstart={if game.phase != :choosing { event.prevent_default() }}
     />
@@ -60,22 +61,4 @@ task take_the_keys {
 
   await next_draw()
   if game.is_riding { Window.focus("game") }
-}
-
-fn press_key(event: KeyEvent) {
-  controls.note_press(event)
-  if game.phase == :choosing { controls.ignore_repeat(event) }
-  game.start_again_on_r(event)
-  if not game.is_riding or controls.is_for_browser(event) { return }
-  if controls.pedal_for(event.code) is some(pedal) {
-    controls.hold_key(event.code, pedal)
-  } else if event.code == "Space" {
-    if not event.repeat { controls.bounce() }
-  } else if event.code == "Escape" {
-    if not event.repeat { game.pause() }
-  } else {
-    return
-  }
-
-  event.prevent_default()
 }

@@ -1,4 +1,5 @@
-// What the player is holding down, and where they're pointing.
+// What the player is holding down, and where they're pointing. The keys come here through
+// keyboard.stet, the thumbs from the pads, and the mouse and other fingers from the stage.
 import page
 import ./camera { Camera }
 import ./rules/crossing { Input }
@@ -8,16 +9,19 @@ import ./rules/vector { Vector }
 // The pan is held this far above a finger, which would otherwise hide it.
 const finger_clearance = Vector { y: -90.0 }
 
-// Each key that's down, with the way that it pedals.
-var held = Map<Text, Pedal>()
+// What can work a pedal: a key, by its code, or a thumb, by its id. A thumb is any pointer that
+// came down on an arrow pad.
+type Foot = key(Text) | thumb(Int)
 
-// The same for each thumb that came down on an arrow pad, by its id, until it lifts. One that's
-// held from an earlier crossing is at rest.
-var thumbs = Map<Int, Pedal>()
+// The feet that may pedal, since they've gone down. Any other has been held from an earlier
+// crossing, and does nothing until it's pressed again.
+var fresh = Set<Foot>()
 
-// The keys that have gone down since a crossing was last started again. Any other key that repeats
-// has been held from before that.
-var pressed = Set<Text>()
+// The feet that are pedaling, and which way.
+var pedaling = Map<Foot, Pedal>()
+
+// The id of each thumb that's down. Fresh or not, it can't take the pan.
+var thumbs = Set<Int>()
 
 // `share` is a place, as shares of the window's width and height. The pan is held `clearance` from
 // it.
@@ -31,65 +35,73 @@ var fingers = Map<Int, Pointer>()
 
 var wants_bounce = false
 
-// Keys go by where they are on the keyboard, so these work in any layout and with Caps Lock on.
-pub table pedal_for(code: Str) -> Pedal? {
-  "KeyA" or "ArrowLeft"  => :back
-  "KeyD" or "ArrowRight" => :forward
-  else                   => none
+// What has broken into play.
+pub type Interruption = pause | new_order | starting_again
+
+table stays_fresh(foot: Foot, cause: Interruption) -> Bool {
+  _       | :pause     => true
+  :key(_) | :new_order => true
+  _       | _          => false
 }
 
-// Ctrl, Alt and Meta are for the browser's own shortcuts.
-pub fn is_for_browser(event: KeyEvent) -> Bool { event.ctrl or event.meta or event.alt }
+// Lets go of all that mustn't carry on into the play that follows.
+pub fn interrupt(cause: Interruption) {
+  @fresh.retain(foot => stays_fresh(foot, cause))
 
-pub fn is_start_again(event: KeyEvent) -> Bool {
-  event.code == "KeyR" and not is_for_browser(event)
+  // A key that's let go behind a dialog or in another window is never reported. So even a fresh one
+  // stops pedaling, until its repeats show that it's still down.
+  @pedaling.retain((foot, _) => foot is :thumb(_) and stays_fresh(foot, cause))
+  @pointer = none
+  @fingers = Map()
+  @wants_bounce = false
 }
 
-pub fn note_press(event: KeyEvent) {
-  if not event.repeat { @pressed.add(event.code) }
+fn pedal_with(foot: Foot, way: Pedal) {
+  if @fresh.has(foot) { @pedaling[foot] = way }
 }
 
-pub fn forget_presses() { @pressed = Set() }
-
-pub fn hold_key(code: Str, pedal: Pedal) {
-  if @pressed.has(code) { @held[code] = pedal }
+pub fn key_down(event: KeyEvent) {
+  if not event.repeat { @fresh.add(:key(event.code)) }
 }
 
-pub fn release(code: Str) { _ = @held.swap_remove(code) }
+pub fn pedal_with_key(event: KeyEvent, way: Pedal) { pedal_with(:key(event.code), way) }
 
-pub fn press_pad(event: PointerEvent, pedal: Pedal) { @thumbs[event.id] = pedal }
+pub fn key_up(event: KeyEvent) { _ = @pedaling.swap_remove(:key(event.code)) }
+
+pub fn thumb_down(event: PointerEvent, way: Pedal) {
+  @thumbs.add(event.id)
+  @fresh.add(:thumb(event.id))
+  pedal_with(:thumb(event.id), way)
+}
 
 // A thumb's events all go to the pad that it came down on, so this goes by where it is.
-pub fn slide_thumb(event: PointerEvent) {
-  if @thumbs.get(event.id) is none | some(:rest) { return }
-  for pedal in [Pedal.back, Pedal.forward] {
-    pad = page.rect("#pedal-{pedal.name}") else continue
+pub fn thumb_move(event: PointerEvent) {
+  if not @fresh.has(:thumb(event.id)) { return }
+  for way in [Pedal.back, Pedal.forward] {
+    pad = page.rect("#pedal-{way.name}") else continue
     is_over =
       pad.x <= event.client_x <= pad.x + pad.width and pad.y <= event.client_y <= pad.y + pad.height
-    if is_over { press_pad(event, pedal) }
+    if is_over { pedal_with(:thumb(event.id), way) }
   }
 }
 
-pub fn lift_thumb(event: PointerEvent) { _ = @thumbs.swap_remove(event.id) }
-
-pub fn rest_thumbs() {
-  for _, edit pedal in @thumbs { pedal = :rest }
+pub fn thumb_up(event: PointerEvent) {
+  @thumbs.swap_remove(event.id)
+  @fresh.swap_remove(:thumb(event.id))
+  _ = @pedaling.swap_remove(:thumb(event.id))
 }
 
-pub fn has_thumb_on(pedal: Pedal) -> Bool { @thumbs.any((_, way) => way == pedal) }
-
-// A key that's held from before a dialog opened mustn't close it, or press one of its buttons.
-pub fn ignore_repeat(event: KeyEvent) {
-  if event.repeat and event.key is "Escape" | "Enter" | " " { event.prevent_default() }
+pub fn has_thumb_on(way: Pedal) -> Bool {
+  @pedaling.any((foot, it) => foot is :thumb(_) and it == way)
 }
 
 // A click bounces the rope. A finger has to touch the stage to hold the pan, so it doesn't.
-pub fn press(event: PointerEvent) {
+pub fn pointer_down(event: PointerEvent) {
   if not event.touch and event.button == 0 { bounce() }
-  point(event)
+  pointer_move(event)
 }
 
-pub fn point(event: PointerEvent) {
+pub fn pointer_move(event: PointerEvent) {
   if @thumbs.has(event.id) { return }
   share = Vector { x: event.x / max(event.width, 1.0), y: event.y / max(event.height, 1.0) }
   if event.touch {
@@ -100,7 +112,7 @@ pub fn point(event: PointerEvent) {
   }
 }
 
-pub fn lift(event: PointerEvent) {
+pub fn pointer_up(event: PointerEvent) {
   @fingers.retain((id, _) => id != event.id)
   follow_latest_finger()
 }
@@ -110,15 +122,6 @@ fn follow_latest_finger() {
 }
 
 pub fn bounce() { @wants_bounce = true }
-
-// A key that's let go behind a dialog or in another window is never reported, so this lets go of
-// everything but the thumbs.
-pub fn let_go() {
-  @held = Map()
-  @pointer = none
-  @fingers = Map()
-  @wants_bounce = false
-}
 
 // The input for one tick, which uses up any bounce. Until the pointer moves, the pan stays at
 // `reach`.
@@ -131,7 +134,7 @@ pub fn take_input(camera: Camera, reach: Vector) -> Input {
 
 // The two pedals cancel out.
 fn pedal() -> Pedal {
-  forward = @held.any((_, way) => way == :forward) or has_thumb_on(:forward)
-  back = @held.any((_, way) => way == :back) or has_thumb_on(:back)
+  forward = @pedaling.any((_, way) => way == :forward)
+  back = @pedaling.any((_, way) => way == :back)
   if forward == back { :rest } else if forward { :forward } else { :back }
 }

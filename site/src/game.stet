@@ -1,7 +1,7 @@
 // The game's state, and the loop that moves it.
 import storage
 import ./camera { Camera, Shape }
-import ./controls
+import ./controls { Interruption }
 import ./rules/act { Act }
 import ./rules/crossing { Crossing }
 import ./rules/cue { cues }
@@ -90,31 +90,23 @@ pub fn choose(chosen: Act) {
 
 pub fn back_to_menu() { choose(@act) }
 
-pub fn start(chosen: Act) {
-  choose(chosen)
-  mount()
+pub fn start_act() { take_act_order(:new_order) }
+
+// An order that's left unfinished stays dropped in the logbook, as it does after giving up.
+pub fn start_again() {
+  if @can_start_again { take_act_order(:starting_again) }
+}
+
+fn take_act_order(cause: Interruption) {
+  choose(@act)
+  mount(cause)
   started = copy @trip
   @saved.change(it => it.note_order(started))
 }
 
-// An order that's left unfinished stays dropped in the logbook, as it does after giving up.
-pub fn start_again() {
-  if not @can_start_again { return }
-  controls.forget_presses()
-  start(@act)
-}
-
-// Keys don't leave a dialog, so the page and each of an act's dialogs call this.
-pub fn start_again_on_r(event: KeyEvent) {
-  if not @can_start_again or not controls.is_start_again(event) { return }
-  event.prevent_default()
-  if not event.repeat { start_again() }
-}
-
-fn mount() {
+fn mount(cause: Interruption) {
   sound.wake()
-  controls.let_go()
-  controls.rest_thumbs()
+  controls.interrupt(cause)
   @phase = :playing
 }
 
@@ -155,12 +147,12 @@ pub fn take_order() {
   // The order is refused if another tab has got ahead.
   docket = @saved.change(it => it.take_order(turn)) else return go_on()
   @job = :taken(docket)
-  mount()
+  mount(:new_order)
 }
 
 pub fn pause() {
   if not @is_riding { return }
-  controls.let_go()
+  controls.interrupt(:pause)
   @phase = :paused
 }
 

@@ -37,6 +37,8 @@ fn is_tap_on(button: HTMLButtonElement, touch: Touch) -> Bool {
 
 fn button_around(element: Element?) -> HTMLButtonElement? { (try element).closest("button") }
 
+// A click has to be awaited, and a listener can't wait, so this is an action. It overlaps so that
+// no tap is skipped or held back for another, as when two fingers lift together.
 action click(button: HTMLButtonElement) {
   overlap if running
 

@@ -12,7 +12,7 @@ pub view Bill() {
       <p>"One wheel, one rope, and a frying pan for balance."</p>
     </header>
     <ShiftPanel/>
-    <form class="paper" on.submit={game.start(game.act)}>
+    <form class="paper" on.submit={game.start_act()}>
       <fieldset aria-label="Acts">
         for act in Act.all { <ActChoice act={act}/> }
       </fieldset>

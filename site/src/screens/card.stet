@@ -1,7 +1,7 @@
 // The card that comes before each crossing of a shift.
 import widgets/dialog { AlertDialog }
-import ../controls
 import ../game
+import ../keyboard
 import ../rules/dish { Item }
 import ../rules/roster { guest_count }
 import ../rules/shift { most_complaints }
@@ -15,10 +15,7 @@ pub view Card() {
     class="greeting paper"
     aria-label="The next guest"
     on.close={game.back_to_menu()}
-    on.keydown={
-      controls.note_press(event)
-      controls.ignore_repeat(event)
-    }
+    on.keydown={keyboard.in_dialog(event)}
   >
     <header>
       <div class="portrait"><Portrait outfit={game.guest.outfit}/></div>

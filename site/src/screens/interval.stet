@@ -1,7 +1,7 @@
 // Pausing, and coming back from a pause.
 import widgets/dialog { Dialog }
-import ../controls
 import ../game
+import ../keyboard
 import ../rules/vector { Vector }
 
 pub view PauseDialog() {
@@ -9,11 +9,7 @@ pub view PauseDialog() {
     class="interval paper"
     aria-label="Paused"
     on.close={game.resume()}
-    on.keydown={
-      controls.note_press(event)
-      controls.ignore_repeat(event)
-      game.start_again_on_r(event)
-    }
+    on.keydown={keyboard.in_dialog(event)}
   >
     <h2>"Interval"</h2>
     <p>"Nothing cooks, and nobody falls. When you go on, put the pointer back on the pan."</p>

@@ -18,8 +18,8 @@ view PedalPad(pedal: Pedal) {
     class.held={controls.has_thumb_on(pedal)}
     aria-label="Pedal {pedal.name}"
     tabindex="-1"
-    on.pointerdown={controls.press_pad(event, pedal)}
-    on.pointermove={controls.slide_thumb(event)}
+    on.pointerdown={controls.thumb_down(event, pedal)}
+    on.pointermove={controls.thumb_move(event)}
   >
     if pedal == :back {
       <Icon name={icons.chevrons_left}/>

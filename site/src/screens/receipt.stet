@@ -2,8 +2,8 @@
 import fields
 import extra/data_table
 import widgets/dialog { AlertDialog }
-import ../controls
 import ../game
+import ../keyboard
 import ../rules/dish { Side }
 import ../rules/food { Plate }
 import ../rules/roster { Turn }
@@ -30,7 +30,7 @@ pub view Receipt() {
     class="receipt paper"
     aria-label="The receipt"
     on.close={game.back_to_menu()}
-    on.keydown={controls.ignore_repeat(event)}
+    on.keydown={keyboard.in_dialog(event)}
   >
     <h2 tabindex="-1" autofocus>"Receipt for shift {kept.number}"</h2>
     <Rows kept={kept}/>

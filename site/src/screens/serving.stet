@@ -1,7 +1,7 @@
 // The end of a crossing: each item on its plate, with both sides shown as they cooked.
 import widgets/dialog { AlertDialog }
-import ../controls
 import ../game
+import ../keyboard
 import ../rules/dish { Side, side_name }
 import ../rules/food { Food }
 import ../rules/remark { headline, remark }
@@ -15,10 +15,7 @@ pub view Serving() {
     class="paper"
     aria-label="The verdict"
     on.close={game.back_to_menu()}
-    on.keydown={
-      controls.ignore_repeat(event)
-      game.start_again_on_r(event)
-    }
+    on.keydown={keyboard.in_dialog(event)}
   >
     // The focus starts here, so that a late press of Space doesn't choose a button.
     <h2 tabindex="-1" autofocus>{game.trip.ending.map(ending => headline(ending)) else ""}</h2>
