@@ -106,7 +106,7 @@ When each sound is due is tested, but not how it sounds.
 ## The code
 
 - site/src/rules/ is the game, with no vars or views. Begin with crossing.stet, which has the main claims. roster.stet draws a shift's guests, shift.stet keeps its tips, and logbook.stet is what's saved.
-- site/src/game.stet has the state and the frame loop, keyboard.stet says what each key does, and controls.stet keeps what's held down. taps.stet turns taps into clicks, and camera.stet fits the picture between what's drawn over it.
+- site/src/game.stet has the state and the frame loop, keyboard.stet says what each key does, and controls.stet keeps what's held down. taps.stet turns taps into clicks, layout.stet says what's drawn over the picture, and camera.stet fits the picture between that.
 - site/src/scene/ draws the picture, and site/src/screens/ has the menu, the ticket, the receipt and the other dialogs.
 - A module's tests lie beside it, and site/src/tests/ has those of rules that span modules. site/src/helpers/ has what the tests share. The shell scripts in test/ run the tests that read screenshots. test/forced_colors.mjs drives Chromium itself, since a page test can't force colors.
 

@@ -1,4 +1,5 @@
 // Which part of the world the window shows.
+import ./layout { Margins }
 import ./rules/crossing { Crossing }
 import ./rules/vector { Vector }
 
@@ -14,49 +15,6 @@ const pan_above = 268.0
 const food_above = 430.0
 const food_ahead = 585.0
 
-// A window's shape settles where hud.css puts things.
-// - `wide` has room for the pads behind the rider, and for the clock beyond any food.
-// - `narrow` is laid out in the same way, without that room.
-// - `squat` is upright, with the ticket below the clock, and the hint beside the pads.
-// - `tall` has the hint below the ticket.
-pub type Shape = wide | narrow | squat | tall
-
-pub fn Shape.of(window: Vector) -> Shape {
-  spare = window.x - window.y
-  if spare >= 450.0 {
-    :wide
-  } else if spare > 0.0 {
-    :narrow
-  } else if spare > -260.0 {
-    :squat
-  } else {
-    :tall
-  }
-}
-
-// How many pixels in from the window's edges the picture may be covered. `bar` is the row of the
-// clock and the buttons. `notes` reaches past the ticket and the hint, which make way for food.
-data Margins { left: F64 = 0.0, bar: F64 = 0.0, notes: F64 = 0.0, bottom: F64 = 0.0 }
-
-// These follow hud.css and pads.css, and sight.tests checks that they're enough.
-fn Margins.of(window: Vector) -> Margins {
-  least = min(window.x, window.y)
-  bar = 48.0 + 0.02 * least
-  match Shape.of(window) {
-    :wide => Margins {}
-    :narrow => Margins { left: 160.0, bar, bottom: max(64.0, 0.14 * least) }
-    :squat => Margins { bar, notes: 160.0 + 0.08 * least, bottom: 145.0 }
-    :tall => Margins { bar, notes: 225.0 + 0.08 * least, bottom: 145.0 }
-  }
-}
-
-fn Margins.scale_to_fit(self, window: Vector) -> F64 {
-  across = (window.x - @left) / (gauge_behind + food_ahead)
-  under_bar = (window.y - @bar - @bottom) / (food_above + gauge_below)
-  under_notes = (window.y - @notes - @bottom) / (pan_above + gauge_below)
-  min(across, min(under_bar, under_notes))
-}
-
 // `anchor` is where the wheel is in the picture while the rope is still, and `origin` is the point
 // of the world at the picture's top left corner. `scale` is the pixels in one of its units.
 pub data Camera { size: Vector, anchor: Vector, origin: Vector, scale: F64 }
@@ -71,17 +29,9 @@ pub fn Camera.behind_menu(trip: Crossing, window: Vector) -> Camera {
 
 // Draws back and moves over, just as far as it takes to keep the crossing inside the margins.
 pub fn Camera.for_crossing(trip: Crossing, window: Vector) -> Camera {
-  // In a window that's too small to support, the margins may leave no room at all.
-  wanted = Margins.of(window)
-  margins = if wanted.scale_to_fit(window) > closest_scale(window) / 2.0 {
-    wanted
-  } else {
-    Margins {}
-  }
-
+  margins = margins_to_keep(window)
   Margins { left, bar, notes, bottom } = margins
-  scale = min(margins.scale_to_fit(window), closest_scale(window))
-
+  scale = min(scale_to_fit(window, margins), closest_scale(window))
   size = window / scale
   usual = usual_anchor(size, 0.5)
   highest = max(bar / scale + food_above, notes / scale + pan_above)
@@ -89,6 +39,21 @@ pub fn Camera.for_crossing(trip: Crossing, window: Vector) -> Camera {
     x: max(min(usual.x, size.x - food_ahead), left / scale + gauge_behind),
     y: min(max(usual.y, highest), size.y - bottom / scale - gauge_below),
   })
+}
+
+// In a window that's too small to support, the margins may leave little room or none. Sooner than
+// shrink to half its size, the picture then goes behind them.
+fn margins_to_keep(window: Vector) -> Margins {
+  margins = Margins.of(window)
+  if scale_to_fit(window, margins) > closest_scale(window) / 2.0 { margins } else { Margins {} }
+}
+
+fn scale_to_fit(window: Vector, margins: Margins) -> F64 {
+  Margins { left, bar, notes, bottom } = margins
+  across = (window.x - left) / (gauge_behind + food_ahead)
+  under_bar = (window.y - bar - bottom) / (food_above + gauge_below)
+  under_notes = (window.y - notes - bottom) / (pan_above + gauge_below)
+  min(across, min(under_bar, under_notes))
 }
 
 fn closest_scale(window: Vector) -> F64 { min(window.x / least_width, window.y / least_height) }

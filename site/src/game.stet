@@ -1,7 +1,8 @@
 // The game's state, and the loop that moves it.
 import storage
-import ./camera { Camera, Shape }
+import ./camera { Camera }
 import ./controls { Interruption }
+import ./layout { Shape }
 import ./rules/act { Act }
 import ./rules/crossing { Crossing }
 import ./rules/cue { cues }

@@ -1,5 +1,5 @@
 /* The pointer passes through all of this but the buttons, so that the pan never loses it.
-   The margins in camera.stet allow for these sizes and places. */
+   Its other class is the window's Shape, from layout.stet, whose sizes have to follow these. */
 .hud {
   position: absolute;
   inset: 0;
@@ -14,6 +14,7 @@
 
 .aside { visibility: hidden }
 
+/* `ticket_height` allows for this. */
 .ticket {
   --face: clamp(1.8rem, min(7.6vh, 5.2vw), 4.4rem);
   display: flex;
@@ -32,7 +33,7 @@ li .down { background: #46424f }
 .dropped b { color: var(--red) }
 .dropped svg { opacity: 0.3 }
 
-/* Where there's too little room, only the map gives way. */
+/* This is the bar, of `bar_height`. Where there's too little room, only the map gives way. */
 .corner { display: flex; align-items: start; justify-self: end; gap: 0.5rem; max-width: 100% }
 button { flex: none; width: 2.75rem; padding: 0; pointer-events: auto }
 
@@ -45,6 +46,7 @@ button { flex: none; width: 2.75rem; padding: 0; pointer-events: auto }
 .clock { flex: none; min-width: 6.9rem; font-weight: 700; font-variant-numeric: tabular-nums; white-space: nowrap }
 .late { color: var(--red) }
 
+/* `top_hint_height` and `bottom_hint_height` allow for this. */
 .hint {
   grid-column: span 2;
   place-self: end center;
@@ -63,17 +65,16 @@ button { flex: none; width: 2.75rem; padding: 0; pointer-events: auto }
 .hint.good { background: #1e7355 }
 .hint.urgent { background: var(--red) }
 
-/* This leaves room for the pads. */
+/* That's all for a wide or a narrow window. In an upright one, the bar has a row to itself. */
+.hud:is(.squat, .tall) { grid-template: auto auto 1fr / minmax(0, 1fr) }
+:is(.squat, .tall) .corner { order: -1; justify-self: stretch }
+:is(.squat, .tall) .progress { flex: 1 }
+:is(.squat, .tall) .progress svg { flex: 1; width: 0; max-width: 9rem }
+:is(.squat, .tall) .ticket { --face: clamp(2.3rem, min(12vw, 7vh), 4.4rem); justify-self: center }
+:is(.squat, .tall) .hint { grid-column: 1 }
+.tall .hint { align-self: start }
+
+/* A touch screen has pads, so a hint at the bottom moves over by their `pads_width`. */
 @media (any-pointer: coarse) {
   .hud:not(.tall) .hint { margin-left: 10rem }
-}
-
-@media (orientation: portrait) {
-  .hud { grid-template: auto auto 1fr / minmax(0, 1fr) }
-  .corner { order: -1; justify-self: stretch }
-  .progress { flex: 1 }
-  .progress svg { flex: 1; width: 0; max-width: 9rem }
-  .ticket { --face: clamp(2.3rem, min(12vw, 7vh), 4.4rem); justify-self: center }
-  .hint { grid-column: 1 }
-  .tall .hint { align-self: start }
 }

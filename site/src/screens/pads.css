@@ -1,3 +1,5 @@
+/* `pads_width` and `pads_height`, in layout.stet, have to follow these sizes, and so does the hint's
+   margin in hud.css. */
 .pads { display: none }
 
 @media (any-pointer: coarse) {
