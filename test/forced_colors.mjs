@@ -103,8 +103,8 @@ async function rideAcross() {
   find(".start input").value = "29";
   find(".start input").dispatchEvent(new InputEvent("input", { bubbles: true }));
   find(".start button").click();
-  while (!find(".greeting")) await new Promise(requestAnimationFrame);
-  find(".greeting .primary").click();
+  while (!find(".guest-card")) await new Promise(requestAnimationFrame);
+  find(".guest-card .primary").click();
   await new Promise(requestAnimationFrame);
   find("main").dispatchEvent(new KeyboardEvent("keydown", { code: "KeyD", bubbles: true }));
   while (!find(".plate")) {

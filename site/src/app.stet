@@ -10,7 +10,7 @@ import ./screens/hud { Hud }
 import ./screens/interval { Countdown, PauseDialog }
 import ./screens/pads { Pads }
 import ./screens/receipt { Receipt }
-import ./screens/serving { Serving }
+import ./screens/verdict_dialog { VerdictDialog }
 import ./taps
 
 view Page() {
@@ -41,8 +41,8 @@ view Page() {
     />
     match game.phase {
       :choosing => <Bill/>
-      :greeting => <Card/>
-      :serving => <Serving/>
+      :card => <Card/>
+      :verdict => <VerdictDialog/>
       :receipt => <Receipt/>
       else => {
         <Hud/>

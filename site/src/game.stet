@@ -24,16 +24,16 @@ const beat_ticks = ticks_per_second / 2
 // The last moment of a crossing stays on the stage this long.
 const curtain_ticks = ticks_per_second * 3 / 4
 
-// `greeting` is the card before a shift's crossing. `resuming` and `ending` hold the ticks that are
-// left of them.
+// `card` comes before a shift's crossing. `resuming` and `ending` hold the ticks that are left of
+// them.
 pub type Phase =
   | choosing
-  | greeting
+  | card
   | playing
   | paused
   | resuming(Int)
   | ending(Int)
-  | serving
+  | verdict
   | receipt
 
 // What the crossing on the stage is for: the chosen act, or a turn of a shift. A turn is `offered`
@@ -100,12 +100,12 @@ pub fn start_again() {
 
 fn take_act_order(cause: Interruption) {
   choose(@act)
-  mount(cause)
+  begin_crossing(cause)
   started = copy @trip
   @saved.change(it => it.note_order(started))
 }
 
-fn mount(cause: Interruption) {
+fn begin_crossing(cause: Interruption) {
   sound.wake()
   controls.interrupt(cause)
   @phase = :playing
@@ -132,14 +132,14 @@ pub fn go_on() {
 
   @job = :offered(next)
   @trip = Crossing(next.course())
-  @phase = :greeting
+  @phase = :card
 }
 
 // Another tab may take an order, or start a shift.
 task follow_shift {
   restart on @book.shift
 
-  if @phase is :greeting | :receipt { go_on() }
+  if @phase is :card | :receipt { go_on() }
 }
 
 pub fn take_order() {
@@ -148,7 +148,7 @@ pub fn take_order() {
   // The order is refused if another tab has got ahead.
   docket = @saved.change(it => it.take_order(turn)) else return go_on()
   @job = :taken(docket)
-  mount(:new_order)
+  begin_crossing(:new_order)
 }
 
 pub fn pause() {
@@ -165,7 +165,7 @@ pub fn give_up() {
   if @phase != :paused { return }
   @trip.give_up()
   if @job is :taken(docket) { settle(docket) }
-  @phase = :serving
+  @phase = :verdict
 }
 
 task pause_when_away {
@@ -196,7 +196,7 @@ task sizzle {
 }
 
 task play {
-  run while @phase is not (:greeting | :paused | :serving | :receipt)
+  run while @phase is not (:card | :paused | :verdict | :receipt)
 
   var last_frame = await Window.next_frame(), seconds_owed = 0.0
   loop {
@@ -220,8 +220,8 @@ fn tick() {
       _ = controls.take_input(@camera, @trip.arm.reach)
       @phase = if left > 1 { :resuming(left - 1) } else { :playing }
     }
-    :ending(left) => @phase = if left > 1 { :ending(left - 1) } else { :serving }
-    :greeting | :paused | :serving | :receipt => return
+    :ending(left) => @phase = if left > 1 { :ending(left - 1) } else { :verdict }
+    :card | :paused | :verdict | :receipt => return
   }
 }
 

@@ -13,7 +13,7 @@ pub fn on_page(event: KeyEvent) {
 
 pub fn in_dialog(event: KeyEvent) {
   // A key that goes down after a crossing is over isn't counted as pressed for the next.
-  if game.phase is not (:serving | :receipt) { controls.key_down(event) }
+  if game.phase is not (:verdict | :receipt) { controls.key_down(event) }
   ignore_repeat(event)
   start_again_on_r(event)
 }

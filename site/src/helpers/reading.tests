@@ -61,7 +61,7 @@ pub fn side_in_receipt(row: Int, item: Int, side: Side) -> Text {
 
 // The card's count of guests, its takings and its complaints.
 pub fn standing(tab: BrowserTab) -> List<Text> {
-  tab.texts(css(".greeting hgroup p, .greeting dl div:not(:first-child)"))
+  tab.texts(css(".guest-card hgroup p, .guest-card dl div:not(:first-child)"))
 }
 
 // The menu's highest takings, its counts and the chosen act's best score, where it has them.

@@ -285,7 +285,7 @@ fn Crossing.end(edit self, ending: Ending) {
   proved require ending != :arrived or (@has_arrived() and @foods.any(item => item.is_in_pan()))
   proved require ending != :fell or @is_falling()
 
-  settle(edit @foods, ending == :arrived)
+  serve_or_drop(edit @foods, ending == :arrived)
   @ending = ending
 }
 
@@ -313,7 +313,7 @@ fn move(edit foods: List<Food>, pan: Pan, wind: F64, toss: F64?) {
 }
 
 // Serves what's in the pan, if there's a table to serve it at, and drops the rest.
-fn settle(edit foods: List<Food>, is_at_table: Bool) {
+fn serve_or_drop(edit foods: List<Food>, is_at_table: Bool) {
   claim every item in foods { item.is_served() or item.is_dropped() }
   claim every i, was in old foods {
     if was.is_in_pan() and is_at_table {

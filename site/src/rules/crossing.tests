@@ -390,7 +390,7 @@ test "however it's played, food never jumps to the pan or from it" (moves: List<
   }
 }
 
-test "however it has been played, riding on settles every item, without giving up" (
+test "however it has been played, riding on serves or drops every item, without giving up" (
   act: Act,
   moves: List<Move>,
 ) {

@@ -95,7 +95,7 @@ pub fn Food.strip_offset(self, strip: Strip) -> F64 {
   @dish.width * ((F64(from_left) + 0.5) / F64(strip_count) - 0.5)
 }
 
-// The brief's rule: only the side that touches the pan browns, by the heat under that part of it.
+// SPEC.md's rule: only the side that touches the pan browns, by the heat under that part of it.
 pub spec fn heat_due(food: Food, side: Side, strip: Strip, pan: Vector, torches: [Torch]) -> Int {
   match food.place {
     :in_pan(slide) if side == food.side_down =>

@@ -119,7 +119,8 @@ type Tab = left | right
 
 type Step = start(is_42: Bool) | take_order(Tab) | finish(Tab, Score) | close(Tab) | play_act
 
-// The rules as the ticket words them. A score is none while its crossing hasn't ended.
+// Each guest's tip, or 0 for a complaint, as README.md gives the rules. This is kept apart from the
+// code that it checks. A score is none while its crossing hasn't ended.
 fn model_tips(scores: [Score?]) -> List<Int> {
   List.filled_by(scores.size, i => {
     (score, before) = (scores[i] else 0, if i == 0 { 0 } else { scores[i - 1] else 0 })

@@ -12,7 +12,7 @@ pub view Card() {
   kept = game.book.shift else return
 
   <AlertDialog
-    class="greeting paper"
+    class="guest-card paper"
     aria-label="The next guest"
     on.close={game.back_to_menu()}
     on.keydown={keyboard.in_dialog(event)}

@@ -12,7 +12,7 @@ test "the card shows the guest, the order, the takings and the complaints, and w
   wait(5s)
   expect standing(tab) == ["Guest 9 of 10", "Takings 611", "Complaints 1 of 3"]
   expect tab.texts(css("h2")) == ["The undertaker"] and tab.count(css(".portrait .stovepipe")) == 1
-  expect tab.texts(css(".greeting li"))
+  expect tab.texts(css(".guest-card li"))
     == ["Egg Well done (130), runny top", "Pancake Well done (130)", "Bacon Light (75)"]
   expect tab.attribute(css("main"), "class") == "light act-full_breakfast"
   expect place(tab, ".rider").x == -50.0

@@ -8,7 +8,7 @@ import ../rules/dish { Side }
 import ../rules/food { Plate }
 import ../rules/roster { Turn }
 import ../rules/shift { Shift }
-import ./serving { PlatedSide }
+import ./verdict_dialog { PlatedSide }
 
 // The words of a row. Its plates are drawn from the shift.
 data Line { index: Int, guest: Text, score: Int, tip: Text }
@@ -58,7 +58,7 @@ view Rows(kept: Shift) {
       row = kept.rows.get(line.index) else return
       match field {
         "plates" => <ul>
-          for i, plate in row.plates key i { <Dish plate={plate}/> }
+          for i, plate in row.plates key i { <ReceiptPlate plate={plate}/> }
         </ul>
         "tip" => <b class.complaint={row.is_complaint()}>{line.tip}</b>
         else => "{@table.cell_text(line, field)}"
@@ -67,7 +67,7 @@ view Rows(kept: Shift) {
   </data_table.Table>
 }
 
-view Dish(plate: Plate) {
+view ReceiptPlate(plate: Plate) {
   <li>
     <b>"{plate.item.dish.title} " <small>"Wanted {plate.item.wish.words} "</small></b>
     if plate.served() is some(item) {

@@ -12,7 +12,7 @@ test "the menu offers a random number, which starts a shift and orders nothing" 
   offered = tab.value("Number")
   expect parse_shift_number(offered) is not none
   tab.click("Start the shift")
-  expect tab.texts(css(".greeting dd")) == [offered, "0", "0 of 3"]
+  expect tab.texts(css(".guest-card dd")) == [offered, "0", "0 of 3"]
   tab.click("Menu")
   expect tab.value("Number") != offered and tally(tab).is_empty()
 }
@@ -22,7 +22,7 @@ test "shifts 1 and 9999 start, from the button or from Enter" {
   typed = each("1", "9999")
   tab.type("Number", typed)
   if each(true, false) { tab.click("Start the shift") } else { tab.press("enter") }
-  expect tab.texts(css(".greeting dd"))[0] == typed and standing(tab)[0] == "Guest 1 of 10"
+  expect tab.texts(css(".guest-card dd"))[0] == typed and standing(tab)[0] == "Guest 1 of 10"
 }
 
 test "anything but a number from 1 to 9999 shows the message, and changes nothing" {
@@ -43,7 +43,7 @@ test "starting another shift asks first if the kept one is unfinished" {
 
   start_shift(tab, "43")
   tab.click("Replace it")
-  expect tab.texts(css(".greeting dd")) == ["43", "0", "0 of 3"]
+  expect tab.texts(css(".guest-card dd")) == ["43", "0", "0 of 3"]
   tab.click("Menu")
   expect tally(tab) == ["Highest takings: 70, on shift 42", "1 ordered, 1 served, 0 dropped"]
 }

@@ -26,7 +26,7 @@ test "leaving between guests costs nothing, and leaving on the wire is one compl
   tab.reload()
   tab.click("Go on with shift 81")
   expect standing(tab) == ["Guest 2 of 10", "Takings 70", "Complaints 0 of 3"]
-  card = tab.texts(css(".greeting"))
+  card = tab.texts(css(".guest-card"))
 
   tab.reload()
   tab.click("Act 3: Short Stack")
@@ -35,7 +35,7 @@ test "leaving between guests costs nothing, and leaving on the wire is one compl
   tab.click("All acts")
   expect tally(tab)[1] == "3 ordered, 1 served, 2 dropped"
   tab.click("Go on with shift 81")
-  expect tab.texts(css(".greeting")) == card
+  expect tab.texts(css(".guest-card")) == card
 
   tab.set_frame_rate(10)
   tab.click("Take the order")

@@ -74,7 +74,7 @@ test "the chosen act outlasts a shift's crossing, and each has its own pause dia
 fn next_guest(book: Logbook) -> List<Text> {
   tab = open_menu(book: book)
   tab.click(css(".shift .primary"))
-  var seen = tab.texts(css("hgroup, .greeting li"))
+  var seen = tab.texts(css("hgroup, .guest-card li"))
   seen.push(tab.attribute(css(".wire"), "d") else panic("there's a wire"))
   for i in 0..tab.count(css(".torch")) { seen.push("{place(tab, ".torch:nth-child({i + 1})")}") }
   seen.push("{tab.count(css(".knot"))} knots, {tab.count(css(".wind"))} winds")

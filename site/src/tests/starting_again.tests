@@ -147,7 +147,7 @@ test "after starting again with food in the air, the same play serves the same b
     expect scene(tab) == at_first
   }
 
-  // serving.tests gets these from the menu.
+  // verdict_dialog.tests gets these from the menu.
   expect_plates_as_cooked(carry_full_breakfast(Twin.joining(tab, :full_breakfast), 3, 5))
   expect tab.texts(css("dl div")) == ["Cooking 60", "Took 18 s On time", "Score 60"]
 }

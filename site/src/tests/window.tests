@@ -28,8 +28,8 @@ test "the menu at its fullest, and a card of three items, are all in the window"
   expect_whole(tab, ".bill > *", window)
 
   tab.tap("Go on with shift 42")
-  expect tab.count(css(".greeting li")) == 3
-  expect_whole(tab, ".greeting :is(h2, li, dl, button)", window)
+  expect tab.count(css(".guest-card li")) == 3
+  expect_whole(tab, ".guest-card :is(h2, li, dl, button)", window)
   tab.tap("Take the order")
   expect tab.is_visible("Pause")
 }

@@ -1,4 +1,4 @@
-// The end of a crossing: each item on its plate, with both sides shown as they cooked.
+// The verdict on a crossing: each item on its plate, with both sides shown as they cooked.
 import widgets/dialog { AlertDialog }
 import ../game
 import ../keyboard
@@ -10,7 +10,7 @@ import ../rules/verdict { Verdict, food_score, look_words, mean_doneness, stars 
 import ../scene/face { Face }
 import ./star_row { StarRow }
 
-pub view Serving() {
+pub view VerdictDialog() {
   <AlertDialog
     class="paper"
     aria-label="The verdict"
@@ -24,7 +24,7 @@ pub view Serving() {
       <cite>{game.guest.title}</cite>
     </blockquote>
     <ul>
-      for i, item in game.trip.foods key i { <Plate item={item}/> }
+      for i, item in game.trip.foods key i { <PlatedFood item={item}/> }
     </ul>
     <div class="outcome">
       if game.trip.ending == :arrived { <Reckoning/> }
@@ -33,7 +33,7 @@ pub view Serving() {
   </AlertDialog>
 }
 
-view Plate(item: Food) {
+view PlatedFood(item: Food) {
   <li class="plate">
     if item.is_served() {
       <h3>"{item.dish.title} " <small>"{food_score(item)} of 100"</small></h3>
