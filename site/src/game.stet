@@ -4,9 +4,9 @@ import ./camera { Camera }
 import ./controls { Interruption }
 import ./layout { Shape }
 import ./rules/act { Act }
+import ./rules/cooking { heat_under }
 import ./rules/crossing { Crossing }
 import ./rules/cue { cues }
-import ./rules/hint { heat_under }
 import ./rules/logbook { Logbook }
 import ./rules/roster { ShiftNumber, Turn }
 import ./rules/shift { Docket, Outcome }

@@ -1,7 +1,7 @@
 // The moments that make a sound, found by comparing a crossing before and after a tick.
+import ./cooking { is_pale_somewhere, is_underdone }
 import ./crossing { Crossing }
 import ./food { Food }
-import ./hint { is_pale_somewhere, is_underdone }
 
 pub type Cue = toss | landing | drop | done | fall | service
 

@@ -1,17 +1,11 @@
 // The one thing that the player most needs to hear right now.
+import ./cooking { has_pale_part, is_overdone, is_pale_somewhere, is_sizzling, is_underdone }
 import ./crossing { Crossing }
-import ./dish { Dish, Side }
-import ./food { Food, strip_count }
+import ./dish { Dish }
+import ./food { Food }
 import ./motion { pan_radius }
-import ./torch { heat_at }
-import ./vector { Vector }
-import ./verdict { doneness_span, donenesses, even_within, mean_doneness, perfect_within }
-
-// A lean of this many radians is worth a warning.
-pub const worrying_lean = 0.35
-
-// A strip that's less done than this is pale, if the rest of its side has left it behind.
-const pale_under = 50
+import ./rider { worrying_lean }
+import ./verdict { donenesses }
 
 pub type Tone = calm | good | urgent
 
@@ -61,16 +55,6 @@ pub fn words(advice: Hint) -> Text {
   }
 }
 
-// Whether a strip is under 50, and another is more than 60 above it. This is kept apart from the
-// code that it checks.
-pub spec fn is_pale_somewhere(item: Food, side: Side) -> Bool {
-  any pale in 0..strip_count {
-    any dark in 0..strip_count {
-      item.doneness(side, pale) < 50 and item.doneness(side, dark) - item.doneness(side, pale) > 60
-    }
-  }
-}
-
 pub fn hint(trip: Crossing) -> Hint {
   // The player is never told that a side is done while it has a pale part.
   claim if result is :flip | :serve {
@@ -109,28 +93,6 @@ fn cooking_hint(trip: Crossing, in_pan: [Food]) -> Hint {
   if in_pan.any(item => is_underdone(item, item.side_down.other())) { :flip } else { :serve }
 }
 
-// The heat under the middle of this item, if it's in the pan.
-pub fn heat_under(trip: Crossing, item: Food) -> Int {
-  :in_pan(slide) = item.place else return 0
-  heat_at(trip.torches(), trip.pan() + Vector { x: slide.offset })
-}
-
-pub fn is_sizzling(trip: Crossing, item: Food) -> Bool { heat_under(trip, item) > 8 }
-
-// Whether the side that's down has had more than enough.
-pub fn is_overdone(item: Food) -> Bool { excess(item, item.side_down) > perfect_within }
-
-pub fn is_underdone(item: Food, side: Side) -> Bool {
-  excess(item, side) < -perfect_within or has_pale_part(item, side)
-}
-
-fn has_pale_part(item: Food, side: Side) -> Bool {
-  claim result == is_pale_somewhere(item, side)
-
-  (palest, darkest) = doneness_span(item, side)
-  palest < pale_under and darkest - palest > even_within
-}
-
 // The third of the underside that's least done. A tie goes to the left, and then to the right.
 fn palest_part(item: Food) -> Part {
   var strips = donenesses(item, item.side_down)
@@ -144,5 +106,3 @@ fn palest_part(item: Food) -> Part {
     :middle
   }
 }
-
-fn excess(item: Food, side: Side) -> Int { mean_doneness(item, side) - item.wanted_doneness(side) }

@@ -1,10 +1,11 @@
 import ./act { Act }
-import ./dish { Wish, golden }
-import ./course { Course, Post }
+import ./course { Post }
 import ./crossing { Input, holding }
+import ./dish { Side, Wish }
 import ./food { browned }
 import ./torch { Torch }
 import ./understudy
+import ./vector { Vector }
 
 // Each hint that's given, in the order that they first appear.
 fn hints(act: Act, choose: fn(Crossing) -> Input) -> List<Hint> {
@@ -55,15 +56,6 @@ test "a pan that's left over a torch is said to be burning" {
   }
 
   expect hint(trip) == :burning
-}
-
-test "only the item that's over a torch sizzles" {
-  // The pan starts at 155, -70, with a pancake 32 to each side of its middle. The torch is level
-  // with it, and under the one on the right.
-  posts = [Post { x: 187.0, depth: -70.0 }]
-  trip = Crossing(Course { order: golden([:pancake, :pancake]), length: 1000.0, posts })
-  expect trip.foods.map(item => heat_under(trip, item)) == [0, 100]
-  expect trip.foods.map(item => is_sizzling(trip, item)) == [false, true]
 }
 
 const half_raw = [0, 0, 0, 19, 70, 117, 157, 189, 215]

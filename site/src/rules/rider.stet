@@ -6,6 +6,9 @@ pub const top_speed = 150.0
 // The rider falls on leaning this many radians either way.
 pub const tipping_lean = 0.8
 
+// A lean of this many radians is worth a warning.
+pub const worrying_lean = 0.35
+
 const pan_grams = 2000
 
 // Sitting back cancels this many grams times units of reach: a pan with one pancake, held 215 out.

@@ -1,6 +1,5 @@
 // The cook on the unicycle, drawn with the bottom of the wheel at the origin.
-import ../rules/hint { worrying_lean }
-import ../rules/rider { Rider }
+import ../rules/rider { Rider, worrying_lean }
 import ../rules/vector { Vector }
 import ./pose { Limb, Pose, hub, tongs, wheel_radius }
 import ./svg { line_through, rotate, translate }

@@ -1,8 +1,7 @@
 // Chalk marks that help the player, drawn with the bottom of the wheel at the origin.
 import ../rules/arm
 import ../rules/crossing { Crossing }
-import ../rules/hint { worrying_lean }
-import ../rules/rider { tipping_lean }
+import ../rules/rider { tipping_lean, worrying_lean }
 import ../rules/vector { Vector }
 import ./svg { pair, rotate, translate }
 

@@ -1,9 +1,9 @@
 // Food on the stage: sliding in the pan, steaming, or turning in the air.
 import math { pi }
+import ../rules/cooking { is_overdone, is_sizzling }
 import ../rules/crossing { Crossing }
 import ../rules/dish { Side }
 import ../rules/food { Food }
-import ../rules/hint { is_overdone, is_sizzling }
 import ../rules/vector { Vector }
 import ./face { Face }
 import ./meter { Meter }
